@@ -1,0 +1,86 @@
+// What really happened in the workshop: who built whom, and what each of them got wrong.
+import random
+import ./flaws { Flaw }
+
+pub const robot_count = 14
+
+// Robots are numbered in the order that they were built.
+pub type Robot = Size
+
+// The first `count` robots.
+pub fn robots(count: Size) -> List<Robot> { List.filled_by(count, robot => robot) }
+
+// The first robot has no builder among the robots, since the inventor made it.
+pub data Member { builder: Robot?, new_flaw: Flaw, flaws: List<Flaw> }
+
+pub type Family { pub readonly members: List<Member> }
+  // A robot's flaws are exactly its builder's flaws, plus one.
+  claim every robot, member in @members {
+    match member.builder {
+      some(builder) =>
+        builder < robot and member.flaws == @members[builder].flaws + [member.new_flaw]
+      none => robot == 0 and member.flaws == [member.new_flaw]
+    }
+  }
+  // That one appears nowhere earlier.
+  claim every robot, member in @members {
+    every earlier in 0..robot { not @members[earlier].flaws.has(member.new_flaw) }
+  }
+  // Any other robot that has it is of a later generation, which is what makes the tree traceable.
+  claim every robot, member in @members {
+    every other, heir in @members {
+      if other != robot and heir.flaws.has(member.new_flaw) { heir.flaws.size > member.flaws.size }
+    }
+  }
+
+pub fn Family.new(flaw: Flaw) -> Family {
+  Family { members: [Member { builder: none, new_flaw: flaw, flaws: [flaw] }] }
+}
+
+pub fn Family.size(self) -> Size { @members.size }
+
+pub fn Family.has(self, robot: Robot, flaw: Flaw) -> Bool { @members[robot].flaws.has(flaw) }
+
+// The first robot is of generation 1, so this is also how many flaws a robot has.
+pub fn Family.generation(self, robot: Robot) -> Size { @members[robot].flaws.size }
+
+pub fn Family.generations(self) -> List<Size> { @members.map(member => member.flaws.size) }
+
+pub fn Family.build(edit self, builder: Robot, new_flaw: Flaw) {
+  require builder < @size()
+  require @members.all(member => not member.flaws.has(new_flaw))
+  claim @size() == old @size() + 1
+
+  flaws = @members[builder].flaws + [new_flaw]
+  @members.push(Member { builder, new_flaw, flaws })
+}
+
+// The ways to spread the robots over five generations. A shelf has room for four.
+const shapes = [
+  [1, 2, 2, 2, 3, 3, 3, 3, 4, 4, 4, 4, 5, 5],
+  [1, 2, 2, 2, 3, 3, 3, 4, 4, 4, 4, 5, 5, 5],
+  [1, 2, 2, 2, 3, 3, 3, 3, 4, 4, 4, 5, 5, 5],
+  [1, 2, 2, 3, 3, 3, 3, 4, 4, 4, 4, 5, 5, 5],
+  [1, 2, 2, 3, 3, 3, 4, 4, 4, 4, 5, 5, 5, 5],
+]
+
+// Each robot's builder is drawn by itself, so a robot's number says nothing about who built it.
+pub fn generate(seed: Int) -> Family {
+  claim result.size() == robot_count
+
+  var rng = random.new(seed)
+  flaws = rng.sample(Flaw.all, robot_count)
+  generations = shapes[rng.below(shapes.size)]
+  var family = Family(flaws[0])
+  for robot in 1..robot_count {
+    invariant family.size() == robot
+
+    elders = robots(robot).filter(elder => generations[elder] == generations[robot] - 1)
+    builder = rng.choice(elders) else panic("a shape skips a generation")
+
+    // allow(slow-guard): there are only fourteen robots to look through.
+    family.build(builder, flaws[robot])
+  }
+
+  family
+}
