@@ -1,0 +1,73 @@
+// All that the player has seen: each robot's generation, and what was behind each open hatch.
+import ./family { Family, Robot }
+import ./flaws { Flaw, Hatch }
+
+// One hatch on one robot.
+pub data Spot { robot: Robot, hatch: Hatch }
+
+pub type Notebook { pub readonly generations: List<Size>, opened: Map<Spot, List<Flaw>> }
+
+pub fn Notebook.new(family: Family) -> Notebook {
+  claim result.is_true_of(family)
+  claim every spot: Spot { not result.is_open(spot) }
+
+  Notebook { generations: family.generations(), opened: Map() }
+}
+
+pub fn Notebook.size(self) -> Size { @generations.size }
+
+pub fn Notebook.is_open(self, spot: Spot) -> Bool { @opened.has(spot) }
+
+// The flaws that were behind a hatch, or none if it's still shut.
+pub fn Notebook.findings(self, spot: Spot) -> List<Flaw>? { @opened.get(spot) }
+
+pub fn Notebook.saw_with(self, robot: Robot, flaw: Flaw) -> Bool {
+  @opened.get(Spot { robot, hatch: flaw.hatch }) is some(found) and found.has(flaw)
+}
+
+pub fn Notebook.saw_without(self, robot: Robot, flaw: Flaw) -> Bool {
+  @opened.get(Spot { robot, hatch: flaw.hatch }) is some(found) and not found.has(flaw)
+}
+
+pub spec fn Notebook.is_true_of(self, family: Family) -> Bool {
+  @size() == family.size() and every robot in 0..@size() {
+    @generations[robot] == family.generation(robot) and every flaw: Flaw {
+      (if @saw_with(robot, flaw) { family.has(robot, flaw) })
+        and (if @saw_without(robot, flaw) { not family.has(robot, flaw) })
+    }
+  }
+}
+
+pub fn Notebook.open(edit self, family: Family, spot: Spot) {
+  require spot.robot < family.size()
+  claim @findings(spot) == flaws_behind(family, spot)
+  claim every other: Spot { other == spot or @findings(other) == old @findings(other) }
+  claim if old @is_true_of(family) { @is_true_of(family) }
+
+  @opened[spot] = flaws_behind(family, spot)
+}
+
+// These are in the order of their places, since the order that they were made in would give the
+// history away.
+fn flaws_behind(family: Family, spot: Spot) -> List<Flaw> {
+  require spot.robot < family.size()
+  claim never panics
+
+  Flaw.all.filter(flaw => flaw.hatch == spot.hatch and family.has(spot.robot, flaw))
+}
+
+// If two families are alike behind a hatch, opening it can't tell them apart.
+pub proof fn a_hatch_shows_nothing_else(one: Family, other: Family, spot: Spot) {
+  require spot.robot < one.size() and spot.robot < other.size()
+  require every flaw: Flaw {
+    if flaw.hatch == spot.hatch { one.has(spot.robot, flaw) == other.has(spot.robot, flaw) }
+  }
+
+  claim flaws_behind(one, spot) == flaws_behind(other, spot)
+
+  proof filter_same(
+    Flaw.all,
+    flaw => flaw.hatch == spot.hatch and one.has(spot.robot, flaw),
+    flaw => flaw.hatch == spot.hatch and other.has(spot.robot, flaw),
+  )
+}
