@@ -8,7 +8,11 @@ pub const robot_count = 14
 pub type Robot = Size
 
 // The first `count` robots.
-pub fn robots(count: Size) -> List<Robot> { List.filled_by(count, robot => robot) }
+pub fn robots(count: Size) -> List<Robot> {
+  claim every robot: Robot { result.has(robot) == (robot < count) }
+
+  List.filled_by(count, robot => robot)
+}
 
 // The first robot has no builder among the robots, since the inventor made it.
 pub data Member { builder: Robot?, new_flaw: Flaw, flaws: List<Flaw> }

@@ -1,0 +1,173 @@
+// What follows from the notebook, by steps that a person could take. soundness.stet proves that
+// none of them ever reaches a false conclusion.
+import ./family { Family, Robot, robots }
+import ./flaws { Flaw }
+import ./notebook { Notebook }
+import ./soundness { describes, holds }
+
+// What's known of one robot. Its suspects are the robots that may yet have built it.
+pub data Dossier {
+  generation: Size,
+  present: List<Flaw>,
+  absent: List<Flaw>,
+  suspects: List<Robot>,
+}
+
+pub data Knowledge { dossiers: List<Dossier> }
+
+// Why a suspect can't have built a robot.
+pub type Alibi =
+  | not_passed_on(Flaw)  // The suspect has it, and the robot doesn't.
+  | not_new(Flaw)        // The robot has it from its builder, and the suspect doesn't have it.
+  | two_new(Flaw, Flaw)  // The robot has both, and the suspect has neither.
+
+pub fn deduce(notebook: Notebook) -> Knowledge {
+  claim result.size() == notebook.size()
+  claim every family: Family {
+    if notebook.is_true_of(family) { holds(result, family) }
+  }
+
+  var known = first_impressions(notebook)
+  loop {
+    invariant known.size() == notebook.size()
+    invariant every family: Family {
+      if notebook.is_true_of(family) { holds(known, family) }
+    }
+
+    revised = known.revised()
+    if revised == known { return known }
+    known = revised
+  }
+}
+
+fn first_impressions(notebook: Notebook) -> Knowledge {
+  claim result.size() == notebook.size()
+  claim every family: Family {
+    if notebook.is_true_of(family) { holds(result, family) }
+  }
+
+  Knowledge { dossiers: List.filled_by(notebook.size(), robot => first_dossier(notebook, robot)) }
+}
+
+fn first_dossier(notebook: Notebook, robot: Robot) -> Dossier {
+  require robot < notebook.size()
+  claim every family: Family {
+    if notebook.is_true_of(family) { describes(result, family, robot) }
+  }
+
+  generation = notebook.generations[robot]
+  Dossier {
+    generation,
+    present: Flaw.all.filter(flaw => notebook.saw_with(robot, flaw)),
+    absent: Flaw.all.filter(flaw => notebook.saw_without(robot, flaw)),
+    suspects: robots(notebook.size())
+      .filter(elder => notebook.generations[elder] + 1 == generation),
+  }
+}
+
+// Takes every step that can be taken from what's known so far.
+fn Knowledge.revised(self) -> Knowledge {
+  claim result.size() == @size()
+  claim every family: Family {
+    if holds(self, family) { holds(result, family) }
+  }
+
+  Knowledge { dossiers: List.filled_by(@size(), robot => @revised_dossier(robot)) }
+}
+
+fn Knowledge.revised_dossier(self, robot: Robot) -> Dossier {
+  require robot < @size()
+  claim every family: Family {
+    if holds(self, family) { describes(result, family, robot) }
+  }
+
+  prove every family: Family {
+    if holds(self, family) { soundness.steps_hold(self, family, robot) }
+  } by {
+    soundness.steps_are_sound(self, family, robot)
+  }
+
+  Dossier {
+    generation: @generation(robot),
+    present: Flaw.all.filter(flaw => @must_have(robot, flaw)),
+    absent: Flaw.all.filter(flaw => @must_lack(robot, flaw)),
+    suspects: @suspects(robot).filter(suspect => @alibi(suspect, robot) is none),
+  }
+}
+
+pub fn Knowledge.size(self) -> Size { @dossiers.size }
+
+pub fn Knowledge.generation(self, robot: Robot) -> Size { @dossiers[robot].generation }
+
+pub fn Knowledge.suspects(self, robot: Robot) -> [Robot] { @dossiers[robot].suspects }
+
+pub fn Knowledge.has(self, robot: Robot, flaw: Flaw) -> Bool { @dossiers[robot].present.has(flaw) }
+
+pub fn Knowledge.lacks(self, robot: Robot, flaw: Flaw) -> Bool { @dossiers[robot].absent.has(flaw) }
+
+// A robot's builder, if only one suspect is left.
+pub fn Knowledge.builder(self, robot: Robot) -> Robot? {
+  if @suspects(robot) is [only] { only } else { none }
+}
+
+// A robot added a flaw itself if none of its suspects has it.
+pub fn Knowledge.added(self, robot: Robot, flaw: Flaw) -> Bool {
+  @has(robot, flaw) and @suspects(robot).all(suspect => @lacks(suspect, flaw))
+}
+
+// It didn't if it added a different one, or if the flaw is also in a robot of its own generation or
+// an earlier one.
+pub fn Knowledge.did_not_add(self, robot: Robot, flaw: Flaw) -> Bool {
+  if @dossiers[robot].present.any(other => other != flaw and @added(robot, other)) { return true }
+  for other in 0..@size() {
+    if other != robot and @generation(other) <= @generation(robot) and @has(other, flaw) {
+      return true
+    }
+  }
+
+  false
+}
+
+// A robot has what all its suspects have, and what any of its copies inherited.
+pub fn Knowledge.must_have(self, robot: Robot, flaw: Flaw) -> Bool {
+  if @has(robot, flaw) { return true }
+  suspects = @suspects(robot)
+  if not suspects.is_empty() and suspects.all(suspect => @has(suspect, flaw)) { return true }
+  for heir in 0..@size() {
+    if @builder(heir) == robot and @has(heir, flaw) and @did_not_add(heir, flaw) { return true }
+  }
+
+  false
+}
+
+// A robot lacks a flaw if all of its own have been found, or if it could neither have inherited the
+// flaw nor added it. It also lacks what any of its copies lacks, and what was added too late to
+// reach it.
+pub fn Knowledge.must_lack(self, robot: Robot, flaw: Flaw) -> Bool {
+  if @lacks(robot, flaw) { return true }
+  if @has(robot, flaw) { return false }
+  if Flaw.all.count(found => @has(robot, found)) == @generation(robot) { return true }
+  if @suspects(robot).all(suspect => @lacks(suspect, flaw)) and @did_not_add(robot, flaw) {
+    return true
+  }
+
+  for other in 0..@size() {
+    if @builder(other) == robot and @lacks(other, flaw) { return true }
+    if other != robot and @generation(other) >= @generation(robot) and @added(other, flaw) {
+      return true
+    }
+  }
+
+  false
+}
+
+pub fn Knowledge.alibi(self, suspect: Robot, robot: Robot) -> Alibi? {
+  if @dossiers[suspect].present.first_where(flaw => @lacks(robot, flaw)) is some(missing) {
+    return :not_passed_on(missing)
+  }
+
+  extras = @dossiers[robot].present.filter(flaw => @lacks(suspect, flaw))
+  first = try extras.first()
+  if extras.first_where(flaw => flaw != first) is some(second) { return :two_new(first, second) }
+  if @did_not_add(robot, first) { :not_new(first) } else { none }
+}

@@ -1,0 +1,45 @@
+import ./family { generate }
+import ./flaws { Hatch }
+import ./notebook { Spot }
+import ./samples { notes }
+
+test "at first, everyone in the generation before is a suspect" {
+  known = deduce(notes([]))
+  expect known.suspects(0).is_empty() and known.suspects(1) == [0] and known.suspects(4) == [1, 2]
+}
+
+test "a suspect is cleared by a flaw that the robot lacks" {
+  known = deduce(notes([(1, :chest), (4, :chest)]))
+  expect known.alibi(1, 4) == :not_passed_on(:spoon)
+  expect known.builder(4) == 2 and known.builder(3) is none
+}
+
+test "a suspect is cleared by lacking two of the robot's flaws, but not by lacking one" {
+  expect deduce(notes([(2, :chest), (3, :chest)])).alibi(2, 3) == :two_new(:spoon, :duck)
+  expect deduce(notes([(1, :head), (4, :head)])).alibi(1, 4) is none
+}
+
+test "a suspect is cleared by lacking a flaw that's older than the robot" {
+  known = deduce(notes([(2, :belly), (4, :belly)]))
+  expect known.builder(4) is none
+
+  // Once the first robot's one flaw is found, the sock has to be robot 2's own.
+  known_later = deduce(notes([(2, :belly), (4, :belly), (0, :head)]))
+  expect known_later.alibi(1, 4) == :not_new(:sock)
+}
+
+test "the first robot's flaw is in everyone, and leaves it no room for another" {
+  known = deduce(notes([(0, :head)]))
+  expect known.has(4, :wires) and known.lacks(0, :sock) and not known.lacks(1, :sock)
+}
+
+test "with every hatch open, every builder is found" (seed: Int) {
+  family = generate(seed)
+  var notebook = Notebook(family)
+  for robot in 0..family.size() {
+    for hatch in Hatch.all { notebook.open(family, Spot { robot, hatch }) }
+  }
+
+  known = deduce(notebook)
+  for robot, member in family.members { expect known.builder(robot) == member.builder }
+}

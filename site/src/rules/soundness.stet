@@ -1,0 +1,128 @@
+// The proof that each step in deduction.stet leads from true beliefs to true beliefs.
+import ./deduction { Dossier, Knowledge }
+import ./family { Family, Robot }
+import ./flaws { Flaw }
+
+pub spec fn holds(known: Knowledge, family: Family) -> Bool {
+  known.size() == family.size()
+    and every robot, dossier in known.dossiers { describes(dossier, family, robot) }
+}
+
+// The dossier is right about every flaw that it lists, and the true builder is still a suspect.
+pub spec fn describes(dossier: Dossier, family: Family, robot: Robot) -> Bool {
+  dossier.generation == family.generation(robot)
+    and (every flaw in dossier.present { family.has(robot, flaw) })
+    and (every flaw in dossier.absent { not family.has(robot, flaw) })
+    and (every suspect in dossier.suspects { suspect < family.size() })
+    and match family.members[robot].builder {
+      some(builder) => dossier.suspects.has(builder)
+      none => dossier.suspects.is_empty()
+    }
+}
+
+pub spec fn steps_hold(known: Knowledge, family: Family, robot: Robot) -> Bool {
+  (every flaw: Flaw {
+    if known.must_have(robot, flaw) { family.has(robot, flaw) }
+  })
+    and (every flaw: Flaw {
+      if known.must_lack(robot, flaw) { not family.has(robot, flaw) }
+    })
+    and (if family.members[robot].builder is some(builder) { known.alibi(builder, robot) is none })
+}
+
+pub proof fn steps_are_sound(known: Knowledge, family: Family, robot: Robot) {
+  require robot < known.size()
+  claim if holds(known, family) { steps_hold(known, family, robot) }
+
+  if not holds(known, family) { return }
+  prove every flaw: Flaw {
+    if known.must_have(robot, flaw) { family.has(robot, flaw) }
+  } by {
+    must_have_is_sound(known, family, robot, flaw)
+  }
+
+  prove every flaw: Flaw {
+    if known.must_lack(robot, flaw) { not family.has(robot, flaw) }
+  } by {
+    must_lack_is_sound(known, family, robot, flaw)
+  }
+
+  builder_has_no_alibi(known, family, robot)
+}
+
+proof fn added_is_sound(known: Knowledge, family: Family, robot: Robot, flaw: Flaw) {
+  require holds(known, family) and robot < family.size()
+  claim if known.added(robot, flaw) { family.members[robot].new_flaw == flaw }
+}
+
+proof fn did_not_add_is_sound(known: Knowledge, family: Family, robot: Robot, flaw: Flaw) {
+  require holds(known, family) and robot < family.size()
+  claim if known.did_not_add(robot, flaw) { family.members[robot].new_flaw != flaw }
+
+  prove every other: Flaw {
+    if known.added(robot, other) { family.members[robot].new_flaw == other }
+  } by {
+    added_is_sound(known, family, robot, other)
+  }
+}
+
+proof fn must_have_is_sound(known: Knowledge, family: Family, robot: Robot, flaw: Flaw) {
+  require holds(known, family) and robot < family.size()
+  claim if known.must_have(robot, flaw) { family.has(robot, flaw) }
+
+  prove every heir in 0..known.size() {
+    if known.did_not_add(heir, flaw) { family.members[heir].new_flaw != flaw }
+  } by {
+    did_not_add_is_sound(known, family, heir, flaw)
+  }
+}
+
+proof fn must_lack_is_sound(known: Knowledge, family: Family, robot: Robot, flaw: Flaw) {
+  require holds(known, family) and robot < family.size()
+  claim if known.must_lack(robot, flaw) { not family.has(robot, flaw) }
+
+  a_full_count_leaves_no_room(known, family, robot, flaw)
+  did_not_add_is_sound(known, family, robot, flaw)
+  prove every other in 0..known.size() {
+    if known.added(other, flaw) { family.members[other].new_flaw == flaw }
+  } by {
+    added_is_sound(known, family, other, flaw)
+  }
+}
+
+proof fn builder_has_no_alibi(known: Knowledge, family: Family, robot: Robot) {
+  require holds(known, family) and robot < family.size()
+  claim if family.members[robot].builder is some(builder) { known.alibi(builder, robot) is none }
+
+  did_not_add_is_sound(known, family, robot, family.members[robot].new_flaw)
+}
+
+proof fn a_full_count_leaves_no_room(known: Knowledge, family: Family, robot: Robot, flaw: Flaw) {
+  require holds(known, family) and robot < family.size()
+  claim if family.has(robot, flaw) and not known.has(robot, flaw) {
+    Flaw.all.count(found => known.has(robot, found)) < known.generation(robot)
+  }
+
+  part_is_smaller(known.dossiers[robot].present, family.members[robot].flaws, flaw)
+}
+
+proof fn part_is_smaller(part: [Flaw], whole: [Flaw], missing: Flaw) {
+  require every flaw in part { whole.has(flaw) }
+  claim if whole.has(missing) and not part.has(missing) {
+    Flaw.all.count(flaw => part.has(flaw)) < whole.size
+  }
+
+  kinds_are_at_most_size(whole)
+}
+
+proof fn kinds_are_at_most_size(flaws: [Flaw]) {
+  claim Flaw.all.count(flaw => flaws.has(flaw)) <= flaws.size
+
+  if not flaws.is_empty() {
+    prove every flaw: Flaw {
+      flaws.has(flaw) == (flaw == flaws[0] or flaws[1..].has(flaw))
+    }
+
+    kinds_are_at_most_size(flaws[1..])
+  }
+}
