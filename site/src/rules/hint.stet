@@ -1,0 +1,108 @@
+// Picks the next hatch to open. It's given the notebook and never the family, so it can use only
+// what the player has already seen.
+import ./deduction { Alibi, Knowledge, deduce }
+import ./family { Family, Robot, robots }
+import ./flaws { Flaw, Hatch }
+import ./notebook { Notebook, Spot }
+import ./tree { Tree }
+
+pub data Hint { spot: Spot, reason: Reason }
+
+pub type Reason =
+  // One of this robot's suspects has the flaw, and another doesn't.
+  | tell_apart(flaw: Flaw, holder: Robot, other: Robot)
+  // The heir has the flaw, and may have got it from this robot.
+  | trace(flaw: Flaw, heir: Robot)
+  // This robot is one of the heir's suspects, and too little is known of it.
+  | study(heir: Robot)
+  | look_around
+
+// A link that's beyond doubt, and what clears each of the other suspects.
+pub data Conclusion { robot: Robot, builder: Robot, alibis: List<(Robot, Alibi)> }
+
+// Returns none once every builder can be worked out.
+pub fn pick(notebook: Notebook) -> Hint? {
+  claim if result is some(hint) {
+    hint.spot.robot < notebook.size() and not notebook.is_open(hint.spot)
+  }
+
+  known = deduce(notebook)
+  if known.dossiers.all(dossier => dossier.suspects.size <= 1) { return none }
+  spot = try shut_spots(notebook).max_by(shut => reasons(known, shut).sum(worth))
+  Hint { spot, reason: reasons(known, spot).max_by(worth) else :look_around }
+}
+
+// Finds a link that follows from the notebook, and that the player's tree doesn't have yet.
+pub fn conclude(notebook: Notebook, tree: Tree) -> Conclusion? {
+  claim every family: Family {
+    if notebook.is_true_of(family) and result is some(conclusion) {
+      family.members[conclusion.robot].builder == conclusion.builder
+    }
+  }
+
+  known = deduce(notebook)
+  for robot in 0..known.size() {
+    builder = known.builder(robot) else continue
+    if tree.builders[robot] != builder {
+      return Conclusion { robot, builder, alibis: alibis(known, robot) }
+    }
+  }
+
+  none
+}
+
+fn alibis(known: Knowledge, robot: Robot) -> List<(Robot, Alibi)> {
+  elders =
+    robots(known.size()).filter(elder => known.generation(elder) + 1 == known.generation(robot))
+  elders.filter_map(elder => known.alibi(elder, robot).map(alibi => (elder, alibi)))
+}
+
+fn shut_spots(notebook: Notebook) -> List<Spot> {
+  claim every spot in result { spot.robot < notebook.size() and not notebook.is_open(spot) }
+
+  var shut = List<Spot>()
+  for robot in 0..notebook.size() {
+    for hatch in Hatch.all {
+      spot = Spot { robot, hatch }
+      if not notebook.is_open(spot) { shut.push(spot) }
+    }
+  }
+
+  shut
+}
+
+// The likelier an inspection is to clear a suspect, the more it's worth.
+fn worth(reason: Reason) -> Int {
+  match reason {
+    :tell_apart(_, _, _) => 20
+    :trace(_, _) => 4
+    :study(_) => 2
+    :look_around => 1
+  }
+}
+
+// There's no reason to open a hatch whose parts can all be worked out.
+fn reasons(known: Knowledge, spot: Spot) -> List<Reason> {
+  robot = spot.robot
+  unknown = Flaw.all.filter(
+    flaw => flaw.hatch == spot.hatch and not known.has(robot, flaw) and not known.lacks(robot, flaw)
+  )
+  if unknown.is_empty() { return [] }
+
+  var found: List<Reason> = [:look_around]
+  for flaw in unknown {
+    holder = known.suspects(robot).first_where(suspect => known.has(suspect, flaw)) else continue
+    other = known.suspects(robot).first_where(suspect => known.lacks(suspect, flaw)) else continue
+    found.push(:tell_apart(flaw, holder, other))
+  }
+
+  for heir in 0..known.size() {
+    if known.builder(heir) is not none or not known.suspects(heir).has(robot) { continue }
+    found.push(match unknown.first_where(flaw => known.has(heir, flaw)) {
+      some(flaw) => :trace(flaw, heir)
+      none => :study(heir)
+    })
+  }
+
+  found
+}

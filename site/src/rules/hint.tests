@@ -1,0 +1,51 @@
+import ./family { generate }
+import ./samples { notes, small_family }
+
+test "a hint asks for the hatch where two suspects differ" {
+  hint = pick(notes([(1, :chest), (2, :chest), (3, :chest)]))
+  expect hint == Hint { spot: Spot { robot: 4, hatch: :chest }, reason: :tell_apart(:spoon, 1, 2) }
+}
+
+test "a hint follows a flaw up the tree" {
+  hint = pick(notes([(4, :belly)]))
+  expect hint == Hint { spot: Spot { robot: 1, hatch: :belly }, reason: :trace(:sock, 4) }
+}
+
+test "once there's enough to go on, it names a link and no more hatches" {
+  notebook = notes([(1, :chest), (2, :chest), (3, :chest), (4, :chest)])
+  expect pick(notebook) is none
+
+  var tree = Tree(small_family().generations())
+  _ = tree.link(3, 1)
+  _ = tree.link(4, 1)
+  expect conclude(notebook, tree)
+    == Conclusion { robot: 4, builder: 2, alibis: [(1, :not_passed_on(:spoon))] }
+  _ = tree.link(4, 2)
+  expect conclude(notebook, tree) is none
+}
+
+test "from any start, the hints lead to the whole tree and never ask for what's known" (
+  seed: Int,
+  start: List<(u8, Hatch)>,
+) {
+  family = generate(seed)
+  var notebook = Notebook(family)
+  for (number, hatch) in start { notebook.open(family, Spot { robot: number % 14, hatch }) }
+  while pick(notebook) is some(hint) {
+    known = deduce(notebook)
+    parts = Flaw.all.filter(flaw => flaw.hatch == hint.spot.hatch)
+    expect parts.any(
+      flaw => not known.has(hint.spot.robot, flaw) and not known.lacks(hint.spot.robot, flaw)
+    )
+    notebook.open(family, hint.spot)
+  }
+
+  var tree = Tree(family.generations())
+  while conclude(notebook, tree) is some(conclusion) {
+    elders = family.generations().count(it => it == family.generation(conclusion.builder))
+    expect conclusion.alibis.size == elders - 1
+    expect tree.link(conclusion.robot, conclusion.builder)
+  }
+
+  expect tree.builders == family.members.map(member => member.builder)
+}
