@@ -66,6 +66,14 @@ pub fn Tree.plain_objection(self, notebook: Notebook, robot: Robot) -> Objection
   Objection { robot, builder, flaw }
 }
 
+pub fn Tree.first_plain_objection(self, notebook: Notebook) -> Objection? {
+  for robot in 0..@size() {
+    if @plain_objection(notebook, robot) is some(objection) { return objection }
+  }
+
+  none
+}
+
 // Finds the earliest wrong link. The flaw that its builder added is the one to cite, since only
 // that builder's own copies have it.
 pub fn Tree.judge(self, family: Family) -> Objection? {

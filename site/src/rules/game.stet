@@ -1,0 +1,154 @@
+// One case, from the first inspection to the verdict. The family is private to this file, so the
+// page can't show what the player hasn't earned.
+import ./family { Family, Robot }
+import ./hint { Conclusion, Hint }
+import ./notebook { Notebook, Spot }
+import ./tree { Objection, Tree }
+
+pub const tries = 3
+const spare_inspections = 6
+
+// The hints are sometimes very lucky, and nobody should have to match that.
+const lowest_par = 18
+
+pub type Move =
+  | inspect(Spot)
+  | link(robot: Robot, builder: Robot)
+  | unlink(Robot)
+  | ask_for_hint
+  | present
+
+pub type Outcome = open | solved | lost
+
+// The game's answer to the latest move.
+pub type Remark =
+  | suggestion(Hint)
+  | conclusion(Conclusion)
+  | ready    // The evidence bears out the whole tree.
+  | stumped  // There are no inspections left, and nothing more can be worked out.
+  | rejection(objection: Objection, cost_a_try: Bool)
+
+pub type Game {
+  family: Family,
+  pub readonly notebook: Notebook,
+  pub readonly tree: Tree,
+  pub readonly par: Int,
+  pub readonly spent: Int = 0,
+  pub readonly tries_left: Int = tries,
+  pub readonly has_used_hint: Bool = false,
+  pub readonly outcome: Outcome = :open,
+  pub readonly remark: Remark? = none,
+}
+  // The evidence never lies.
+  claim @notebook.is_true_of(@family)
+  claim @tree.generations == @family.generations()
+  claim 0 <= @spent <= @par + spare_inspections
+  // Nobody wins with a wrong tree, or loses with the right one.
+  claim if @outcome == :solved { @tree.is_right(@family) }
+  claim if @outcome == :lost { not @tree.is_right(@family) }
+
+pub fn Game.new(family: Family) -> Game {
+  par = max(inspections_by_hints(family), lowest_par)
+  Game { family, notebook: Notebook(family), tree: Tree(family.generations()), par }
+}
+
+fn inspections_by_hints(family: Family) -> Int {
+  var notebook = Notebook(family), count = 0
+  while hint.pick(notebook) is some(next) {
+    notebook.open(family, next.spot)
+    count += 1
+  }
+
+  count
+}
+
+pub fn Game.allowance(self) -> Int { @par + spare_inspections }
+
+pub fn Game.inspections_left(self) -> Int { @allowance() - @spent }
+
+// What really happened, which is kept back until the case is closed.
+pub fn Game.history(self) -> Family? {
+  claim (result is none) == (@outcome == :open)
+
+  if @outcome == :open { none } else { @family }
+}
+
+// A move that isn't allowed does nothing.
+pub fn Game.play(edit self, move: Move) {
+  claim identical(@family, old @family)
+  claim if old @outcome != :open { identical(self, old self) }
+  claim move is :inspect(_) or @spent == old @spent
+  claim move is :inspect(_) | :present or identical(@notebook, old @notebook)
+
+  if @outcome != :open { return }
+  @remark = none
+  match move {
+    :inspect(spot) => @inspect(spot)
+    :link(robot, builder) => _ = @tree.link(robot, builder)
+    :unlink(robot) => @tree.unlink(robot)
+    :ask_for_hint => {
+      @remark = advice(@notebook, @tree, @inspections_left())
+      @has_used_hint = true
+    }
+    :present => @present()
+  }
+}
+
+pub fn Game.can_inspect(self, spot: Spot) -> Bool {
+  spot.robot < @notebook.size() and not @notebook.is_open(spot) and @inspections_left() > 0
+}
+
+fn Game.inspect(edit self, spot: Spot) {
+  // An inspection opens one hatch on one robot, and is only spent if that hatch was shut.
+  claim every other: Spot {
+    other == spot or @notebook.is_open(other) == old @notebook.is_open(other)
+  }
+
+  claim @spent - old @spent == Int(@notebook.is_open(spot)) - Int(old @notebook.is_open(spot))
+  claim if old @can_inspect(spot) { @notebook.is_open(spot) }
+
+  if not @can_inspect(spot) { return }
+  @notebook.open(@family, spot)
+  @spent += 1
+}
+
+// This isn't a method, so that it has no way to reach the family.
+fn advice(notebook: Notebook, tree: Tree, inspections_left: Int) -> Remark {
+  next = hint.pick(notebook)
+  if inspections_left > 0 and next is some(suggestion) { return :suggestion(suggestion) }
+  if hint.conclude(notebook, tree) is some(conclusion) { return :conclusion(conclusion) }
+  if next is none { :ready } else { :stumped }
+}
+
+fn Game.present(edit self) {
+  proved require @outcome == :open
+  spec is_whole = old @tree.loose_count() == 0
+  claim if is_whole { (@outcome == :solved) == @tree.is_right(@family) }
+
+  // A wrong tree is answered with a flaw that contradicts it, and the player is shown both hatches.
+  claim if is_whole and not @tree.is_right(@family) {
+    @remark is some(:rejection(objection, _))
+      and objection.refutes(@tree, @family)
+      and @notebook.saw_with(objection.builder, objection.flaw)
+      and @notebook.saw_without(objection.robot, objection.flaw)
+  }
+
+  if @tree.loose_count() > 0 { return }
+
+  // A slip that's in plain sight gives nothing away, so it's pointed out for free.
+  if @tree.first_plain_objection(@notebook) is some(slip) {
+    @remark = :rejection(slip, false)
+    return
+  }
+
+  objection = @tree.judge(@family) else {
+    @outcome = :solved
+    return
+  }
+
+  @notebook.open(@family, Spot { robot: objection.builder, hatch: objection.flaw.hatch })
+  @notebook.open(@family, Spot { robot: objection.robot, hatch: objection.flaw.hatch })
+  @remark = :rejection(objection, true)
+  @tries_left -= 1
+  if @tries_left == 0 { @outcome = :lost }
+}
