@@ -1,0 +1,14 @@
+// The case that's being played.
+import ./rules/family { Robot }
+import ./rules/game { Game }
+import ./rules/layout
+import ./story/cast
+
+pub var case_number = 1
+pub var game = Game(family.generate(1))
+pub live characters = cast.deal(@case_number)
+pub live places = layout.places(@game.tree)
+
+pub fn name(robot: Robot) -> Text { @characters[robot].title }
+
+pub fn generation(robot: Robot) -> Size { @game.tree.generations[robot] }

@@ -1,0 +1,58 @@
+/* Each row has a robot, the plank under it, and then a gap for the cables. */
+.wall {
+  --pitch: clamp(124px, min((100dvh - 70px) / 5, 12.2vw), 200px);
+  --figure: calc(var(--pitch) * 0.66);
+  --figure-width: calc(var(--figure) * 0.72);
+  --plank: 16px;
+  --margin: 14px;
+  position: relative;
+  height: calc(var(--pitch) * 4 + var(--figure) + var(--plank) + var(--margin) * 2);
+  border-radius: 14px;
+  background:
+    radial-gradient(ellipse 55% 45% at 50% 0, #ffe9a838, transparent),
+    radial-gradient(circle, #0000002e 1.5px, transparent 2px) 0 0 / 22px 22px,
+    linear-gradient(#3f7077, #2c4f58);
+  box-shadow: inset 0 0 50px #0005;
+  user-select: none;
+}
+
+.shelf {
+  position: absolute;
+  inset: calc(var(--margin) + var(--row) * var(--pitch) + var(--figure)) 0 auto;
+  height: var(--plank);
+  background: linear-gradient(#d9a566 0 3px, #a9713c 3px);
+  box-shadow: 0 5px 7px #0004;
+}
+
+.shelf p { margin: 0 0 0 10px; font-size: 11px; line-height: var(--plank); }
+.shelf b { display: inline-block; padding: 0 7px; background: var(--ink); color: var(--paper); }
+.shelf span {
+  position: absolute;
+  bottom: calc(100% + 3px);
+  left: 10px;
+  width: 56px;
+  color: #dcecea;
+  font: italic 12px/1.15 var(--font-heading);
+}
+
+.family { position: absolute; inset: var(--margin) 48px var(--margin) 10px; }
+
+.robot {
+  position: absolute;
+  top: calc(var(--row) * var(--pitch));
+  width: var(--figure-width);
+  translate: -50% 0;
+}
+
+.robot :global(.portrait) { width: var(--figure-width); height: var(--figure); margin: auto; }
+
+.name {
+  display: block;
+  width: 54px;
+  margin: auto;
+  border-radius: 3px;
+  background: var(--paper);
+  color: var(--ink);
+  font: 700 12px/var(--plank) var(--font-sans);
+  text-align: center;
+}
