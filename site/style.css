@@ -14,4 +14,5 @@
   color-scheme: light;
 }
 
-body { background: var(--night); color: var(--ink); }
+html, body { background: var(--night); }
+h1, h2, h3 { font-family: var(--font-heading); }

@@ -1,8 +1,15 @@
+import widgets/tooltips
+import ./session
+import ./views/bench { Bench }
+import ./views/meter { Meter }
 import ./views/shelves { Shelves }
 
 view Page() {
   <main>
     <header><h1>"Copies of " <span>"Copies"</span></h1></header>
-    <div class="workshop"><Shelves/></div>
+    <Meter/>
+    <Shelves/>
+    <aside><Bench robot={session.chosen} key={session.chosen}/></aside>
+    <tooltips.Tooltips/>
   </main>
 }

@@ -2,12 +2,22 @@
 import ./rules/family { Robot }
 import ./rules/game { Game }
 import ./rules/layout
+import ./rules/notebook { Spot }
 import ./story/cast
 
 pub var case_number = 1
 pub var game = Game(family.generate(1))
 pub live characters = cast.deal(@case_number)
 pub live places = layout.places(@game.tree)
+
+// The robot that's on the workbench.
+pub var chosen: Robot = 1
+
+pub fn choose(robot: Robot) { @chosen = robot }
+
+pub fn inspect(spot: Spot) {
+  if @game.can_inspect(spot) { @game.play(:inspect(spot)) }
+}
 
 pub fn name(robot: Robot) -> Text { @characters[robot].title }
 

@@ -5,7 +5,9 @@
   --figure-width: calc(var(--figure) * 0.72);
   --plank: 16px;
   --margin: 14px;
+  container-type: inline-size;
   position: relative;
+  align-self: start;
   height: calc(var(--pitch) * 4 + var(--figure) + var(--plank) + var(--margin) * 2);
   border-radius: 14px;
   background:
@@ -42,7 +44,27 @@
   top: calc(var(--row) * var(--pitch));
   width: var(--figure-width);
   translate: -50% 0;
+  display: block;
+  padding: 0;
+  background: none;
 }
+
+/* A pool of light, behind the robot that's on the workbench. */
+.robot::before {
+  content: "";
+  position: absolute;
+  inset: -14% -38% 6%;
+  z-index: -1;
+  background: radial-gradient(closest-side, #ffe9a8d0 30%, transparent);
+  opacity: 0;
+  pointer-events: none;
+  transition: opacity 0.2s;
+}
+
+.robot:hover::before { opacity: 0.35; }
+.robot[aria-pressed="true"]::before { opacity: 1; }
+.robot[aria-pressed="true"] .name { background: var(--brass); }
+.robot:focus-visible { outline: 2px solid var(--brass); }
 
 .robot :global(.portrait) { width: var(--figure-width); height: var(--figure); margin: auto; }
 

@@ -2,6 +2,7 @@
 import ../art/robot { Portrait }
 import ../rules/family { Robot, robot_count }
 import ../session
+import ./tag { Tag }
 
 const shelf_names = ["The original", "Copies", "Copies of copies", "And so on", "Oh dear"]
 
@@ -19,12 +20,18 @@ pub view Shelves() {
 }
 
 view Standing(robot: Robot) {
-  <div
-    class="robot"
+  <button
+    class="plain robot"
+    id="robot-{robot}"
+    aria-label={session.name(robot)}
+    aria-describedby="tag-{robot}"
+    aria-pressed={session.chosen == robot}
     style.left="{session.places[robot]}%"
     style.--row={session.generation(robot) - 1}
+    on.click={session.choose(robot)}
   >
     <Portrait who={session.characters[robot]} generation={session.generation(robot)}/>
     <span class="name">{session.name(robot)}</span>
-  </div>
+    <Tag robot={robot}/>
+  </button>
 }

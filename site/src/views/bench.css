@@ -1,0 +1,75 @@
+.bench { display: grid; gap: 10px; }
+
+.patient { display: grid; grid-template-columns: 66px auto 1fr; gap: 4px 12px; align-items: baseline; }
+.patient :global(.portrait) { grid-row: span 2; align-self: end; height: 88px; }
+h2 { margin: 6px 0 0; font-size: 26px; line-height: 1.1; }
+p { margin: 0; }
+.found { font-size: 14px; }
+
+.greeting {
+  grid-column: span 2;
+  place-self: start;
+  padding: 6px 12px;
+  border: 2px solid var(--ink);
+  border-radius: 2px 14px 14px;
+  background: white;
+  font: italic 15px/1.25 var(--font-heading);
+}
+
+.casing {
+  display: grid;
+  gap: 7px;
+  padding: 9px;
+  border: 2px solid var(--ink);
+  border-radius: 16px;
+  background: var(--paint);
+  box-shadow: inset 0 -4px #0002, inset 0 3px #fff5;
+}
+
+.compartment {
+  position: relative;
+  height: clamp(56px, 8.4dvh, 88px);
+  border-radius: 9px;
+  background: #38343f;
+  box-shadow: inset 0 3px 9px #000a;
+  perspective: 2400px;
+}
+
+.door {
+  position: absolute;
+  inset: 0;
+  z-index: 1;
+  display: flex;
+  justify-content: space-between;
+  align-items: center;
+  padding: 0 24px;
+  border: 2px solid var(--ink);
+  border-radius: 9px;
+  --rivets: radial-gradient(circle, #2a243070 2px, transparent 3px);
+  background:
+    var(--rivets) left top / 20px 50% repeat-y,
+    var(--rivets) right top / 20px 50% repeat-y,
+    color-mix(in srgb, var(--paint) 50%, white);
+  color: var(--ink);
+  opacity: 1;
+  transform-origin: left;
+  transition: transform 0.5s, opacity 0.25s 0.3s;
+}
+
+.door:hover:not([aria-disabled="true"]) { filter: brightness(1.06); }
+.door b { font: 700 19px var(--font-heading); text-transform: capitalize; }
+.door span { display: flex; align-items: center; gap: 6px; font-size: 13px; }
+.is-open .door { transform: rotateY(-92deg); opacity: 0; pointer-events: none; }
+.is-open:has(.door:focus-visible) { outline: 2px solid var(--ink); outline-offset: 2px; }
+
+ul { display: grid; grid-template: 100% / repeat(5, 1fr); height: 100%; margin: 0; padding: 5px; list-style: none; }
+li { display: grid; grid-template-rows: minmax(0, 1fr) auto; justify-items: center; color: #b4bdc2; font-size: 11px; }
+li :global(.part-icon) { height: 100%; opacity: 0.55; scale: 0.85; }
+
+li.is-flawed { margin: 0 2px; padding-top: 2px; border-radius: 7px; background: var(--manila); color: var(--ink); font-weight: 700; }
+li.is-flawed :global(.part-icon) { opacity: 1; scale: 1; animation: boing 0.6s 0.25s; }
+
+@keyframes boing {
+  30% { scale: 1.3; rotate: -12deg; }
+  65% { rotate: 9deg; }
+}

@@ -1,0 +1,63 @@
+// The workbench, where the chosen robot's hatches are opened.
+import icons { Icon }
+import ../art/parts { PartIcon }
+import ../art/robot { Portrait }
+import ../rules/family { Robot }
+import ../rules/flaws { Flaw, Hatch }
+import ../rules/notebook { Spot }
+import ../session
+import ../story/script
+
+pub view Bench(robot: Robot) {
+  live who = session.characters[robot]
+  live generation = session.generation(robot)
+  live found = Flaw.all.count(flaw => session.game.notebook.saw_with(robot, flaw))
+
+  <section class="bench" aria-label="The workbench" style.--paint={@who.paint}>
+    <div class="patient">
+      <Portrait who={@who} generation={@generation}/>
+      <h2>{@who.title}</h2>
+      <p class="found">"{@found} of {@generation.with_noun("flaw", "flaws")} found"</p>
+      <p class="greeting">{script.greetings[robot]}</p>
+    </div>
+    <div class="casing">
+      for hatch in Hatch.all { <Compartment spot={Spot { robot, hatch }}/> }
+    </div>
+  </section>
+}
+
+// The door stays in the page once it's open, so that it can swing aside and keep the focus.
+view Compartment(spot: Spot) {
+  live is_open = session.game.notebook.is_open(spot)
+  live title = "{session.name(spot.robot)}’s {spot.hatch.name}"
+
+  <div class="compartment" class.is-open={@is_open}>
+    <button
+      class="plain door"
+      aria-label={if @is_open { "{@title} is open" } else { "Open {@title}" }}
+      aria-disabled={not session.game.can_inspect(spot)}
+      on.click={session.inspect(spot)}
+    >
+      <b>{spot.hatch.name}</b>
+      if session.game.inspections_left() > 0 {
+        <span><Icon name={icons.search}/>"Open for 1 inspection"</span>
+      } else {
+        <span><Icon name={icons.lock}/>"No inspections left"</span>
+      }
+    </button>
+    <ul aria-label="Inside {@title}" aria-live="polite">
+      if session.game.notebook.findings(spot) is some(found) {
+        for flaw in Flaw.all if flaw.hatch == spot.hatch {
+          <Socket flaw={flaw} is_flawed={found.has(flaw)}/>
+        }
+      }
+    </ul>
+  </div>
+}
+
+view Socket(flaw: Flaw, is_flawed: Bool) {
+  <li class.is-flawed={is_flawed} data-tip={if is_flawed { "It has {flaw.phrase}." } else { none }}>
+    <PartIcon flaw={flaw} is_flawed={is_flawed}/>
+    if is_flawed { "{flaw.label}!" } else { {flaw.part} }
+  </li>
+}

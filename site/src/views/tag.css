@@ -1,0 +1,19 @@
+.tag {
+  position: absolute;
+  bottom: calc(var(--plank) + 2px);
+  left: calc(100% + 2px);
+  display: grid;
+  grid-template: repeat(3, minmax(0, 1fr)) / 100%;
+  gap: 1px;
+  width: min(var(--figure), 11cqw);
+  height: calc(var(--figure) * 0.88);
+  overflow: hidden;
+  border-radius: 6px;
+  font-size: 11px;
+}
+
+.entry { display: flex; align-items: center; justify-content: center; gap: 2px; padding: 1px 2px; white-space: nowrap; }
+.shut { background: #10242a55; color: #b9d0d0; }
+.sound { background: var(--manila); color: #27603d; }
+.flawed { background: var(--paper); }
+.flawed :global(.part-icon) { flex: 0 1 auto; min-width: 0; height: 100%; }
