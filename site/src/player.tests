@@ -14,7 +14,7 @@
 //             Boris: button (head)
 //         Fizz: wires (head)
 //       Ada: duck (chest)
-import test_tabs { BrowserTab }
+import test_tabs { BrowserTab, role }
 
 pub fn inspect(tab: BrowserTab, name: Str, hatch: Str) {
   tab.click(name)
@@ -28,4 +28,13 @@ pub fn squander_inspections(tab: BrowserTab) {
   }
 
   inspect(tab, "Fizz", "head")
+}
+
+pub fn link(tab: BrowserTab, name: Str, builder: Str) {
+  tab.click(name)
+  tab.click("Built by {builder}")
+}
+
+pub fn has_cable(tab: BrowserTab, builder: Str, name: Str) -> Bool {
+  tab.count(role(:img, "{builder} built {name}")) == 1
 }

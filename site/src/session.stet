@@ -1,6 +1,6 @@
 // The case that's being played.
 import ./rules/family { Robot }
-import ./rules/game { Game }
+import ./rules/game { Game, Move }
 import ./rules/layout
 import ./rules/notebook { Spot }
 import ./story/cast
@@ -15,8 +15,10 @@ pub var chosen: Robot = 1
 
 pub fn choose(robot: Robot) { @chosen = robot }
 
+pub fn play(move: Move) { @game.play(move) }
+
 pub fn inspect(spot: Spot) {
-  if @game.can_inspect(spot) { @game.play(:inspect(spot)) }
+  if @game.can_inspect(spot) { play(:inspect(spot)) }
 }
 
 pub fn name(robot: Robot) -> Text { @characters[robot].title }

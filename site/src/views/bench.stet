@@ -7,6 +7,7 @@ import ../rules/flaws { Flaw, Hatch }
 import ../rules/notebook { Spot }
 import ../session
 import ../story/script
+import ./builders { Builders }
 
 pub view Bench(robot: Robot) {
   live who = session.characters[robot]
@@ -23,6 +24,7 @@ pub view Bench(robot: Robot) {
     <div class="casing">
       for hatch in Hatch.all { <Compartment spot={Spot { robot, hatch }}/> }
     </div>
+    <Builders robot={robot}/>
   </section>
 }
 

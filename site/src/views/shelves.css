@@ -4,6 +4,7 @@
   --figure: calc(var(--pitch) * 0.66);
   --figure-width: calc(var(--figure) * 0.72);
   --plank: 16px;
+  --cable-top: calc(var(--figure) + var(--plank));
   --margin: 14px;
   container-type: inline-size;
   position: relative;
@@ -47,6 +48,7 @@
   display: block;
   padding: 0;
   background: none;
+  transition: left 0.45s;
 }
 
 /* A pool of light, behind the robot that's on the workbench. */
@@ -76,5 +78,17 @@
   background: var(--paper);
   color: var(--ink);
   font: 700 12px/var(--plank) var(--font-sans);
+  text-align: center;
+}
+
+.loose {
+  position: absolute;
+  top: -20px;
+  left: calc(50% - 10px);
+  width: 20px;
+  border: 1.5px dashed #b9d0d0;
+  border-radius: 50%;
+  color: var(--paper);
+  font: 700 12px/17px var(--font-sans);
   text-align: center;
 }

@@ -2,6 +2,7 @@
 import ../art/robot { Portrait }
 import ../rules/family { Robot, robot_count }
 import ../session
+import ./cable { Cable }
 import ./tag { Tag }
 
 const shelf_names = ["The original", "Copies", "Copies of copies", "And so on", "Oh dear"]
@@ -14,9 +15,18 @@ pub view Shelves() {
       </div>
     }
     <div class="family">
+      <Cables/>
       for robot in 0..robot_count { <Standing robot={robot}/> }
     </div>
   </section>
+}
+
+view Cables() {
+  for robot, link in session.game.tree.builders key robot {
+    builder = link else continue
+    slip = session.game.tree.plain_objection(session.game.notebook, robot)
+    <Cable robot={robot} builder={builder} places={session.places} is_refuted={slip is not none}/>
+  }
 }
 
 view Standing(robot: Robot) {
@@ -30,6 +40,7 @@ view Standing(robot: Robot) {
     style.--row={session.generation(robot) - 1}
     on.click={session.choose(robot)}
   >
+    if session.game.tree.is_loose(robot) { <span class="loose">"?"</span> }
     <Portrait who={session.characters[robot]} generation={session.generation(robot)}/>
     <span class="name">{session.name(robot)}</span>
     <Tag robot={robot}/>

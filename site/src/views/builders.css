@@ -1,0 +1,21 @@
+p { margin: 0; font-size: 14px; line-height: 1.35; }
+.slip { margin-top: 6px; color: var(--wrong); font-weight: 600; }
+
+.choices { display: flex; align-items: center; gap: 6px; }
+h3 { width: 44px; margin: 0; font-size: 16px; line-height: 1.1; }
+
+button {
+  flex: 1;
+  display: grid;
+  justify-items: center;
+  padding: 3px 0 1px;
+  border: 2px solid #d9c9a0;
+  border-radius: 10px;
+  background: #fffdf6;
+  font-size: 12px;
+  font-weight: 700;
+}
+
+button:hover { border-color: var(--ink); }
+button[aria-pressed="true"] { border-color: var(--ink); background: var(--brass); }
+button :global(.portrait) { height: 46px; }

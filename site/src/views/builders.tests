@@ -1,0 +1,37 @@
+import test_tabs { css, open_tab, role }
+import ../player { has_cable, inspect, link }
+
+with test_tabs
+
+test "a builder can be chosen, changed and taken away again" {
+  tab = open_tab("/")
+  expect tab.count(css(".cable")) == 3 and has_cable(tab, "Dot", "Ada")
+  link(tab, "Ivy", "Gus")
+  expect tab.texts(css(".choices button")) == ["Jinx", "Clank", "Gus", "Fizz"]
+  expect has_cable(tab, "Gus", "Ivy") and tab.count(css(".loose")) == 9
+  tab.click("Built by Fizz")
+  expect has_cable(tab, "Fizz", "Ivy") and not has_cable(tab, "Gus", "Ivy")
+  tab.click("Built by Fizz")
+  expect tab.count(css(".cable")) == 3 and tab.count(css(".loose")) == 10
+}
+
+test "robots change places to untangle their cables, which follow them" {
+  tab = open_tab("/")
+  link(tab, "Jinx", "Mabel")
+  cable = css("[aria-label='Mabel built Jinx'] .core")
+  expect tab.attribute(cable, "d") == "M50 0 C50 85 12.5 15 12.5 100"
+  link(tab, "Fizz", "Lug")
+  expect tab.attribute(cable, "d") == "M50 0 C50 85 87.5 15 87.5 100"
+  expect (tab.attribute("Jinx", "style") else "").contains("87.5%")
+}
+
+test "a wrong cable is only marked once the player has seen why it's wrong" {
+  tab = open_tab("/")
+  link(tab, "Jinx", "Mabel")
+  inspect(tab, "Mabel", "chest")
+  expect tab.count(css(".is-refuted")) == 0
+  inspect(tab, "Jinx", "chest")
+  expect tab.name_of(css(".is-refuted")) == "Mabel built Jinx"
+  expect tab.texts(css(".slip"))
+    == ["Mabel can’t have built Jinx: Mabel has an egg for a gauge, and Jinx doesn’t."]
+}
