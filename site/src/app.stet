@@ -1,6 +1,8 @@
+import widgets/toasts
 import widgets/tooltips
 import ./session
 import ./views/bench { Bench }
+import ./views/carrying { Carried }
 import ./views/meter { Meter }
 import ./views/shelves { Shelves }
 
@@ -10,6 +12,8 @@ view Page() {
     <Meter/>
     <Shelves/>
     <aside><Bench robot={session.chosen} key={session.chosen}/></aside>
+    <Carried/>
+    <toasts.ToastList/>
     <tooltips.Tooltips/>
   </main>
 }

@@ -14,11 +14,17 @@
 //             Boris: button (head)
 //         Fizz: wires (head)
 //       Ada: duck (chest)
-import test_tabs { BrowserTab, role }
+import test_tabs { BrowserTab, css, role }
+
+// On a page with this many shapes, a selector is found much sooner than a name.
+fn labeled(label: Str) -> Text { css("[aria-label='{label}']") }
+
+// This uses the keyboard, since a press on a robot may begin a drag, which needs a real browser.
+pub fn choose(tab: BrowserTab, name: Str) { tab.press_in(labeled(name), "enter") }
 
 pub fn inspect(tab: BrowserTab, name: Str, hatch: Str) {
-  tab.click(name)
-  tab.click("Open {name}’s {hatch}")
+  choose(tab, name)
+  tab.click(labeled("Open {name}’s {hatch}"))
 }
 
 // Spends all 25 inspections, on hatches that leave most of the tree in doubt.
@@ -31,8 +37,8 @@ pub fn squander_inspections(tab: BrowserTab) {
 }
 
 pub fn link(tab: BrowserTab, name: Str, builder: Str) {
-  tab.click(name)
-  tab.click("Built by {builder}")
+  choose(tab, name)
+  tab.click(labeled("Built by {builder}"))
 }
 
 pub fn has_cable(tab: BrowserTab, builder: Str, name: Str) -> Bool {

@@ -1,5 +1,5 @@
 import test_tabs { BrowserTab, css, open_tab }
-import ../player { inspect, squander_inspections }
+import ../player { choose, inspect, squander_inspections }
 
 with test_tabs
 
@@ -16,7 +16,7 @@ test "an inspection opens one hatch on one robot, and its tag remembers what was
   expect tab.texts(css(".meter p")) == ["23 inspections left", "2 spent, par 19"]
   expect tab.count(css(".tokens i:not(.is-spent)")) == 23
 
-  tab.click("Gus")
+  choose(tab, "Gus")
   expect tab.count(css(".compartment li")) == 0
   expect tag(tab, "Gus") == ["head?", "chest?", "belly?"]
   expect tag(tab, "Ivy") == ["head ok", "chest: a spoon for a gear, an egg for a gauge", "belly?"]

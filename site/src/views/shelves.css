@@ -48,6 +48,7 @@
   display: block;
   padding: 0;
   background: none;
+  cursor: grab;
   transition: left 0.45s;
 }
 
@@ -83,12 +84,18 @@
 
 .loose {
   position: absolute;
-  top: -20px;
-  left: calc(50% - 10px);
-  width: 20px;
-  border: 1.5px dashed #b9d0d0;
-  border-radius: 50%;
-  color: var(--paper);
-  font: 700 12px/17px var(--font-sans);
+  top: -6px;
+  left: calc(20% - 16px);
+  width: 18px;
+  border-radius: 50% 50% 2px;
+  background: var(--paper);
+  color: var(--ink);
+  font: 700 12px/18px var(--font-sans);
   text-align: center;
 }
+
+.robot.is-held :global(.portrait) { opacity: 0.3; }
+.robot.is-held::before { opacity: 0; }
+.robot.is-offered::before { opacity: 0.5; }
+.robot.is-target::before { opacity: 1; }
+.robot.is-target :global(.portrait) { scale: 1.12; transform-origin: bottom; }

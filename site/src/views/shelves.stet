@@ -3,6 +3,7 @@ import ../art/robot { Portrait }
 import ../rules/family { Robot, robot_count }
 import ../session
 import ./cable { Cable }
+import ./carrying
 import ./tag { Tag }
 
 const shelf_names = ["The original", "Copies", "Copies of copies", "And so on", "Oh dear"]
@@ -14,7 +15,7 @@ pub view Shelves() {
         <p><b>{(row + 1).with_noun("flaw", "flaws")}</b>" "<span>{title}</span></p>
       </div>
     }
-    <div class="family">
+    <div class="family" on.touchmove={if carrying.held is not none { event.prevent_default() }}>
       <Cables/>
       for robot in 0..robot_count { <Standing robot={robot}/> }
     </div>
@@ -32,6 +33,9 @@ view Cables() {
 view Standing(robot: Robot) {
   <button
     class="plain robot"
+    class.is-held={carrying.held == robot}
+    class.is-offered={carrying.could_take_held(robot)}
+    class.is-target={carrying.could_take_held(robot) and carrying.target == robot}
     id="robot-{robot}"
     aria-label={session.name(robot)}
     aria-describedby="tag-{robot}"
@@ -39,6 +43,7 @@ view Standing(robot: Robot) {
     style.left="{session.places[robot]}%"
     style.--row={session.generation(robot) - 1}
     on.click={session.choose(robot)}
+    on.pointerdown={carrying.press(robot, event)}
   >
     if session.game.tree.is_loose(robot) { <span class="loose">"?"</span> }
     <Portrait who={session.characters[robot]} generation={session.generation(robot)}/>

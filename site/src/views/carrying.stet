@@ -1,0 +1,82 @@
+// Dragging a robot onto its builder.
+import page
+import extra/sortable/dragging
+import widgets/toasts
+import ../art/robot { Portrait }
+import ../rules/family { Robot, robot_count, robots }
+import ../session
+
+// A drop this many pixels outside a robot still counts.
+const reach = 12.0
+
+pub var held: Robot? = none
+pub var target: Robot? = none
+
+live drag =
+  dragging.drag<Robot>(on.lift: lift(value), on.follow: aim(), on.drop: drop(), on.cancel: let_go())
+
+pub fn press(robot: Robot, event: PointerEvent) { @drag.begin(robot, event.handle) }
+
+pub fn could_take_held(robot: Robot) -> Bool {
+  @held is some(held) and session.game.tree.can_link(held, robot)
+}
+
+fn lift(robot: Robot) {
+  @held = robot
+  session.choose(robot)
+}
+
+fn aim() {
+  @target =
+    robots(robot_count).first_where(robot => is_over("#robot-{robot}") or is_over("#tag-{robot}"))
+}
+
+fn is_over(selector: Str) -> Bool {
+  box = page.rect(selector) else return false
+  -reach <= @drag.pointer.x - box.x <= box.width + reach
+    and -reach <= @drag.pointer.y - box.y <= box.height + reach
+}
+
+fn drop() {
+  aim()
+  if (@held, @target) is (some(robot), some(builder)) and robot != builder {
+    attach(robot, builder)
+  }
+
+  let_go()
+}
+
+fn attach(robot: Robot, builder: Robot) {
+  generation = session.generation(robot)
+  if session.game.tree.can_link(robot, builder) {
+    session.play(:link(robot, builder))
+  } else if generation == 1 {
+    toasts.show("No robot built {session.name(robot)}. That was the inventor.")
+  } else {
+    toasts.show(
+      "{session.name(robot)} has {generation} flaws, so its builder has {generation - 1}. Try the shelf just above it."
+    )
+  }
+}
+
+fn let_go() {
+  @held = none
+  @target = none
+}
+
+task cancel_on_escape {
+  run while @held is not none
+
+  await Window.wait_for_key("Escape")
+  @drag.stop()
+  let_go()
+}
+
+// The robot that dangles from the pointer.
+pub view Carried() {
+  robot = @held else return
+
+  <div class="carried" style.left="{@drag.pointer.x}px" style.top="{@drag.pointer.y}px">
+    <Portrait who={session.characters[robot]} generation={session.generation(robot)}/>
+  </div>
+}

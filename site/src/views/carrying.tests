@@ -1,0 +1,55 @@
+import test_tabs { BrowserTab, css, open_tab, wait }
+import ../player { has_cable, link }
+
+with test_tabs
+
+fn hold_over(tab: BrowserTab, name: Str, other: Str) {
+  tab.point_at(name, 30.0, 50.0)
+  tab.pointer_down()
+  tab.point_at(name, 30.0, 30.0)
+  tab.point_at(other, 30.0, 50.0)
+}
+
+test "a click only puts a robot on the workbench" {
+  tab = open_tab("/")
+  tab.click("Gus")
+  expect tab.texts(css(".bench h2")) == ["Gus"] and tab.count(css(".carried")) == 0
+}
+
+test "a robot is linked to the builder that it's dropped on" {
+  tab = open_tab("/")
+  hold_over(tab, "Gus", "Mabel")
+  expect tab.texts(css(".is-offered .name")) == ["Lug", "Mabel", "Ada"]
+  expect tab.texts(css(".is-target .name")) == ["Mabel"] and tab.count(css(".carried")) == 1
+  tab.pointer_up()
+  expect has_cable(tab, "Mabel", "Gus") and tab.count(css(".carried, .is-offered")) == 0
+  expect tab.texts(css(".bench h2")) == ["Gus"]
+}
+
+test "a drop on the wrong shelf is explained, and a drop on nothing changes nothing" {
+  tab = open_tab("/")
+  link(tab, "Ivy", "Gus")
+  tab.drag("Ivy", "Mabel")
+  expect tab.is_visible("Ivy has 4 flaws, so its builder has 3. Try the shelf just above it.")
+  tab.drag("Ivy", css("h1"))
+  expect has_cable(tab, "Gus", "Ivy") and tab.count(css(".cable")) == 4
+}
+
+test "Escape puts the robot back" {
+  tab = open_tab("/")
+  hold_over(tab, "Gus", "Mabel")
+  tab.press("escape")
+  tab.pointer_up()
+  expect not has_cable(tab, "Mabel", "Gus") and tab.count(css(".carried")) == 0
+}
+
+test "a finger can carry a robot, unless it's interrupted" {
+  is_interrupted = each(false, true)
+  tab = open_tab("/")
+  tab.finger_down("Gus", 30.0, 50.0)
+  wait(1s)
+  tab.finger_move("Mabel", 30.0, 50.0)
+  if is_interrupted { tab.cancel_touch() } else { tab.finger_up() }
+  expect has_cable(tab, "Mabel", "Gus") == not is_interrupted
+  expect tab.count(css(".carried")) == 0
+}
