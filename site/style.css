@@ -16,3 +16,12 @@
 
 html, body { background: var(--night); }
 h1, h2, h3 { font-family: var(--font-heading); }
+
+/* The big buttons are outlined in ink, like the robots. */
+.actions > :is(button, .button) {
+  min-height: 42px;
+  border: 2px solid var(--ink);
+  border-radius: 10px;
+  box-shadow: 0 2px var(--ink);
+  font-weight: 700;
+}

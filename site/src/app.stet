@@ -3,6 +3,7 @@ import widgets/tooltips
 import ./session
 import ./views/bench { Bench }
 import ./views/carrying { Carried }
+import ./views/desk { Desk }
 import ./views/meter { Meter }
 import ./views/shelves { Shelves }
 
@@ -11,7 +12,10 @@ view Page() {
     <header><h1>"Copies of " <span>"Copies"</span></h1></header>
     <Meter/>
     <Shelves/>
-    <aside><Bench robot={session.chosen} key={session.chosen}/></aside>
+    <aside>
+      <Bench robot={session.chosen} key={session.chosen}/>
+      <Desk/>
+    </aside>
     <Carried/>
     <toasts.ToastList/>
     <tooltips.Tooltips/>

@@ -57,6 +57,7 @@ p { margin: 0; }
 }
 
 .door:hover:not([aria-disabled="true"]) { filter: brightness(1.06); }
+.door.is-hinted { box-shadow: 0 0 0 3px white, 0 0 0 5px var(--ink); animation: knock 1.6s 3; }
 .door b { font: 700 19px var(--font-heading); text-transform: capitalize; }
 .door span { display: flex; align-items: center; gap: 6px; font-size: 13px; }
 .is-open .door { transform: rotateY(-92deg); opacity: 0; pointer-events: none; }
@@ -68,6 +69,12 @@ li :global(.part-icon) { height: 100%; opacity: 0.55; scale: 0.85; }
 
 li.is-flawed { margin: 0 2px; padding-top: 2px; border-radius: 7px; background: var(--manila); color: var(--ink); font-weight: 700; }
 li.is-flawed :global(.part-icon) { opacity: 1; scale: 1; animation: boing 0.6s 0.25s; }
+
+@keyframes knock {
+  6%, 18% { rotate: 1.2deg; }
+  12%, 24% { rotate: -1.2deg; }
+  30% { rotate: 0deg; }
+}
 
 @keyframes boing {
   30% { scale: 1.3; rotate: -12deg; }

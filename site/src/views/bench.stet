@@ -31,11 +31,13 @@ pub view Bench(robot: Robot) {
 // The door stays in the page once it's open, so that it can swing aside and keep the focus.
 view Compartment(spot: Spot) {
   live is_open = session.game.notebook.is_open(spot)
+  live is_hinted = session.game.remark is some(:suggestion(hint)) and hint.spot == spot
   live title = "{session.name(spot.robot)}’s {spot.hatch.name}"
 
   <div class="compartment" class.is-open={@is_open}>
     <button
       class="plain door"
+      class.is-hinted={@is_hinted}
       aria-label={if @is_open { "{@title} is open" } else { "Open {@title}" }}
       aria-disabled={not session.game.can_inspect(spot)}
       on.click={session.inspect(spot)}

@@ -2,7 +2,6 @@
 import ../art/robot { Portrait }
 import ../rules/family { Robot, robot_count, robots }
 import ../session
-import ../story/wording
 
 pub view Builders(robot: Robot) {
   live tree = session.game.tree
@@ -20,7 +19,7 @@ pub view Builders(robot: Robot) {
       }
     }
     if @tree.plain_objection(session.game.notebook, robot) is some(slip) {
-      <p class="slip">{wording.objection(slip, session.characters)}</p>
+      <p class="slip">{session.narrator.objection(slip)}</p>
     }
   </section>
 }

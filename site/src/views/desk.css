@@ -1,0 +1,8 @@
+.desk { display: grid; gap: 8px; margin-top: auto; }
+
+.advice { padding: 9px 12px; border-radius: 10px; background: #f1e5c6; font-size: 14px; line-height: 1.35; }
+.advice.is-answer { background: #ffe9a8; box-shadow: inset 0 0 0 2px var(--ink); }
+b { font: 700 17px/1.3 var(--font-heading); }
+p { margin: 0; }
+
+.actions { display: flex; gap: 8px; }

@@ -1,0 +1,54 @@
+// Under the workbench: advice on what to do next, and the buttons that act on the whole case.
+import icons { Icon }
+import ../rules/hint { Conclusion }
+import ../session
+
+pub view Desk() {
+  <section class="desk" aria-label="Advice">
+    <div class="advice" class.is-answer={session.game.remark is not none} role="status">
+      <Advice/>
+    </div>
+    <div class="actions">
+      <button on.click={session.ask_for_hint()}><Icon name={icons.lightbulb}/>"Hint"</button>
+    </div>
+  </section>
+}
+
+view Advice() {
+  match session.game.remark {
+    some(:suggestion(hint)) => {
+      <b>"Try {session.name(hint.spot.robot)}’s {hint.spot.hatch.name}."</b>
+      <p>{session.narrator.reason(hint)}</p>
+    }
+    some(:conclusion(conclusion)) => <Reasoning conclusion={conclusion}/>
+    some(:ready) => {
+      <b>"Present your tree."</b>
+      <p>"What you’ve seen bears out every cable."</p>
+    }
+    some(:stumped) => {
+      <b>"Time for your best guess."</b>
+      <p>"There are no inspections left, but a wrong tree is answered with a fresh clue."</p>
+    }
+    else => <p>{next_step()}</p>
+  }
+}
+
+fn next_step() -> Text {
+  loose = session.game.tree.loose_count()
+  if loose == 0 {
+    return "Every robot has a builder. Present the tree when you’re sure of it."
+  }
+
+  if session.game.spent == 0 {
+    return "Start by opening a hatch. Once you’ve found a flaw, look for it behind the same hatch on the shelf below."
+  }
+
+  "{loose.with_noun("robot needs", "robots need")} a builder. Drag each one onto the robot that you think built it."
+}
+
+view Reasoning(conclusion: Conclusion) {
+  <b>"Only {session.name(conclusion.builder)} can have built {session.name(conclusion.robot)}."</b>
+  for (suspect, alibi) in conclusion.alibis key suspect {
+    <p>{session.narrator.alibi(suspect, conclusion.robot, alibi)}</p>
+  }
+}
