@@ -25,3 +25,5 @@ h1, h2, h3 { font-family: var(--font-heading); }
   box-shadow: 0 2px var(--ink);
   font-weight: 700;
 }
+
+dialog { border: 3px solid var(--ink); border-radius: 18px; background: var(--paper); color: var(--ink); }

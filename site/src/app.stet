@@ -6,6 +6,7 @@ import ./views/carrying { Carried }
 import ./views/desk { Desk }
 import ./views/meter { Meter }
 import ./views/shelves { Shelves }
+import ./views/verdict { Verdict }
 
 view Page() {
   <main>
@@ -16,6 +17,7 @@ view Page() {
       <Bench robot={session.chosen} key={session.chosen}/>
       <Desk/>
     </aside>
+    if session.is_verdict_shown { <Verdict/> }
     <Carried/>
     <toasts.ToastList/>
     <tooltips.Tooltips/>

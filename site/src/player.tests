@@ -44,3 +44,15 @@ pub fn link(tab: BrowserTab, name: Str, builder: Str) {
 pub fn has_cable(tab: BrowserTab, builder: Str, name: Str) -> Bool {
   tab.count(role(:img, "{builder} built {name}")) == 1
 }
+
+pub fn link_everyone_rightly(tab: BrowserTab) {
+  families = [
+    ("Lug", "Jinx Clank"), ("Mabel", "Gus Fizz"), ("Gus", "Ivy"), ("Clank", "Edna Nub"),
+    ("Ivy", "Boris"), ("Edna", "Klaus"), ("Nub", "Hob"),
+  ]
+  for (builder, copies) in families {
+    for name in copies.split(' ') { link(tab, name, builder) }
+  }
+}
+
+pub fn present(tab: BrowserTab) { tab.click(css(".present")) }

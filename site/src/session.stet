@@ -15,6 +15,8 @@ pub live places = layout.places(@game.tree)
 // The robot that's on the workbench.
 pub var chosen: Robot = 1
 
+pub var is_verdict_shown = false
+
 pub fn choose(robot: Robot) { @chosen = robot }
 
 pub fn play(move: Move) { @game.play(move) }
@@ -27,6 +29,14 @@ pub fn ask_for_hint() {
   play(:ask_for_hint)
   choose_subject_of_remark()
 }
+
+pub fn present() {
+  play(:present)
+  choose_subject_of_remark()
+  @is_verdict_shown = true
+}
+
+pub fn dismiss_verdict() { @is_verdict_shown = false }
 
 fn choose_subject_of_remark() {
   @chosen = match @game.remark {

@@ -6,3 +6,5 @@ b { font: 700 17px/1.3 var(--font-heading); }
 p { margin: 0; }
 
 .actions { display: flex; gap: 8px; }
+.present { flex: 1; }
+small { color: inherit; font-weight: 400; }

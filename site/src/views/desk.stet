@@ -10,6 +10,14 @@ pub view Desk() {
     </div>
     <div class="actions">
       <button on.click={session.ask_for_hint()}><Icon name={icons.lightbulb}/>"Hint"</button>
+      <button
+        class="primary present"
+        disabled={session.game.tree.loose_count() > 0}
+        on.click={session.present()}
+      >
+        "Present the tree "
+        <small>{session.game.tries_left.with_noun("try", "tries")}" left"</small>
+      </button>
     </div>
   </section>
 }
@@ -34,6 +42,10 @@ view Advice() {
 }
 
 fn next_step() -> Text {
+  if session.game.tree.first_plain_objection(session.game.notebook) is some(slip) {
+    return "{session.name(slip.robot)}’s cable is striped because the evidence is against it. Try another builder."
+  }
+
   loose = session.game.tree.loose_count()
   if loose == 0 {
     return "Every robot has a builder. Present the tree when you’re sure of it."

@@ -1,0 +1,16 @@
+import icons { Icon }
+import ../rules/stars { Star }
+import ../session
+
+pub view Scorecard() {
+  live earned = stars.earned(session.game)
+
+  <ul class="stars" aria-label="{@earned.size} of {Star.all.size} stars">
+    for star in Star.all {
+      <li class.is-earned={@earned.has(star)}>
+        <Icon name={icons.star}/>
+        if @earned.has(star) { {star.title} } else { <s>{star.title}</s> }
+      </li>
+    }
+  </ul>
+}
