@@ -27,3 +27,37 @@ h1, h2, h3 { font-family: var(--font-heading); }
 }
 
 dialog { border: 3px solid var(--ink); border-radius: 18px; background: var(--paper); color: var(--ink); }
+
+/* The wall behind a family tree. Each row has a robot, a plank, and then a gap for the cables. */
+.pegboard {
+  --pitch: clamp(124px, min((100dvh - 70px) / 5, 12.2vw), 200px);
+  --figure: calc(var(--pitch) * 0.66);
+  --figure-width: calc(var(--figure) * 0.72);
+  --plank: 16px;
+  --cable-top: calc(var(--figure) + var(--plank));
+  --margin: 14px;
+  container-type: inline-size;
+  position: relative;
+  align-self: start;
+  height: calc(var(--pitch) * 4 + var(--figure) + var(--plank) + var(--margin) * 2);
+  border-radius: 14px;
+  background:
+    radial-gradient(ellipse 55% 45% at 50% 0, #ffe9a838, transparent),
+    radial-gradient(circle, #0000002e 1.5px, transparent 2px) 0 0 / 22px 22px,
+    linear-gradient(#3f7077, #2c4f58);
+  box-shadow: inset 0 0 50px #0005;
+  user-select: none;
+}
+
+.name {
+  display: block;
+  width: 54px;
+  margin: auto;
+  border-radius: 3px;
+  background: var(--paper);
+  color: var(--ink);
+  font: 700 12px/var(--plank) var(--font-sans);
+  text-align: center;
+}
+
+[aria-pressed="true"] > .name { background: var(--brass); }

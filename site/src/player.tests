@@ -56,3 +56,8 @@ pub fn link_everyone_rightly(tab: BrowserTab) {
 }
 
 pub fn present(tab: BrowserTab) { tab.click(css(".present")) }
+
+pub fn give_up(tab: BrowserTab) {
+  tab.click("Give up")
+  tab.click("Show me")
+}

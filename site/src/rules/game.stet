@@ -17,8 +17,9 @@ pub type Move =
   | unlink(Robot)
   | ask_for_hint
   | present
+  | give_up
 
-pub type Outcome = open | solved | lost
+pub type Outcome = open | solved | lost | abandoned
 
 // The game's answer to the latest move.
 pub type Remark =
@@ -91,6 +92,7 @@ pub fn Game.play(edit self, move: Move) {
       @has_used_hint = true
     }
     :present => @present()
+    :give_up => @outcome = :abandoned
   }
 }
 

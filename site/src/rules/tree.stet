@@ -24,6 +24,12 @@ pub fn Tree.new(generations: [Size]) -> Tree {
   tree
 }
 
+pub fn true_tree(family: Family) -> Tree {
+  claim result.is_right(family)
+
+  Tree { generations: family.generations(), builders: family.members.map(member => member.builder) }
+}
+
 pub fn Tree.size(self) -> Size { @builders.size }
 
 pub fn Tree.can_link(self, robot: Robot, builder: Robot) -> Bool {

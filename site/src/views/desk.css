@@ -8,3 +8,4 @@ p { margin: 0; }
 .actions { display: flex; gap: 8px; }
 .present { flex: 1; }
 small { color: inherit; font-weight: 400; }
+.give-up { justify-self: center; margin-bottom: -6px; color: #6b5f55; font-size: 13px; }

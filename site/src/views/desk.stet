@@ -1,5 +1,6 @@
 // Under the workbench: advice on what to do next, and the buttons that act on the whole case.
 import icons { Icon }
+import widgets/dialog
 import ../rules/hint { Conclusion }
 import ../session
 
@@ -19,7 +20,18 @@ pub view Desk() {
         <small>{session.game.tries_left.with_noun("try", "tries")}" left"</small>
       </button>
     </div>
+    <button class="link give-up" on.click={await give_up()}>"Give up"</button>
   </section>
+}
+
+fn give_up() {
+  is_sure = await dialog.confirm(
+    "Give up on this case?",
+    detail: "You’ll see what really happened, and earn no stars.",
+    accept: "Show me",
+    decline: "Keep going",
+  )
+  if is_sure { session.play(:give_up) }
 }
 
 view Advice() {

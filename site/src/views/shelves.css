@@ -1,24 +1,3 @@
-/* Each row has a robot, the plank under it, and then a gap for the cables. */
-.wall {
-  --pitch: clamp(124px, min((100dvh - 70px) / 5, 12.2vw), 200px);
-  --figure: calc(var(--pitch) * 0.66);
-  --figure-width: calc(var(--figure) * 0.72);
-  --plank: 16px;
-  --cable-top: calc(var(--figure) + var(--plank));
-  --margin: 14px;
-  container-type: inline-size;
-  position: relative;
-  align-self: start;
-  height: calc(var(--pitch) * 4 + var(--figure) + var(--plank) + var(--margin) * 2);
-  border-radius: 14px;
-  background:
-    radial-gradient(ellipse 55% 45% at 50% 0, #ffe9a838, transparent),
-    radial-gradient(circle, #0000002e 1.5px, transparent 2px) 0 0 / 22px 22px,
-    linear-gradient(#3f7077, #2c4f58);
-  box-shadow: inset 0 0 50px #0005;
-  user-select: none;
-}
-
 .shelf {
   position: absolute;
   inset: calc(var(--margin) + var(--row) * var(--pitch) + var(--figure)) 0 auto;
@@ -66,21 +45,9 @@
 
 .robot:hover::before { opacity: 0.35; }
 .robot[aria-pressed="true"]::before { opacity: 1; }
-.robot[aria-pressed="true"] .name { background: var(--brass); }
 .robot:focus-visible { outline: 2px solid var(--brass); }
 
 .robot :global(.portrait) { width: var(--figure-width); height: var(--figure); margin: auto; }
-
-.name {
-  display: block;
-  width: 54px;
-  margin: auto;
-  border-radius: 3px;
-  background: var(--paper);
-  color: var(--ink);
-  font: 700 12px/var(--plank) var(--font-sans);
-  text-align: center;
-}
 
 .loose {
   position: absolute;

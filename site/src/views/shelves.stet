@@ -9,7 +9,7 @@ import ./tag { Tag }
 const shelf_names = ["The original", "Copies", "Copies of copies", "And so on", "Oh dear"]
 
 pub view Shelves() {
-  <section class="wall" aria-label="The family tree">
+  <section class="wall pegboard" aria-label="The family tree">
     for row, title in shelf_names key row {
       <div class="shelf" style.--row={row}>
         <p><b>{(row + 1).with_noun("flaw", "flaws")}</b>" "<span>{title}</span></p>

@@ -17,7 +17,13 @@ pub view Verdict() {
         <Triumph/>
       }
       <div class="actions">
-        <button class="primary" on.click={session.dismiss_verdict()}>"Back to the shelves"</button>
+        <button class="primary" on.click={session.dismiss_verdict()}>
+          if session.game.outcome == :open {
+            "Back to the shelves"
+          } else {
+            "Watch the sorry history"
+          }
+        </button>
       </div>
     </div>
   </dialog.AlertDialog>

@@ -52,4 +52,6 @@ test "the third wrong tree is answered too, and ends the case" {
     "Clank can’t have built Ivy: Clank has a potato for a battery, and Ivy doesn’t.",
     "That was your last try.",
   ]
+  tab.click("Watch the sorry history")
+  expect tab.is_visible("The inventor builds Dot") and tab.count(css(".is-earned")) == 0
 }

@@ -1,0 +1,17 @@
+.theater {
+  align-self: stretch;
+  display: grid;
+  grid-template-columns: 1fr auto;
+  align-items: center;
+  overflow: hidden;
+  border-radius: 14px;
+  background: var(--paper);
+  color: var(--ink);
+}
+
+.caption { padding: 14px 20px; }
+h2 { margin: 0; font-size: 26px; }
+p { margin: 0; font-size: 16px; }
+
+.actions { display: flex; gap: 8px; padding: 14px 20px; }
+.toggle { width: 84px; }
