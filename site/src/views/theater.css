@@ -1,7 +1,7 @@
 .theater {
   align-self: stretch;
   display: grid;
-  grid-template-columns: 1fr auto;
+  grid-template: 1fr auto / 1fr auto;
   align-items: center;
   overflow: hidden;
   border-radius: 14px;

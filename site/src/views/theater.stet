@@ -4,6 +4,7 @@ import ../rules/family { Family, Robot }
 import ../session
 import ../story/playback { Cue, SceneNumber, finale }
 import ./pedigree { Pedigree }
+import ./stage { Stage }
 
 pub view Theater(history: Family) {
   var cue = Cue {}
@@ -29,6 +30,7 @@ pub view Theater(history: Family) {
   }
 
   <section class="theater" aria-label="The sorry history">
+    <Stage history={history} cue={@cue} is_paused={@is_paused}/>
     <div class="caption" role="status">
       if @is_over {
         <h2>"The inventor comes back"</h2>
