@@ -9,12 +9,6 @@ main {
   color: var(--paper);
 }
 
-header { display: flex; align-items: center; gap: 16px; height: 56px; }
-h1 { margin: 0; font-size: 28px; white-space: nowrap; }
-
-/* The second "Copies" is a slightly worse copy of the first. */
-h1 span { display: inline-block; rotate: 4deg; translate: 0 2px; color: var(--brass); text-shadow: 3px 2px #ffd16640; }
-
 aside {
   align-self: stretch;
   display: flex;

@@ -1,10 +1,12 @@
 import widgets/dialog
 import widgets/toasts
 import widgets/tooltips
+import ./casebook
 import ./session
 import ./views/bench { Bench }
 import ./views/carrying { Carried }
 import ./views/desk { Desk }
+import ./views/masthead { Masthead }
 import ./views/meter { Meter }
 import ./views/scorecard { Scorecard }
 import ./views/shelves { Shelves }
@@ -12,13 +14,15 @@ import ./views/theater { Theater }
 import ./views/verdict { Verdict }
 
 view Page() {
+  live history = if session.is_verdict_shown { none } else { session.game.history() }
+
   <main>
-    <header><h1>"Copies of " <span>"Copies"</span></h1></header>
-    if not session.is_verdict_shown and session.game.history() is some(history) {
+    <Masthead is_case_closed={@history is not none}/>
+    if @history is some(history) {
       <Scorecard/>
-      <Theater history={history}/>
+      <Theater history={history} key={casebook.number}/>
     } else {
-      <Workshop/>
+      <Workshop key={casebook.number}/>
     }
     <dialog.ConfirmDialog/>
     <toasts.ToastList/>

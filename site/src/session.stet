@@ -1,4 +1,5 @@
 // The case that's being played.
+import ./casebook
 import ./rules/family { Robot }
 import ./rules/game { Game, Move }
 import ./rules/layout
@@ -6,20 +7,36 @@ import ./rules/notebook { Spot }
 import ./story/cast
 import ./story/wording { Narrator }
 
-pub var case_number = 1
-pub var game = Game(family.generate(1))
-pub live characters = cast.deal(@case_number)
+const first_copy: Robot = 1
+
+// Finding a case's par takes a moment, so this is kept apart from the moves.
+live untouched = Game(family.generate(casebook.number))
+
+pub live game = @untouched.after(casebook.moves)
+pub live characters = cast.deal(casebook.number)
 pub live narrator = Narrator { cast: @characters, notebook: @game.notebook }
 pub live places = layout.places(@game.tree)
 
 // The robot that's on the workbench.
-pub var chosen: Robot = 1
+pub var chosen: Robot = first_copy
 
-pub var is_verdict_shown = false
+var has_just_presented = false
+
+// A move in another tab can take the verdict away.
+pub live is_verdict_shown =
+  @has_just_presented and (@game.outcome == :solved or @game.remark is some(:rejection(_, _)))
+
+task open_case {
+  restart on casebook.number
+
+  @has_just_presented = false
+  @chosen = first_copy
+  choose_subject_of_remark()
+}
 
 pub fn choose(robot: Robot) { @chosen = robot }
 
-pub fn play(move: Move) { @game.play(move) }
+pub fn play(move: Move) { casebook.record(move) }
 
 pub fn inspect(spot: Spot) {
   if @game.can_inspect(spot) { play(:inspect(spot)) }
@@ -33,10 +50,10 @@ pub fn ask_for_hint() {
 pub fn present() {
   play(:present)
   choose_subject_of_remark()
-  @is_verdict_shown = true
+  @has_just_presented = true
 }
 
-pub fn dismiss_verdict() { @is_verdict_shown = false }
+pub fn dismiss_verdict() { @has_just_presented = false }
 
 fn choose_subject_of_remark() {
   @chosen = match @game.remark {

@@ -74,6 +74,12 @@ pub fn Game.history(self) -> Family? {
   if @outcome == :open { none } else { @family }
 }
 
+pub fn Game.after(self, moves: [Move]) -> Game {
+  var game = self
+  for move in moves { game.play(move) }
+  game
+}
+
 // A move that isn't allowed does nothing.
 pub fn Game.play(edit self, move: Move) {
   claim identical(@family, old @family)

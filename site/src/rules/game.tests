@@ -2,11 +2,7 @@ import ./family { generate }
 import ./flaws { Hatch }
 import ./samples { small_family }
 
-fn played(moves: [Move]) -> Game {
-  var game = Game(small_family())
-  for move in moves { game.play(move) }
-  game
-}
+fn played(moves: [Move]) -> Game { Game(small_family()).after(moves) }
 
 test "a hatch is only paid for once, and one that isn't there costs nothing" {
   chest = Spot { robot: 1, hatch: :chest }

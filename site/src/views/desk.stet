@@ -1,6 +1,7 @@
 // Under the workbench: advice on what to do next, and the buttons that act on the whole case.
 import icons { Icon }
 import widgets/dialog
+import ../casebook
 import ../rules/hint { Conclusion }
 import ../session
 
@@ -24,14 +25,16 @@ pub view Desk() {
   </section>
 }
 
+// Back can change the case while the question is open.
 fn give_up() {
+  asked_about = casebook.number
   is_sure = await dialog.confirm(
     "Give up on this case?",
     detail: "You’ll see what really happened, and earn no stars.",
     accept: "Show me",
     decline: "Keep going",
   )
-  if is_sure { session.play(:give_up) }
+  if is_sure and casebook.number == asked_about { session.play(:give_up) }
 }
 
 view Advice() {

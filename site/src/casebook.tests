@@ -1,0 +1,63 @@
+import test_tabs { css, open_blank_tab, open_tab }
+import ./player { give_up, has_cable, inspect, link }
+
+with test_tabs
+
+test "a reload keeps the tree, and doesn't refund an inspection" {
+  tab = open_tab("/")
+  inspect(tab, "Gus", "chest")
+  link(tab, "Gus", "Mabel")
+  tab.reload()
+  expect tab.is_visible("24 inspections left") and has_cable(tab, "Mabel", "Gus")
+}
+
+test "each case keeps its own moves, and the page opens at the latest one" {
+  tab = open_tab("/")
+  give_up(tab)
+  tab.click("Next case")
+  expect tab.is_visible("Case 2") and tab.is_visible("0 spent, par 18")
+  inspect(tab, "Gus", "head")
+  tab.back()
+  expect tab.is_visible("The inventor builds Dot")
+  tab.visit("/")
+  expect tab.address() == "/?case=2" and tab.is_visible("1 spent, par 18")
+}
+
+test "a closed case can be started over" {
+  tab = open_tab("/")
+  inspect(tab, "Gus", "chest")
+  give_up(tab)
+  tab.click("Start over")
+  tab.click("Shut the hatches")
+  expect tab.is_visible("25 inspections left")
+}
+
+test "two tabs share one case's inspections, and neither changes the other's case" {
+  (one, other) = (open_tab("/"), open_tab("/"))
+  inspect(one, "Gus", "chest")
+  inspect(other, "Ivy", "chest")
+  expect one.is_visible("23 inspections left") and other.is_visible("23 inspections left")
+  other.click("Next case")
+  inspect(other, "Ivy", "chest")
+  expect one.is_visible("Case 1") and one.is_visible("2 spent, par 19")
+}
+
+test "going back while a question is open doesn't give up the wrong case" {
+  tab = open_tab("/")
+  tab.click("Next case")
+  tab.click("Give up")
+  tab.back()
+  if tab.is_visible("Show me") { tab.click("Show me") }
+  expect tab.is_visible("Case 1") and tab.is_visible("25 inspections left")
+}
+
+test "a bad address or a damaged save gives a fresh first case" {
+  tab = open_blank_tab()
+  impossible = Casebook {
+    moves: Map.of([1], number => (number, [Move.link(99, 0), :unlink(99), :present])),
+  }
+
+  tab.store(:local, "casebook", each("\{oops", json.encode(impossible)))
+  tab.visit(each("/?case=0", "/?case=spoon"))
+  expect tab.is_visible("Case 1") and tab.is_visible("25 inspections left")
+}

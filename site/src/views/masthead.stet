@@ -1,0 +1,42 @@
+// The title, and the way from one case to another.
+import icons { Icon }
+import widgets/dialog
+import ../casebook
+
+pub view Masthead(is_case_closed: Bool) {
+  <header>
+    <h1>"Copies of " <span>"Copies"</span></h1>
+    <nav aria-label="Cases">
+      if is_case_closed {
+        <button class="link" on.click={await start_over()}>"Start over"</button>
+      }
+      if casebook.number > 1 {
+        <a href="?case={casebook.number - 1}" aria-label="Previous case">
+          <Icon name={icons.chevron_left}/>
+        </a>
+      }
+      <b>"Case {casebook.number}"</b>
+      if casebook.number < casebook.last_number {
+        <a
+          href="?case={casebook.number + 1}"
+          aria-label="Next case"
+          class.is-inviting={is_case_closed}
+        >
+          if is_case_closed { "Next case" }
+          <Icon name={icons.chevron_right}/>
+        </a>
+      }
+    </nav>
+  </header>
+}
+
+// Back can change the case while the question is open.
+fn start_over() {
+  asked_about = casebook.number
+  is_sure = await dialog.confirm(
+    "Start this case over?",
+    detail: "Its hatches will be shut again, and its stars forgotten.",
+    accept: "Shut the hatches",
+  )
+  if is_sure and casebook.number == asked_about { casebook.start_over() }
+}
