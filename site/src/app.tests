@@ -7,3 +7,11 @@ test "fourteen different robots stand on five shelves" {
   expect Set.of(tab.texts(css(".robot .name"))).size == 14
   expect tab.texts(css(".shelf b")) == ["1 flaw", "2 flaws", "3 flaws", "4 flaws", "5 flaws"]
 }
+
+test "the rules can be read and put away" {
+  tab = open_tab("/")
+  tab.click("How to play")
+  expect tab.is_visible("A workshop was left alone")
+  tab.click("Got it")
+  expect not tab.is_visible("A workshop was left alone")
+}

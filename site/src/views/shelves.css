@@ -17,7 +17,7 @@
   font: italic 12px/1.15 var(--font-heading);
 }
 
-.family { position: absolute; inset: var(--margin) 48px var(--margin) 10px; }
+.family { position: absolute; inset: var(--margin) 48px var(--margin) 10px; pointer-events: none; }
 
 .robot {
   position: absolute;
@@ -28,6 +28,7 @@
   padding: 0;
   background: none;
   cursor: grab;
+  pointer-events: auto;
   transition: left 0.45s;
 }
 
@@ -66,3 +67,9 @@
 .robot.is-offered::before { opacity: 0.5; }
 .robot.is-target::before { opacity: 1; }
 .robot.is-target :global(.portrait) { scale: 1.12; transform-origin: bottom; }
+
+.has-traced :global(.tag) { box-shadow: 0 0 0 3px var(--brass), 0 0 18px var(--brass); }
+.lacks-traced { opacity: 0.35; }
+
+/* The first robot has its shelf to itself, which leaves room on either side. */
+.pinned { position: absolute; inset: 11px 12px auto 70px; display: flex; justify-content: space-between; align-items: start; }

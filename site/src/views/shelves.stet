@@ -4,12 +4,15 @@ import ../rules/family { Robot, robot_count }
 import ../session
 import ./cable { Cable }
 import ./carrying
+import ./clues { Clues }
+import ./help { Note }
 import ./tag { Tag }
 
 const shelf_names = ["The original", "Copies", "Copies of copies", "And so on", "Oh dear"]
 
 pub view Shelves() {
   <section class="wall pegboard" aria-label="The family tree">
+    <div class="pinned"><Note/><Clues/></div>
     for row, title in shelf_names key row {
       <div class="shelf" style.--row={row}>
         <p><b>{(row + 1).with_noun("flaw", "flaws")}</b>" "<span>{title}</span></p>
@@ -36,6 +39,8 @@ view Standing(robot: Robot) {
     class.is-held={carrying.held == robot}
     class.is-offered={carrying.could_take_held(robot)}
     class.is-target={carrying.could_take_held(robot) and carrying.target == robot}
+    class.has-traced={clues.is_seen_with_traced(robot)}
+    class.lacks-traced={clues.is_seen_without_traced(robot)}
     id="robot-{robot}"
     aria-label={session.name(robot)}
     aria-describedby="tag-{robot}"
