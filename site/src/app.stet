@@ -2,6 +2,7 @@ import widgets/dialog
 import widgets/toasts
 import widgets/tooltips
 import ./casebook
+import ./keys
 import ./session
 import ./views/bench { Bench }
 import ./views/carrying { Carried }
@@ -16,7 +17,7 @@ import ./views/verdict { Verdict }
 view Page() {
   live history = if session.is_verdict_shown { none } else { session.game.history() }
 
-  <main>
+  <main on.keydown={keys.press(event)}>
     <Masthead is_case_closed={@history is not none}/>
     if @history is some(history) {
       <Scorecard/>

@@ -1,6 +1,6 @@
 // The case that's being played.
 import ./casebook
-import ./rules/family { Robot }
+import ./rules/family { Robot, robot_count, robots }
 import ./rules/game { Game, Move }
 import ./rules/layout
 import ./rules/notebook { Spot }
@@ -67,3 +67,10 @@ fn choose_subject_of_remark() {
 pub fn name(robot: Robot) -> Text { @characters[robot].title }
 
 pub fn generation(robot: Robot) -> Size { @game.tree.generations[robot] }
+
+// The robots on the shelf above this one.
+pub fn elders_from_left(robot: Robot) -> List<Robot> {
+  var elders = robots(robot_count).filter(elder => @game.tree.can_link(robot, elder))
+  elders.sort_with((a, b) => @places[a] < @places[b])
+  elders
+}

@@ -1,6 +1,6 @@
 // The buttons that say who built the robot on the workbench, for anyone who'd rather not drag.
 import ../art/robot { Portrait }
-import ../rules/family { Robot, robot_count, robots }
+import ../rules/family { Robot }
 import ../session
 
 pub view Builders(robot: Robot) {
@@ -14,7 +14,7 @@ pub view Builders(robot: Robot) {
       else => {
         <div class="choices">
           <h3>"Built by"</h3>
-          for elder in elders_from_left(robot) { <Choice robot={robot} elder={elder}/> }
+          for elder in session.elders_from_left(robot) { <Choice robot={robot} elder={elder}/> }
         </div>
       }
     }
@@ -22,12 +22,6 @@ pub view Builders(robot: Robot) {
       <p class="slip">{session.narrator.objection(slip)}</p>
     }
   </section>
-}
-
-fn elders_from_left(robot: Robot) -> List<Robot> {
-  var elders = robots(robot_count).filter(elder => session.game.tree.can_link(robot, elder))
-  elders.sort_with((a, b) => session.places[a] < session.places[b])
-  elders
 }
 
 view Choice(robot: Robot, elder: Robot) {

@@ -1,7 +1,9 @@
 // The rules: in brief on a note that's pinned to the wall, and in full in a dialog.
 import widgets/dialog
+import widgets/shortcuts
 import ../art/parts { PartIcon }
 import ../art/robot { Portrait }
+import ../keys
 import ../rules/flaws { Flaw }
 import ../rules/game
 import ../story/cast { Character }
@@ -50,6 +52,10 @@ view Help(on.close) {
         " You have {game.tries} tries. There’s a star each for being right first time, spending no more inspections than par, and taking no hints."
       </li>
     </ul>
+    <details>
+      <summary>"Keys"</summary>
+      <shortcuts.Sheet commands={keys.commands}/>
+    </details>
     <div class="actions"><button class="primary" on.click={on.close()}>"Got it"</button></div>
   </dialog.Dialog>
 }
