@@ -36,10 +36,10 @@ dialog { border: 3px solid var(--ink); border-radius: 18px; background: var(--pa
   --plank: 16px;
   --cable-top: calc(var(--figure) + var(--plank));
   --margin: 14px;
+  --rows-height: calc(var(--pitch) * 4 + var(--cable-top) + var(--margin) * 2);
   container-type: inline-size;
   position: relative;
-  align-self: start;
-  height: calc(var(--pitch) * 4 + var(--figure) + var(--plank) + var(--margin) * 2);
+  align-self: stretch;
   border-radius: 14px;
   background:
     radial-gradient(ellipse 55% 45% at 50% 0, #ffe9a838, transparent),
@@ -61,3 +61,12 @@ dialog { border: 3px solid var(--ink); border-radius: 18px; background: var(--pa
 }
 
 [aria-pressed="true"] > .name { background: var(--brass); }
+
+@media (prefers-reduced-motion: reduce) {
+  *, ::before { animation: none !important; transition: none !important; }
+}
+
+/* On a phone, a robot that's scrolled to has to clear the meter and the workbench. */
+@media (width < 720px) {
+  .robot { scroll-margin: 70px 0 400px; }
+}

@@ -19,3 +19,22 @@ aside {
   background: var(--paper);
   color: var(--ink);
 }
+
+@media (width < 1180px) {
+  aside { position: sticky; top: 8px; align-self: start; max-height: calc(100dvh - 16px); overflow-y: auto; }
+}
+
+/* On a phone, the workbench stays at the bottom while the shelves scroll behind it. */
+@media (width < 720px) {
+  main { grid-template-columns: minmax(0, 1fr); gap: 8px; padding: 0 8px; }
+
+  aside {
+    inset: auto 0 0;
+    z-index: 2;
+    gap: 6px;
+    margin: 0 -8px;
+    padding: 8px 10px;
+    border-radius: 16px 16px 0 0;
+    box-shadow: 0 -4px 16px #0007;
+  }
+}

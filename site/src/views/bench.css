@@ -80,3 +80,19 @@ li.is-flawed :global(.part-icon) { opacity: 1; scale: 1; animation: boing 0.6s 0
   30% { scale: 1.3; rotate: -12deg; }
   65% { rotate: 9deg; }
 }
+
+@media (width < 720px) {
+  .bench { gap: 6px; }
+  .patient { display: flex; }
+  .patient :global(.portrait), .greeting { display: none; }
+  h2 { margin: 0; font-size: 20px; }
+
+  .casing { grid-template-columns: repeat(3, minmax(0, 1fr)); gap: 4px; padding: 4px; border-radius: 13px; }
+  .compartment { height: 80px; }
+  .door { flex-direction: column; justify-content: center; padding: 0; --rivets: none; }
+  .door span { max-width: 72px; font-size: 12px; line-height: 1.15; text-align: center; }
+  .door span :global(svg) { display: none; }
+  ul { grid-template: repeat(2, minmax(0, 1fr)) / repeat(3, minmax(0, 1fr)); padding: 3px 1px; }
+  li { font-size: 9px; line-height: 1.2; }
+  li.is-flawed { margin: 0; letter-spacing: -0.3px; }
+}

@@ -19,3 +19,11 @@ button {
 button:hover { border-color: var(--ink); }
 button[aria-pressed="true"] { border-color: var(--ink); background: var(--brass); }
 button :global(.portrait) { height: 46px; }
+
+@media (width < 720px) {
+  .builders { min-height: 36px; }
+  p { font-size: 13px; }
+  h3 { width: auto; font-size: 14px; }
+  button { display: flex; justify-content: center; align-items: center; gap: 2px; padding: 2px 0; }
+  button :global(.portrait) { height: 28px; }
+}

@@ -8,3 +8,9 @@ button { padding: 3px; background: var(--paper); }
 button:hover, [aria-pressed="true"] { background: var(--brass); }
 [aria-pressed="true"] { box-shadow: 0 0 0 2px var(--ink), 0 0 0 4px var(--brass); }
 button:focus-visible { outline: 2px solid white; }
+
+@media (width < 1180px) {
+  .clues { width: 100%; }
+  div { grid-template-columns: repeat(auto-fill, 32px); min-height: 32px; }
+  i { display: none; }
+}

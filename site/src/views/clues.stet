@@ -29,7 +29,7 @@ pub view Clues() {
   <section class="clues" aria-label="Flaws found">
     <p>
       <b>"{@found.size} of {robot_count} flaws found."</b>
-      if not @found.is_empty() { " Pick one to trace it." }
+      if not @found.is_empty() { " Trace one:" }
     </p>
     <div>
       for flaw in @found {

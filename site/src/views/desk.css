@@ -9,3 +9,12 @@ p { margin: 0; }
 .present { flex: 1; }
 small { color: inherit; font-weight: 400; }
 .give-up { justify-self: center; margin-bottom: -6px; color: #6b5f55; font-size: 13px; }
+
+@media (width < 720px) {
+  .desk { grid-template-columns: 1fr auto; align-items: center; gap: 6px 10px; }
+  .advice { grid-column: span 2; padding: 5px 10px; font-size: 13px; }
+  .advice:not(.is-answer) { display: none; }
+  b { font-size: 15px; }
+  .present { flex-direction: column; gap: 0; padding-block: 2px; line-height: 1.15; }
+  .give-up { margin: 0; }
+}

@@ -6,23 +6,29 @@ import ../rules/hint { Conclusion }
 import ../session
 
 pub view Desk() {
+  live loose = session.game.tree.loose_count()
+  live tries = session.game.tries_left.with_noun("try", "tries")
+
   <section class="desk" aria-label="Advice">
     <div class="advice" class.is-answer={session.game.remark is not none} role="status">
       <Advice/>
     </div>
     <div class="actions">
-      <button on.click={session.ask_for_hint()}><Icon name={icons.lightbulb}/>"Hint"</button>
-      <button
-        class="primary present"
-        disabled={session.game.tree.loose_count() > 0}
-        on.click={session.present()}
-      >
+      <button on.click={show_hint()}><Icon name={icons.lightbulb}/>"Hint"</button>
+      <button class="primary present" disabled={@loose > 0} on.click={session.present()}>
         "Present the tree "
-        <small>{session.game.tries_left.with_noun("try", "tries")}" left"</small>
+        <small>
+          if @loose > 0 { "{@loose} still to link" } else { "{@tries} left" }
+        </small>
       </button>
     </div>
     <button class="link give-up" on.click={await give_up()}>"Give up"</button>
   </section>
+}
+
+fn show_hint() {
+  session.ask_for_hint()
+  Window.scroll_into_view("robot-{session.chosen}")
 }
 
 // Back can change the case while the question is open.

@@ -21,3 +21,10 @@ a {
 }
 
 a:hover, .is-inviting { background: var(--brass); color: var(--ink); }
+
+@media (width < 720px) {
+  header { gap: 6px; min-height: 0; padding: 8px 0 4px; }
+  h1 { font-size: 23px; }
+  nav { gap: 8px; margin-left: auto; }
+  b { font-size: 16px; }
+}

@@ -7,3 +7,7 @@ p { margin: 0; white-space: nowrap; }
 i { flex: 1; height: 9px; border-radius: 3px; background: var(--brass); transition: background 0.4s; }
 .is-spare { background: #ee7b62; }
 .is-spent { background: #ffffff22; }
+
+@media (width < 720px) {
+  .meter { position: sticky; top: 0; z-index: 2; margin: -8px; padding: 4px 8px 8px; background: var(--night); }
+}

@@ -1,3 +1,4 @@
+.pedigree { min-height: var(--rows-height); }
 .branches { position: absolute; inset: 22px 14px 0 0; --figure: calc(var(--pitch) * 0.56); --cable-top: calc(var(--figure) + var(--plank)); }
 
 button {

@@ -1,3 +1,5 @@
+.rows { position: relative; height: var(--rows-height); }
+
 .shelf {
   position: absolute;
   inset: calc(var(--margin) + var(--row) * var(--pitch) + var(--figure)) 0 auto;
@@ -73,3 +75,14 @@
 
 /* The first robot has its shelf to itself, which leaves room on either side. */
 .pinned { position: absolute; inset: 11px 12px auto 70px; display: flex; justify-content: space-between; align-items: start; }
+.pinned > :global(:is(.note, .clues)) { z-index: 1; }
+
+/* On a narrow wall, each tag hangs below its robot. */
+@media (width < 1180px) {
+  .wall.pegboard { --figure: 68px; --tag-height: 60px; --cable-top: 146px; --pitch: 178px; }
+  .pinned { position: static; flex-direction: column; gap: 12px; padding: 12px 12px 20px; }
+  .family { inset-inline: 4px; }
+  .shelf p { position: absolute; bottom: calc(100% + var(--figure) + 8px); left: 0; margin: 0; }
+  .shelf b { padding: 0 4px; font-size: 10px; }
+  .shelf span { display: none; }
+}

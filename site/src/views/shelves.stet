@@ -13,14 +13,16 @@ const shelf_names = ["The original", "Copies", "Copies of copies", "And so on", 
 pub view Shelves() {
   <section class="wall pegboard" aria-label="The family tree">
     <div class="pinned"><Note/><Clues/></div>
-    for row, title in shelf_names key row {
-      <div class="shelf" style.--row={row}>
-        <p><b>{(row + 1).with_noun("flaw", "flaws")}</b>" "<span>{title}</span></p>
+    <div class="rows">
+      for row, title in shelf_names key row {
+        <div class="shelf" style.--row={row}>
+          <p><b>{(row + 1).with_noun("flaw", "flaws")}</b>" "<span>{title}</span></p>
+        </div>
+      }
+      <div class="family" on.touchmove={if carrying.held is not none { event.prevent_default() }}>
+        <Cables/>
+        for robot in 0..robot_count { <Standing robot={robot}/> }
       </div>
-    }
-    <div class="family" on.touchmove={if carrying.held is not none { event.prevent_default() }}>
-      <Cables/>
-      for robot in 0..robot_count { <Standing robot={robot}/> }
     </div>
   </section>
 }

@@ -9,6 +9,10 @@
   overflow: hidden;
 }
 
+@media (width < 1180px) {
+  .stage { width: 100%; aspect-ratio: 4 / 3; }
+}
+
 .is-paused { --play-state: paused; }
 svg { position: absolute; inset: 0; width: 100%; height: 100%; }
 .shadow { fill: #0003; }

@@ -17,3 +17,14 @@
 .sound { background: var(--manila); color: #27603d; }
 .flawed { background: var(--paper); }
 .flawed :global(.part-icon) { flex: 0 1 auto; min-width: 0; height: 100%; }
+
+@media (width < 1180px) {
+  .tag {
+    inset: calc(100% + 2px) auto auto 50%;
+    width: min(22cqw, 96px);
+    height: var(--tag-height);
+    translate: -50% 0;
+  }
+
+  .entry { padding-block: 0; }
+}
