@@ -1,5 +1,5 @@
 import test_tabs { css, open_tab }
-import ./player { give_up }
+import ./player { choose, give_up }
 
 with test_tabs
 
@@ -26,4 +26,22 @@ test "the workshop and the theater both fit a small phone" {
   expect door.y + door.height <= 700.0
   give_up(tab)
   expect not tab.overflows_horizontally(css("html"))
+}
+
+test "on a phone, the stage is in view when the history starts and when a scene is picked" {
+  set_time_limit(120s)
+  tab = open_tab("/")
+  tab.resize(360, 700)
+  choose(tab, "Hob")
+  give_up(tab)
+  expect tab.bounding_box(css(".stage")).y > -1.0
+  tab.click("Hob, the first with a cookie for a chip")
+  expect tab.bounding_box(css(".stage")).y > -1.0
+}
+
+test "poking at the workshop or the theater never breaks the page" {
+  set_time_limit(240s)
+  tab = open_tab("/")
+  if each(false, true) { give_up(tab) }
+  tab.run_random_steps(40)
 }

@@ -61,3 +61,11 @@ test "a bad address or a damaged save gives a fresh first case" {
   tab.visit(each("/?case=0", "/?case=spoon"))
   expect tab.is_visible("Case 1") and tab.is_visible("25 inspections left")
 }
+
+test "the game can still be played when nothing can be saved" {
+  tab = open_tab("/")
+  tab.set_storage_full(true)
+  inspect(tab, "Gus", "chest")
+  inspect(tab, "Gus", "head")
+  expect tab.is_visible("23 inspections left")
+}

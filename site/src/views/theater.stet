@@ -24,12 +24,18 @@ pub view Theater(history: Family) {
     @cue = Cue { scene, beat: if @is_paused { :waking } else { :building } }
   }
 
+  // On a phone, the tree is below the stage.
+  fn jump_to(scene: SceneNumber) {
+    go_to(scene)
+    Window.scroll_into_view("theater")
+  }
+
   fn play_or_pause() {
     @is_paused = not @is_paused and not @is_over
     if @is_over { go_to(0) }
   }
 
-  <section class="theater" aria-label="The sorry history">
+  <section class="theater" id="theater" aria-label="The sorry history">
     <Stage history={history} cue={@cue} is_paused={@is_paused}/>
     <div class="caption" role="status">
       if @is_over {
@@ -55,7 +61,7 @@ pub view Theater(history: Family) {
       </button>
     </div>
   </section>
-  <Pedigree history={history} scene={@cue.scene} on.choose={go_to(value)}/>
+  <Pedigree history={history} scene={@cue.scene} on.choose={jump_to(value)}/>
 }
 
 view Caption(history: Family, robot: Robot) {
