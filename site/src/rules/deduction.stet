@@ -40,7 +40,8 @@ pub fn deduce(notebook: Notebook) -> Knowledge {
   }
 }
 
-fn first_impressions(notebook: Notebook) -> Knowledge {
+// What was seen, with nothing yet made of it.
+pub fn first_impressions(notebook: Notebook) -> Knowledge {
   claim result.size() == notebook.size()
   claim every family: Family {
     if notebook.is_true_of(family) { holds(result, family) }

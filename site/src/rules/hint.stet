@@ -44,17 +44,22 @@ pub fn conclude(notebook: Notebook, tree: Tree) -> Conclusion? {
   for robot in 0..known.size() {
     builder = known.builder(robot) else continue
     if tree.builders[robot] != builder {
-      return Conclusion { robot, builder, alibis: alibis(known, robot) }
+      return Conclusion { robot, builder, alibis: alibis(notebook, known, robot) }
     }
   }
 
   none
 }
 
-fn alibis(known: Knowledge, robot: Robot) -> List<(Robot, Alibi)> {
+// An alibi that can be read straight off the tags is easier to follow, so it comes first.
+fn alibis(notebook: Notebook, known: Knowledge, robot: Robot) -> List<(Robot, Alibi)> {
+  seen = deduction.first_impressions(notebook)
   elders =
     robots(known.size()).filter(elder => known.generation(elder) + 1 == known.generation(robot))
-  elders.filter_map(elder => known.alibi(elder, robot).map(alibi => (elder, alibi)))
+  elders.filter_map(elder => {
+    if seen.alibi(elder, robot) is some(plain) { return some((elder, plain)) }
+    known.alibi(elder, robot).map(deduced => (elder, deduced))
+  })
 }
 
 fn shut_spots(notebook: Notebook) -> List<Spot> {
