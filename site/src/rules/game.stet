@@ -87,6 +87,11 @@ pub fn Game.play(edit self, move: Move) {
   claim move is :inspect(_) or @spent == old @spent
   claim move is :inspect(_) | :present or identical(@notebook, old @notebook)
 
+  // A hint depends on nothing but what's on the screen.
+  claim if old @outcome == :open and move == :ask_for_hint {
+    @remark == advice(@notebook, @tree, @inspections_left())
+  }
+
   if @outcome != :open { return }
   @remark = none
   match move {

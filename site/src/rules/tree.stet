@@ -65,6 +65,13 @@ pub spec fn Objection.refutes(self, tree: Tree, family: Family) -> Bool {
 
 // An objection to a robot's link that the player could see without opening anything more.
 pub fn Tree.plain_objection(self, notebook: Notebook, robot: Robot) -> Objection? {
+  // A true link is never marked as wrong.
+  claim every family: Family {
+    if notebook.is_true_of(family) and @generations == family.generations() and result is not none {
+      @builders[robot] != family.members[robot].builder
+    }
+  }
+
   builder = try @builders[robot]
   flaw = try Flaw.all.first_where(
     flaw => notebook.saw_with(builder, flaw) and notebook.saw_without(robot, flaw)
