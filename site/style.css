@@ -9,7 +9,6 @@
   --night: #1b2c33;
   --brass: #ffd166;
   --wrong: #c2321c;
-  --right: #2c7a4b;
   --font-heading: Rockwell, "Roboto Slab", "Bitstream Charter", Georgia, serif;
   color-scheme: light;
 }

@@ -1,7 +1,7 @@
 // A robot, standing on the origin and 120 units tall. Its looks decline with each generation.
 import ../story/cast { Character, Feet, Head }
 
-pub const view_box = "-46 -126 92 128"
+const view_box = "-46 -126 92 128"
 
 // Each of these has an entry for each generation.
 const leans = [0, 1, 3, 5, 7]

@@ -5,8 +5,8 @@
 .cobweb { stroke: white; stroke-width: 1.6; }
 text { stroke: none; font-family: var(--font-heading); font-weight: 700; text-anchor: middle; }
 
-.sky { fill: #9fdcf5; animation: day-and-night 4s infinite alternate var(--play-state); }
+.night { opacity: 0; animation: day-and-night 4s infinite alternate var(--play-state); }
 
 @keyframes day-and-night {
-  70%, 100% { fill: #232a55; }
+  70%, 100% { opacity: 1; }
 }

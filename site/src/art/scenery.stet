@@ -30,7 +30,8 @@ pub view Backdrop(day: Int, age: F64) {
 }
 
 view Skylight(age: F64) {
-  <rect class="sky" x="28" y="190" width="106" height="124"/>
+  <rect x="28" y="190" width="106" height="124" fill="#9fdcf5"/>
+  <rect class="night" x="28" y="190" width="106" height="124" fill="#232a55"/>
   <circle class="bare" cx="56" cy="220" r="14" fill="#fff3c4"/>
   <path d="M81 190 v124 M28 252 h106"/>
   <rect x="18" y="314" width="126" height="12" rx="3" fill="#d9a566"/>

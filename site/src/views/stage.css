@@ -70,6 +70,7 @@ svg { position: absolute; inset: 0; width: 100%; height: 100%; }
 /* The second beat */
 .discarded, .substitute { opacity: 0; }
 .blunder .builder { animation: shrug 0.9s 0.4s; }
+.blunder .speech { animation-delay: 1.1s; }
 .blunder .discarded { animation: discard 1.4s; }
 .blunder .substitute { opacity: 1; animation: pop 0.45s 1.1s backwards; }
 .rays { fill: #ffe9a855; stroke: var(--brass); stroke-width: 9; stroke-dasharray: 2.5 13.2; animation: turn 9s linear infinite var(--play-state); }
