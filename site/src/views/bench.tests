@@ -15,6 +15,7 @@ test "an inspection opens one hatch on one robot, and its tag remembers what was
   inspect(tab, "Ivy", "head")
   expect tab.texts(css(".meter p")) == ["23 inspections left", "2 spent, par 19"]
   expect tab.count(css(".tokens i:not(.is-spent)")) == 23
+  expect tab.count(css(".tokens .is-spare")) == 6
 
   choose(tab, "Gus")
   expect tab.count(css(".compartment li")) == 0

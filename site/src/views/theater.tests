@@ -35,6 +35,7 @@ test "giving up shows the true tree and not the player's, and any scene can be p
   give_up(tab)
   tab.click("Ivy, the first with a carrot for a bolt")
   expect has_cable(tab, "Gus", "Ivy") and not has_cable(tab, "Jinx", "Ivy")
+  expect tab.texts(css(".pedigree button:has([data-shows=carrot])")) == ["Ivy"]
   expect tab.is_visible("It faithfully copies 3 flaws, and adds a carrot for a bolt.")
 }
 

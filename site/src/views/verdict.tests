@@ -6,6 +6,7 @@ with test_tabs
 test "a tree can't be presented until it's whole, and the right one wins its stars" {
   tab = open_tab("/")
   expect tab.is_disabled(css(".present"))
+  expect tab.texts(css(".present small")) == ["10 still to link"]
   inspect(tab, "Lug", "chest")
   tab.click("Hint")
   link_everyone_rightly(tab)
@@ -35,6 +36,11 @@ test "a wrong tree is answered with a flaw, which is shown and stays on the tags
   expect tab.is_visible("You’d already seen that, so it hasn’t cost you a try.")
   tab.press("escape")
   expect tab.texts(css(".present small")) == ["2 tries left"]
+
+  link(tab, "Ivy", "Gus")
+  link(tab, "Hob", "Nub")
+  present(tab)
+  expect tab.texts(css(".verdict .is-earned")) == ["Within par", "No hints"]
 }
 
 test "the third wrong tree is answered too, and ends the case" {
