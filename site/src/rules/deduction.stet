@@ -29,7 +29,7 @@ pub fn deduce(notebook: Notebook) -> Knowledge {
 
   var known = first_impressions(notebook)
   loop {
-    invariant known.size() == notebook.size()
+    // Whichever family the notebook came from, all that's been concluded is true of it.
     invariant every family: Family {
       if notebook.is_true_of(family) { holds(known, family) }
     }

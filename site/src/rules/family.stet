@@ -77,8 +77,6 @@ pub fn generate(seed: Int) -> Family {
   generations = shapes[rng.below(shapes.size)]
   var family = Family(flaws[0])
   for robot in 1..robot_count {
-    invariant family.size() == robot
-
     elders = robots(robot).filter(elder => generations[elder] == generations[robot] - 1)
     builder = rng.choice(elders) else panic("a shape skips a generation")
 

@@ -61,8 +61,6 @@ proof fn did_not_add_is_sound(known: Knowledge, family: Family, robot: Robot, fl
 
   prove every other: Flaw {
     if known.added(robot, other) { family.members[robot].new_flaw == other }
-  } by {
-    added_is_sound(known, family, robot, other)
   }
 }
 
@@ -72,8 +70,6 @@ proof fn must_have_is_sound(known: Knowledge, family: Family, robot: Robot, flaw
 
   prove every heir in 0..known.size() {
     if known.did_not_add(heir, flaw) { family.members[heir].new_flaw != flaw }
-  } by {
-    did_not_add_is_sound(known, family, heir, flaw)
   }
 }
 
@@ -97,6 +93,7 @@ proof fn builder_has_no_alibi(known: Knowledge, family: Family, robot: Robot) {
   did_not_add_is_sound(known, family, robot, family.members[robot].new_flaw)
 }
 
+// If a robot has a flaw that isn't known yet, then fewer are known than its generation has.
 proof fn a_full_count_leaves_no_room(known: Knowledge, family: Family, robot: Robot, flaw: Flaw) {
   require holds(known, family) and robot < family.size()
   claim if family.has(robot, flaw) and not known.has(robot, flaw) {
@@ -119,6 +116,7 @@ proof fn kinds_are_at_most_size(flaws: [Flaw]) {
   claim Flaw.all.count(flaw => flaws.has(flaw)) <= flaws.size
 
   if not flaws.is_empty() {
+    // The first item adds at most one kind to those of the rest.
     prove every flaw: Flaw {
       flaws.has(flaw) == (flaw == flaws[0] or flaws[1..].has(flaw))
     }
