@@ -52,7 +52,7 @@ pub fn Family.generations(self) -> List<Size> { @members.map(member => member.fl
 
 pub fn Family.build(edit self, builder: Robot, new_flaw: Flaw) {
   require builder < @size()
-  require @members.all(member => not member.flaws.has(new_flaw))
+  proved require every member in @members { not member.flaws.has(new_flaw) }
   claim @size() == old @size() + 1
 
   flaws = @members[builder].flaws + [new_flaw]
@@ -77,10 +77,14 @@ pub fn generate(seed: Int) -> Family {
   generations = shapes[rng.below(shapes.size)]
   var family = Family(flaws[0])
   for robot in 1..robot_count {
-    elders = robots(robot).filter(elder => generations[elder] == generations[robot] - 1)
-    builder = rng.choice(elders) else panic("a shape skips a generation")
+    invariant every member in family.members {
+      every later in robot..robot_count { not member.flaws.has(flaws[later]) }
+    }
 
-    // allow(slow-guard): there are only fourteen robots to look through.
+    elders = robots(robot).filter(elder => generations[elder] == generations[robot] - 1)
+
+    // `below` is promised to draw the same in later versions of Stet, and `choice` isn't.
+    builder = elders[rng.below(elders.size)]
     family.build(builder, flaws[robot])
   }
 
