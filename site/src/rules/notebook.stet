@@ -16,7 +16,11 @@ pub fn Notebook.new(family: Family) -> Notebook {
 
 pub fn Notebook.size(self) -> Size { @generations.size }
 
-pub fn Notebook.is_open(self, spot: Spot) -> Bool { @opened.has(spot) }
+pub fn Notebook.is_open(self, spot: Spot) -> Bool {
+  claim result == (@findings(spot) is not none)
+
+  @opened.has(spot)
+}
 
 // The flaws that were behind a hatch, or none if it's still shut.
 pub fn Notebook.findings(self, spot: Spot) -> List<Flaw>? { @opened.get(spot) }
@@ -27,6 +31,15 @@ pub fn Notebook.saw_with(self, robot: Robot, flaw: Flaw) -> Bool {
 
 pub fn Notebook.saw_without(self, robot: Robot, flaw: Flaw) -> Bool {
   @opened.get(Spot { robot, hatch: flaw.hatch }) is some(found) and not found.has(flaw)
+}
+
+// An open hatch shows each of its parts as either flawed or sound, and a shut one shows neither.
+pub proof fn only_an_open_hatch_is_seen(notebook: Notebook, robot: Robot, flaw: Flaw) {
+  claim if notebook.is_open(Spot { robot, hatch: flaw.hatch }) {
+    notebook.saw_with(robot, flaw) != notebook.saw_without(robot, flaw)
+  } else {
+    not notebook.saw_with(robot, flaw) and not notebook.saw_without(robot, flaw)
+  }
 }
 
 pub spec fn Notebook.is_true_of(self, family: Family) -> Bool {
@@ -52,6 +65,9 @@ pub fn Notebook.open(edit self, family: Family, spot: Spot) {
 fn flaws_behind(family: Family, spot: Spot) -> List<Flaw> {
   require spot.robot < family.size()
   claim never panics
+  claim every flaw: Flaw {
+    result.has(flaw) == (flaw.hatch == spot.hatch and family.members[spot.robot].flaws.has(flaw))
+  }
 
   Flaw.all.filter(flaw => flaw.hatch == spot.hatch and family.has(spot.robot, flaw))
 }

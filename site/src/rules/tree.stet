@@ -63,8 +63,32 @@ pub spec fn Objection.refutes(self, tree: Tree, family: Family) -> Bool {
     and not family.has(@robot, @flaw)
 }
 
+// The player has seen a flaw in this robot's supposed builder, and a sound part in its place here.
+pub spec fn Tree.is_contradicted(self, notebook: Notebook, robot: Robot) -> Bool {
+  @builders[robot] is some(builder) and any flaw: Flaw {
+    notebook.saw_with(builder, flaw) and notebook.saw_without(robot, flaw)
+  }
+}
+
+pub spec fn Tree.has_contradiction(self, notebook: Notebook) -> Bool {
+  any robot in 0..@size() { @is_contradicted(notebook, robot) }
+}
+
+// The objection is to one of the tree's links, and the player has seen both halves of it.
+pub spec fn Objection.is_shown(self, tree: Tree, notebook: Notebook) -> Bool {
+  @robot < tree.size()
+    and tree.builders[@robot] == @builder
+    and notebook.saw_with(@builder, @flaw)
+    and notebook.saw_without(@robot, @flaw)
+}
+
 // An objection to a robot's link that the player could see without opening anything more.
 pub fn Tree.plain_objection(self, notebook: Notebook, robot: Robot) -> Objection? {
+  claim (result is not none) == @is_contradicted(notebook, robot)
+  claim if result is some(objection) {
+    objection.robot == robot and objection.is_shown(self, notebook)
+  }
+
   // A true link is never marked as wrong.
   claim every family: Family {
     if notebook.is_true_of(family) and @generations == family.generations() and result is not none {
@@ -80,6 +104,9 @@ pub fn Tree.plain_objection(self, notebook: Notebook, robot: Robot) -> Objection
 }
 
 pub fn Tree.first_plain_objection(self, notebook: Notebook) -> Objection? {
+  claim (result is not none) == @has_contradiction(notebook)
+  claim if result is some(objection) { objection.is_shown(self, notebook) }
+
   for robot in 0..@size() {
     if @plain_objection(notebook, robot) is some(objection) { return objection }
   }

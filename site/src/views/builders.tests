@@ -35,3 +35,23 @@ test "a wrong cable is only marked once the player has seen why it's wrong" {
   expect tab.texts(css(".slip"))
     == ["Mabel can’t have built Jinx: Mabel has an egg for a gauge, and Jinx doesn’t."]
 }
+
+test "every cable that's been contradicted is striped, until it's moved" {
+  tab = open_tab("/")
+  for (name, builder) in [("Ivy", "Fizz"), ("Nub", "Fizz"), ("Edna", "Fizz"), ("Hob", "Ivy")] {
+    link(tab, name, builder)
+  }
+
+  for name in ["Fizz", "Ivy", "Nub"] { inspect(tab, name, "head") }
+  for name in ["Ivy", "Hob"] { inspect(tab, name, "belly") }
+  expect tab.count(css(".is-refuted")) == 3
+  for cable in ["Fizz built Ivy", "Fizz built Nub", "Ivy built Hob"] {
+    expect tab.count(css(".is-refuted[aria-label='{cable}']")) == 1
+  }
+
+  link(tab, "Ivy", "Gus")
+  link(tab, "Nub", "Jinx")
+  expect tab.name_of(css(".is-refuted")) == "Ivy built Hob"
+  expect tab.texts(css(".advice"))
+    == ["Hob’s cable is striped because the evidence is against it. Try another builder."]
+}
