@@ -5,6 +5,8 @@ import ./hint { Conclusion, Hint }
 import ./notebook { Notebook, Spot }
 import ./tree { Objection, Tree }
 
+part rulebook
+
 pub const tries = 3
 const spare_inspections = 6
 
@@ -75,13 +77,21 @@ pub fn Game.history(self) -> Family? {
 }
 
 pub fn Game.after(self, moves: [Move]) -> Game {
+  claim is_replay(self, moves, result)
+
   var game = self
-  for move in moves { game.play(move) }
+  for at, move in moves {
+    invariant is_replay(self, moves[..at], game)
+
+    game.play(move)
+  }
+
   game
 }
 
 // A move that isn't allowed does nothing.
 pub fn Game.play(edit self, move: Move) {
+  claim obeys_rules(old self, move, self)
   claim identical(@family, old @family)
   claim if old @outcome != :open { identical(self, old self) }
   claim move is :inspect(_) or @spent == old @spent

@@ -1,0 +1,102 @@
+// What each move has to do, and that it does nothing else. This is only for proofs. It's written
+// apart from the code in game.stet, and with its own numbers, so that one slip can't change both.
+part of game
+
+// These moves, each made by the rules and in this order, lead from one game to the other.
+pub spec fn is_replay(start: Game, moves: [Move], end: Game) -> Bool {
+  last = moves.last() else return identical(end, start)
+  any previous: Game {
+    is_replay(start, moves[..moves.size - 1], previous) and obeys_rules(previous, last, end)
+  }
+}
+
+pub spec fn obeys_rules(was: Game, move: Move, now: Game) -> Bool {
+  if was.outcome != :open { return identical(now, was) }
+  match move {
+    :inspect(spot) => is_inspection(was, spot, now)
+    :link(robot, builder) => is_link(was, robot, builder, now)
+    :unlink(robot) => sets_builder(was, robot, none, now)
+    :ask_for_hint => is_hint(was, now)
+    :present => is_verdict(was, now)
+    :give_up => identical(now, Game { ..was, outcome: :abandoned, remark: none })
+  }
+}
+
+spec fn is_refused(was: Game, now: Game) -> Bool { identical(now, Game { ..was, remark: none }) }
+
+// These hatches are now open, and every other is as it was.
+spec fn opens_only(was: Game, spots: [Spot], now: Game) -> Bool {
+  every spot: Spot {
+    if spots.has(spot) {
+      now.notebook.is_open(spot)
+    } else {
+      now.notebook.findings(spot) == was.notebook.findings(spot)
+    }
+  }
+}
+
+// An inspection opens one hatch that was shut, and there are six to spend beyond par.
+spec fn is_inspection(was: Game, spot: Spot, now: Game) -> Bool {
+  if spot.robot >= was.family.size() or was.notebook.is_open(spot) or was.spent == was.par + 6 {
+    return is_refused(was, now)
+  }
+
+  opens_only(was, [spot], now)
+    and now.spent == was.spent + 1
+    and identical(now, Game { ..was, notebook: now.notebook, spent: now.spent, remark: none })
+}
+
+// A link is taken if it goes up exactly one shelf, whether it's true or not.
+spec fn is_link(was: Game, robot: Robot, builder: Robot, now: Game) -> Bool {
+  shelves = was.notebook.generations
+  if robot < shelves.size and builder < shelves.size and shelves[robot] - shelves[builder] == 1 {
+    sets_builder(was, robot, builder, now)
+  } else {
+    is_refused(was, now)
+  }
+}
+
+spec fn sets_builder(was: Game, robot: Robot, builder: Robot?, now: Game) -> Bool {
+  identical(now, Game { ..was, tree: now.tree, remark: none })
+    and every other, link in was.tree.builders {
+      now.tree.builders[other] == if other == robot { builder } else { link }
+    }
+}
+
+// A hint depends on nothing but what was on the screen when it was asked for.
+spec fn is_hint(was: Game, now: Game) -> Bool {
+  now.remark == advice(was.notebook, was.tree, was.inspections_left())
+    and identical(now, Game { ..was, has_used_hint: true, remark: now.remark })
+}
+
+// A finished tree is accepted if it's the true one, and is otherwise answered with an objection.
+spec fn is_verdict(was: Game, now: Game) -> Bool {
+  if any robot in 1..was.family.size() { was.tree.builders[robot] is none } {
+    is_refused(was, now)
+  } else if was.tree.is_right(was.family) {
+    identical(now, Game { ..was, outcome: :solved, remark: none })
+  } else {
+    now.remark is some(:rejection(objection, cost_a_try))
+      and objection.refutes(was.tree, was.family)
+      and objection.is_shown(was.tree, now.notebook)
+      and cost_a_try == not was.tree.has_contradiction(was.notebook)
+      and if cost_a_try {
+        costs_a_try(was, objection, now)
+      } else {
+        identical(now, Game { ..was, remark: now.remark })
+      }
+  }
+}
+
+// The try buys a look behind the two hatches that the objection is about, and no others.
+spec fn costs_a_try(was: Game, objection: Objection, now: Game) -> Bool {
+  hatch = objection.flaw.hatch
+  exhibits = [Spot { robot: objection.builder, hatch }, Spot { robot: objection.robot, hatch }]
+  opens_only(was, exhibits, now) and now.tries_left == was.tries_left - 1 and identical(now, Game {
+    ..was,
+    notebook: now.notebook,
+    tries_left: now.tries_left,
+    outcome: if was.tries_left == 1 { :lost } else { :open },
+    remark: now.remark,
+  })
+}
