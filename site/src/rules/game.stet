@@ -46,11 +46,24 @@ pub type Game {
   claim @notebook.is_true_of(@family)
   claim @tree.generations == @family.generations()
   claim 0 <= @spent <= @par + spare_inspections
+  // Every open hatch was paid for, with an inspection or with half of a try.
+  claim @notebook.open_count() <= @spent + 2 * (3 - @tries_left)
+  claim 0 <= @tries_left <= 3 and (@outcome == :lost) == (@tries_left == 0)
   // Nobody wins with a wrong tree, or loses with the right one.
   claim if @outcome == :solved { @tree.is_right(@family) }
   claim if @outcome == :lost { not @tree.is_right(@family) }
 
 pub fn Game.new(family: Family) -> Game {
+  claim identical(result.family, family) and result.outcome == :open and result.remark is none
+  claim result.par >= 18 and result.spent == 0
+  claim result.tries_left == 3 and not result.has_used_hint
+
+  // All that's given away is the shelves, and the links that follow from those alone.
+  claim every spot: Spot { not result.notebook.is_open(spot) }
+  claim every robot, link in result.tree.builders {
+    link == if family.generation(robot) == 2 { some(0) } else { none }
+  }
+
   par = max(inspections_by_hints(family), lowest_par)
   Game { family, notebook: Notebook(family), tree: Tree(family.generations()), par }
 }
@@ -67,21 +80,36 @@ fn inspections_by_hints(family: Family) -> Int {
 
 pub fn Game.allowance(self) -> Int { @par + spare_inspections }
 
-pub fn Game.inspections_left(self) -> Int { @allowance() - @spent }
+pub fn Game.inspections_left(self) -> Int {
+  claim result == @par + 6 - @spent
+
+  @allowance() - @spent
+}
 
 // What really happened, which is kept back until the case is closed.
 pub fn Game.history(self) -> Family? {
   claim (result is none) == (@outcome == :open)
+  claim if result is some(told) { identical(told, @family) }
 
   if @outcome == :open { none } else { @family }
 }
 
 pub fn Game.after(self, moves: [Move]) -> Game {
   claim is_replay(self, moves, result)
+  claim takes_nothing_back(self, result)
+
+  // Nobody is charged for something that they didn't do.
+  claim result.has_used_hint == @has_used_hint or moves.has(:ask_for_hint)
+  claim @tries_left - result.tries_left <= moves.count(move => move is :present)
+  claim result.spent - @spent <= moves.count(move => move is :inspect(_))
 
   var game = self
   for at, move in moves {
     invariant is_replay(self, moves[..at], game)
+    invariant takes_nothing_back(self, game)
+    invariant game.has_used_hint == @has_used_hint or moves[..at].has(:ask_for_hint)
+    invariant @tries_left - game.tries_left <= moves[..at].count(made => made is :present)
+    invariant game.spent - @spent <= moves[..at].count(made => made is :inspect(_))
 
     game.play(move)
   }

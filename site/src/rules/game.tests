@@ -55,4 +55,5 @@ test "doing as the hints say solves any case at the first try, within par" (seed
   }
 
   expect game.outcome == :solved and game.tries_left == 3 and game.spent <= game.par
+  expect game.par == max(game.spent, 18)
 }

@@ -22,6 +22,8 @@ pub fn Notebook.is_open(self, spot: Spot) -> Bool {
   @opened.has(spot)
 }
 
+pub spec fn Notebook.open_count(self) -> Int { @opened.size }
+
 // The flaws that were behind a hatch, or none if it's still shut.
 pub fn Notebook.findings(self, spot: Spot) -> List<Flaw>? { @opened.get(spot) }
 

@@ -10,6 +10,19 @@ pub spec fn is_replay(start: Game, moves: [Move], end: Game) -> Bool {
   }
 }
 
+// Whatever is played, it's the same puzzle, what's spent stays spent, and what's seen stays seen.
+pub spec fn takes_nothing_back(start: Game, end: Game) -> Bool {
+  identical(end.family, start.family)
+    and end.par == start.par
+    and end.spent >= start.spent
+    and end.tries_left <= start.tries_left
+    and (if start.has_used_hint { end.has_used_hint })
+    and (if start.outcome != :open { identical(end, start) })
+    and every spot: Spot {
+      if start.notebook.is_open(spot) { end.notebook.is_open(spot) }
+    }
+}
+
 pub spec fn obeys_rules(was: Game, move: Move, now: Game) -> Bool {
   if was.outcome != :open { return identical(now, was) }
   match move {
