@@ -3,7 +3,7 @@
 import ./family { Family, Robot, robots }
 import ./flaws { Flaw }
 import ./notebook { Notebook }
-import ./soundness { describes, holds }
+import ./soundness { covers, describes, holds, refines }
 
 // What's known of one robot. Its suspects are the robots that may yet have built it.
 pub data Dossier {
@@ -21,8 +21,23 @@ pub type Alibi =
   | not_new(Flaw)        // The robot has it from its builder, and the suspect doesn't have it.
   | two_new(Flaw, Flaw)  // The robot has both, and the suspect has neither.
 
+pub spec fn Alibi.is_true_of(self, suspect: Robot, robot: Robot, family: Family) -> Bool {
+  match self {
+    :not_passed_on(flaw) => family.has(suspect, flaw) and not family.has(robot, flaw)
+    :not_new(flaw) => family.members[robot].builder is some(builder)
+      and family.has(builder, flaw)
+      and not family.has(suspect, flaw)
+    :two_new(one, other) => one != other
+      and every flaw in [one, other] { family.has(robot, flaw) and not family.has(suspect, flaw) }
+  }
+}
+
 pub fn deduce(notebook: Notebook) -> Knowledge {
   claim result.size() == notebook.size()
+  claim every robot, dossier in result.dossiers {
+    every suspect in dossier.suspects { notebook.may_have_built(suspect, robot) }
+  }
+
   claim every family: Family {
     if notebook.is_true_of(family) { holds(result, family) }
   }
@@ -34,6 +49,8 @@ pub fn deduce(notebook: Notebook) -> Knowledge {
       if notebook.is_true_of(family) { holds(known, family) }
     }
 
+    invariant every robot, dossier in known.dossiers { covers(dossier, notebook, robot) }
+
     revised = known.revised()
     if revised == known { return known }
     known = revised
@@ -43,6 +60,7 @@ pub fn deduce(notebook: Notebook) -> Knowledge {
 // What was seen, with nothing yet made of it.
 pub fn first_impressions(notebook: Notebook) -> Knowledge {
   claim result.size() == notebook.size()
+  claim every robot, dossier in result.dossiers { covers(dossier, notebook, robot) }
   claim every family: Family {
     if notebook.is_true_of(family) { holds(result, family) }
   }
@@ -52,6 +70,7 @@ pub fn first_impressions(notebook: Notebook) -> Knowledge {
 
 fn first_dossier(notebook: Notebook, robot: Robot) -> Dossier {
   require robot < notebook.size()
+  claim covers(result, notebook, robot)
   claim every family: Family {
     if notebook.is_true_of(family) { describes(result, family, robot) }
   }
@@ -69,6 +88,11 @@ fn first_dossier(notebook: Notebook, robot: Robot) -> Dossier {
 // Takes every step that can be taken from what's known so far.
 fn Knowledge.revised(self) -> Knowledge {
   claim result.size() == @size()
+  claim every robot, dossier in result.dossiers { refines(dossier, @dossiers[robot]) }
+  claim every robot, dossier in result.dossiers {
+    every suspect in dossier.suspects { @alibi(suspect, robot) is none }
+  }
+
   claim every family: Family {
     if holds(self, family) { holds(result, family) }
   }
@@ -78,6 +102,7 @@ fn Knowledge.revised(self) -> Knowledge {
 
 fn Knowledge.revised_dossier(self, robot: Robot) -> Dossier {
   require robot < @size()
+  claim refines(result, @dossiers[robot])
   claim every family: Family {
     if holds(self, family) { describes(result, family, robot) }
   }
@@ -163,6 +188,12 @@ pub fn Knowledge.must_lack(self, robot: Robot, flaw: Flaw) -> Bool {
 }
 
 pub fn Knowledge.alibi(self, suspect: Robot, robot: Robot) -> Alibi? {
+  claim every family: Family {
+    if holds(self, family) and result is some(found) { found.is_true_of(suspect, robot, family) }
+  } by {
+    soundness.did_not_add_is_sound(self, family, robot, family.members[robot].new_flaw)
+  }
+
   if @dossiers[suspect].present.first_where(flaw => @lacks(robot, flaw)) is some(missing) {
     return :not_passed_on(missing)
   }

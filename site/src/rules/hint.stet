@@ -4,6 +4,7 @@ import ./deduction { Alibi, Knowledge, deduce }
 import ./family { Family, Robot, robots }
 import ./flaws { Flaw, Hatch }
 import ./notebook { Notebook, Spot }
+import ./soundness
 import ./tree { Tree }
 
 pub data Hint { spot: Spot, reason: Reason }
@@ -20,10 +21,44 @@ pub type Reason =
 // A link that's beyond doubt, and what clears each of the other suspects.
 pub data Conclusion { robot: Robot, builder: Robot, alibis: List<(Robot, Alibi)> }
 
+// Every fact that the reason states is so, and any flaw that it names is behind the hatch.
+pub spec fn Reason.is_true_of(self, spot: Spot, notebook: Notebook, family: Family) -> Bool {
+  match self {
+    :tell_apart(flaw, holder, other) => flaw.hatch == spot.hatch
+      and notebook.may_have_built(holder, spot.robot)
+      and notebook.may_have_built(other, spot.robot)
+      and family.has(holder, flaw)
+      and not family.has(other, flaw)
+    :trace(flaw, heir) => flaw.hatch == spot.hatch
+      and notebook.may_have_built(spot.robot, heir)
+      and family.has(heir, flaw)
+    :study(heir) => notebook.may_have_built(spot.robot, heir)
+    :look_around => true
+  }
+}
+
+// It's the true link, and each alibi is a true one for another robot on the builder's shelf.
+pub spec fn Conclusion.is_true_of(self, family: Family) -> Bool {
+  @robot < family.size()
+    and family.members[@robot].builder == @builder
+    and every (suspect, alibi) in @alibis {
+      suspect < family.size()
+        and suspect != @builder
+        and family.generation(suspect) == family.generation(@builder)
+        and alibi.is_true_of(suspect, @robot, family)
+    }
+}
+
 // Returns none once every builder can be worked out.
 pub fn pick(notebook: Notebook) -> Hint? {
   claim if result is some(hint) {
     hint.spot.robot < notebook.size() and not notebook.is_open(hint.spot)
+  }
+
+  claim every family: Family {
+    if notebook.is_true_of(family) and result is some(hint) {
+      hint.reason.is_true_of(hint.spot, notebook, family)
+    }
   }
 
   known = deduce(notebook)
@@ -35,9 +70,7 @@ pub fn pick(notebook: Notebook) -> Hint? {
 // Finds a link that follows from the notebook, and that the player's tree doesn't have yet.
 pub fn conclude(notebook: Notebook, tree: Tree) -> Conclusion? {
   claim every family: Family {
-    if notebook.is_true_of(family) and result is some(conclusion) {
-      family.members[conclusion.robot].builder == conclusion.builder
-    }
+    if notebook.is_true_of(family) and result is some(conclusion) { conclusion.is_true_of(family) }
   }
 
   known = deduce(notebook)
@@ -53,6 +86,16 @@ pub fn conclude(notebook: Notebook, tree: Tree) -> Conclusion? {
 
 // An alibi that can be read straight off the tags is easier to follow, so it comes first.
 fn alibis(notebook: Notebook, known: Knowledge, robot: Robot) -> List<(Robot, Alibi)> {
+  claim every family: Family {
+    if notebook.is_true_of(family) and soundness.holds(known, family) {
+      every (suspect, alibi) in result {
+        suspect < family.size()
+          and family.generation(suspect) + 1 == family.generation(robot)
+          and alibi.is_true_of(suspect, robot, family)
+      }
+    }
+  }
+
   seen = deduction.first_impressions(notebook)
   elders =
     robots(known.size()).filter(elder => known.generation(elder) + 1 == known.generation(robot))
@@ -88,6 +131,8 @@ fn worth(reason: Reason) -> Int {
 
 // There's no reason to open a hatch whose parts can all be worked out.
 fn reasons(known: Knowledge, spot: Spot) -> List<Reason> {
+  claim every reason in result { reason.follows_from(known, spot) }
+
   robot = spot.robot
   unknown = Flaw.all.filter(
     flaw => flaw.hatch == spot.hatch and not known.has(robot, flaw) and not known.lacks(robot, flaw)
@@ -110,4 +155,20 @@ fn reasons(known: Knowledge, spot: Spot) -> List<Reason> {
   }
 
   found
+}
+
+spec fn Reason.follows_from(self, known: Knowledge, spot: Spot) -> Bool {
+  match self {
+    :tell_apart(flaw, holder, other) => flaw.hatch == spot.hatch
+      and known.suspects(spot.robot).has(holder)
+      and known.suspects(spot.robot).has(other)
+      and known.has(holder, flaw)
+      and known.lacks(other, flaw)
+    :trace(flaw, heir) => flaw.hatch == spot.hatch
+      and heir < known.size()
+      and known.suspects(heir).has(spot.robot)
+      and known.has(heir, flaw)
+    :study(heir) => heir < known.size() and known.suspects(heir).has(spot.robot)
+    :look_around => true
+  }
 }

@@ -6,6 +6,10 @@ test "a hint asks for the hatch where two suspects differ" {
   expect hint == Hint { spot: Spot { robot: 4, hatch: :chest }, reason: :tell_apart(:spoon, 1, 2) }
 }
 
+test "with nothing seen yet, a hint studies a robot that may have built another" {
+  expect pick(notes([])) == Hint { spot: Spot { robot: 1, hatch: :head }, reason: :study(3) }
+}
+
 test "a hint follows a flaw up the tree" {
   hint = pick(notes([(4, :belly)]))
   expect hint == Hint { spot: Spot { robot: 1, hatch: :belly }, reason: :trace(:sock, 4) }

@@ -44,6 +44,14 @@ pub proof fn only_an_open_hatch_is_seen(notebook: Notebook, robot: Robot, flaw: 
   }
 }
 
+// The elder is one shelf above the robot, and hasn't been seen with a flaw that the robot lacks.
+pub spec fn Notebook.may_have_built(self, elder: Robot, robot: Robot) -> Bool {
+  elder < @size()
+    and robot < @size()
+    and @generations[elder] + 1 == @generations[robot]
+    and every flaw: Flaw { not (@saw_with(elder, flaw) and @saw_without(robot, flaw)) }
+}
+
 pub spec fn Notebook.is_true_of(self, family: Family) -> Bool {
   @size() == family.size() and every robot in 0..@size() {
     @generations[robot] == family.generation(robot) and every flaw: Flaw {

@@ -2,6 +2,7 @@
 import ./deduction { Dossier, Knowledge }
 import ./family { Family, Robot }
 import ./flaws { Flaw }
+import ./notebook { Notebook }
 
 pub spec fn holds(known: Knowledge, family: Family) -> Bool {
   known.size() == family.size()
@@ -18,6 +19,28 @@ pub spec fn describes(dossier: Dossier, family: Family, robot: Robot) -> Bool {
       some(builder) => dossier.suspects.has(builder)
       none => dossier.suspects.is_empty()
     }
+}
+
+// Nothing that was seen has been left out, and each suspect is from the shelf above.
+pub spec fn covers(dossier: Dossier, notebook: Notebook, robot: Robot) -> Bool {
+  dossier.generation == notebook.generations[robot]
+    and (every flaw: Flaw {
+      if notebook.saw_with(robot, flaw) { dossier.present.has(flaw) }
+    })
+    and (every flaw: Flaw {
+      if notebook.saw_without(robot, flaw) { dossier.absent.has(flaw) }
+    })
+    and every suspect in dossier.suspects {
+      suspect < notebook.size() and notebook.generations[suspect] + 1 == dossier.generation
+    }
+}
+
+// Nothing that was known has been forgotten, and there's no new suspect.
+pub spec fn refines(later: Dossier, earlier: Dossier) -> Bool {
+  later.generation == earlier.generation
+    and (every flaw in earlier.present { later.present.has(flaw) })
+    and (every flaw in earlier.absent { later.absent.has(flaw) })
+    and every suspect in later.suspects { earlier.suspects.has(suspect) }
 }
 
 pub spec fn steps_hold(known: Knowledge, family: Family, robot: Robot) -> Bool {
@@ -55,7 +78,7 @@ proof fn added_is_sound(known: Knowledge, family: Family, robot: Robot, flaw: Fl
   claim if known.added(robot, flaw) { family.members[robot].new_flaw == flaw }
 }
 
-proof fn did_not_add_is_sound(known: Knowledge, family: Family, robot: Robot, flaw: Flaw) {
+pub proof fn did_not_add_is_sound(known: Knowledge, family: Family, robot: Robot, flaw: Flaw) {
   require holds(known, family) and robot < family.size()
   claim if known.did_not_add(robot, flaw) { family.members[robot].new_flaw != flaw }
 

@@ -20,4 +20,6 @@ test "each sentence has its robots the right way round" {
   hint = Hint { spot: Spot { robot: 2, hatch: :belly }, reason: :trace(:sock, 4) }
   expect narrator().reason(hint)
     == "Edna has a sock for a filter. See whether that could have come from Clank."
+  expect narrator().reason(Hint { ..hint, reason: :study(4) })
+    == "Clank may have built Edna, so find out what it would have passed on."
 }
