@@ -3,7 +3,7 @@
 import ./family { Family, Robot, robots }
 import ./flaws { Flaw }
 import ./notebook { Notebook }
-import ./soundness { covers, describes, holds, refines }
+import ./soundness { covers, describes, holds, lists_each_once, refines }
 
 // What's known of one robot. Its suspects are the robots that may yet have built it.
 pub data Dossier {
@@ -37,6 +37,8 @@ pub fn deduce(notebook: Notebook) -> Knowledge {
   claim every robot, dossier in result.dossiers {
     every suspect in dossier.suspects { notebook.may_have_built(suspect, robot) }
   }
+
+  claim every dossier in result.dossiers { lists_each_once(dossier) }
 
   claim every family: Family {
     if notebook.is_true_of(family) { holds(result, family) }

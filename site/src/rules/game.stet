@@ -52,6 +52,12 @@ pub type Game {
   // Nobody wins with a wrong tree, or loses with the right one.
   claim if @outcome == :solved { @tree.is_right(@family) }
   claim if @outcome == :lost { not @tree.is_right(@family) }
+  // What the game says is true of this family, and of any other that would look the same so far.
+  claim every possible: Family {
+    if @notebook.is_true_of(possible) and @remark is some(said) {
+      said.is_true_of(@notebook, @tree, @spent < @par + 6, possible)
+    }
+  }
 
 pub fn Game.new(family: Family) -> Game {
   claim identical(result.family, family) and result.outcome == :open and result.remark is none
@@ -150,6 +156,8 @@ pub fn Game.can_inspect(self, spot: Spot) -> Bool {
 }
 
 fn Game.inspect(edit self, spot: Spot) {
+  proved require @remark is none
+
   // An inspection opens one hatch on one robot, and is only spent if that hatch was shut.
   claim every other: Spot {
     other == spot or @notebook.is_open(other) == old @notebook.is_open(other)
@@ -165,6 +173,14 @@ fn Game.inspect(edit self, spot: Spot) {
 
 // This isn't a method, so that it has no way to reach the family.
 fn advice(notebook: Notebook, tree: Tree, inspections_left: Int) -> Remark {
+  claim result is not :rejection(_, _)
+  claim if result == :stumped { hint.conclude(notebook, tree) is none }
+  claim every possible: Family {
+    if notebook.is_true_of(possible) and tree.generations == possible.generations() {
+      result.is_true_of(notebook, tree, inspections_left > 0, possible)
+    }
+  }
+
   next = hint.pick(notebook)
   if inspections_left > 0 and next is some(suggestion) { return :suggestion(suggestion) }
   if hint.conclude(notebook, tree) is some(conclusion) { return :conclusion(conclusion) }
@@ -172,7 +188,7 @@ fn advice(notebook: Notebook, tree: Tree, inspections_left: Int) -> Remark {
 }
 
 fn Game.present(edit self) {
-  proved require @outcome == :open
+  proved require @outcome == :open and @remark is none
   spec is_whole = old @tree.loose_count() == 0
   claim if is_whole { (@outcome == :solved) == @tree.is_right(@family) }
 

@@ -61,7 +61,23 @@ pub fn pick(notebook: Notebook) -> Hint? {
     }
   }
 
+  claim every family: Family {
+    if notebook.is_true_of(family) {
+      (result is none) == every dossier in deduce(notebook).dossiers { dossier.suspects.size <= 1 }
+    }
+  }
+
   known = deduce(notebook)
+
+  // The hatches can't run out while a builder is still in doubt.
+  prove every family: Family {
+    every robot, dossier in known.dossiers {
+      if notebook.is_true_of(family) and notebook.is_full() { dossier.suspects.size <= 1 }
+    }
+  } by {
+    soundness.open_hatches_leave_one_suspect(notebook, family, dossier, robot)
+  }
+
   if known.dossiers.all(dossier => dossier.suspects.size <= 1) { return none }
   spot = try shut_spots(notebook).max_by(shut => reasons(known, shut).sum(worth))
   Hint { spot, reason: reasons(known, spot).max_by(worth) else :look_around }
@@ -71,6 +87,13 @@ pub fn pick(notebook: Notebook) -> Hint? {
 pub fn conclude(notebook: Notebook, tree: Tree) -> Conclusion? {
   claim every family: Family {
     if notebook.is_true_of(family) and result is some(conclusion) { conclusion.is_true_of(family) }
+  }
+
+  claim if result is some(conclusion) { tree.builders[conclusion.robot] != conclusion.builder }
+  claim if result is none {
+    every robot, dossier in deduce(notebook).dossiers {
+      if dossier.suspects is [only] { tree.builders[robot] == only }
+    }
   }
 
   known = deduce(notebook)
@@ -107,6 +130,7 @@ fn alibis(notebook: Notebook, known: Knowledge, robot: Robot) -> List<(Robot, Al
 
 fn shut_spots(notebook: Notebook) -> List<Spot> {
   claim every spot in result { spot.robot < notebook.size() and not notebook.is_open(spot) }
+  claim if result.is_empty() { notebook.is_full() }
 
   var shut = List<Spot>()
   for robot in 0..notebook.size() {

@@ -24,6 +24,10 @@ pub fn Notebook.is_open(self, spot: Spot) -> Bool {
 
 pub spec fn Notebook.open_count(self) -> Int { @opened.size }
 
+pub spec fn Notebook.is_full(self) -> Bool {
+  every spot: Spot { spot.robot >= @size() or @is_open(spot) }
+}
+
 // The flaws that were behind a hatch, or none if it's still shut.
 pub fn Notebook.findings(self, spot: Spot) -> List<Flaw>? { @opened.get(spot) }
 

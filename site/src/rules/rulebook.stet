@@ -113,3 +113,22 @@ spec fn costs_a_try(was: Game, objection: Objection, now: Game) -> Bool {
     remark: now.remark,
   })
 }
+
+spec fn Remark.is_true_of(
+  self,
+  notebook: Notebook,
+  tree: Tree,
+  has_inspections: Bool,
+  family: Family,
+) -> Bool {
+  match self {
+    :suggestion(next) => has_inspections
+      and next.spot.robot < notebook.size()
+      and not notebook.is_open(next.spot)
+      and next.reason.is_true_of(next.spot, notebook, family)
+    :conclusion(found) => found.is_true_of(family) and tree.builders[found.robot] != found.builder
+    :ready => tree.is_right(family)
+    :stumped => not has_inspections
+    :rejection(objection, _) => objection.refutes(tree, family)
+  }
+}

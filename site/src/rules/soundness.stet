@@ -24,6 +24,7 @@ pub spec fn describes(dossier: Dossier, family: Family, robot: Robot) -> Bool {
 // Nothing that was seen has been left out, and each suspect is from the shelf above.
 pub spec fn covers(dossier: Dossier, notebook: Notebook, robot: Robot) -> Bool {
   dossier.generation == notebook.generations[robot]
+    and lists_each_once(dossier)
     and (every flaw: Flaw {
       if notebook.saw_with(robot, flaw) { dossier.present.has(flaw) }
     })
@@ -38,9 +39,16 @@ pub spec fn covers(dossier: Dossier, notebook: Notebook, robot: Robot) -> Bool {
 // Nothing that was known has been forgotten, and there's no new suspect.
 pub spec fn refines(later: Dossier, earlier: Dossier) -> Bool {
   later.generation == earlier.generation
+    and (if lists_each_once(earlier) { lists_each_once(later) })
     and (every flaw in earlier.present { later.present.has(flaw) })
     and (every flaw in earlier.absent { later.absent.has(flaw) })
     and every suspect in later.suspects { earlier.suspects.has(suspect) }
+}
+
+pub spec fn lists_each_once(dossier: Dossier) -> Bool {
+  every later, suspect in dossier.suspects {
+    every earlier in 0..later { dossier.suspects[earlier] < suspect }
+  }
 }
 
 pub spec fn steps_hold(known: Knowledge, family: Family, robot: Robot) -> Bool {
@@ -114,6 +122,36 @@ proof fn builder_has_no_alibi(known: Knowledge, family: Family, robot: Robot) {
   claim if family.members[robot].builder is some(builder) { known.alibi(builder, robot) is none }
 
   did_not_add_is_sound(known, family, robot, family.members[robot].new_flaw)
+}
+
+pub proof fn open_hatches_leave_one_suspect(
+  notebook: Notebook,
+  family: Family,
+  dossier: Dossier,
+  robot: Robot,
+) {
+  require notebook.is_true_of(family) and notebook.is_full() and lists_each_once(dossier)
+  require every suspect in dossier.suspects { notebook.may_have_built(suspect, robot) }
+  claim dossier.suspects.size <= 1
+
+  [one, other, ..] = dossier.suspects else return
+  open_hatches_leave_only_the_builder(notebook, family, one, robot)
+  open_hatches_leave_only_the_builder(notebook, family, other, robot)
+}
+
+// Anyone else on the builder's shelf added a flaw that the robot lacks, so the puzzle is fair.
+proof fn open_hatches_leave_only_the_builder(
+  notebook: Notebook,
+  family: Family,
+  elder: Robot,
+  robot: Robot,
+) {
+  require notebook.is_true_of(family) and notebook.is_full()
+  claim if notebook.may_have_built(elder, robot) { family.members[robot].builder == elder }
+
+  if not notebook.may_have_built(elder, robot) { return }
+  flaw = family.members[elder].new_flaw
+  prove notebook.saw_with(elder, flaw) and notebook.saw_with(robot, flaw)
 }
 
 // If a robot has a flaw that isn't known yet, then fewer are known than its generation has.

@@ -1,5 +1,5 @@
 import test_tabs { BrowserTab, css, open_tab }
-import ../player { inspect, link, squander_inspections }
+import ../player { has_cable, inspect, link, link_everyone_rightly, present, squander_inspections }
 
 with test_tabs
 
@@ -35,4 +35,23 @@ test "with no inspections left, the hints give what can be worked out and then a
   link(tab, "Jinx", "Lug")
   tab.click("Hint")
   expect advice(tab)[0] == "Time for your best guess."
+}
+
+test "the hint says to present a tree only once it's right, and the evidence bears it out" {
+  set_time_limit(120s)
+  tab = open_tab("/")
+  link_everyone_rightly(tab)
+  for _ in 0..19 {
+    tab.click("Hint")
+    tab.click(css(".is-hinted"))
+  }
+
+  link(tab, "Hob", "Edna")
+  tab.click("Hint")
+  expect advice(tab)[0] == "Only Nub can have built Hob." and has_cable(tab, "Edna", "Hob")
+  link(tab, "Hob", "Nub")
+  tab.click("Hint")
+  expect advice(tab) == ["Present your tree.", "What you’ve seen bears out every cable."]
+  present(tab)
+  expect tab.texts(css(".verdict p")) == ["You traced it in 19 inspections, and par is 19."]
 }
