@@ -13,7 +13,10 @@ pub data Dossier {
   suspects: List<Robot>,
 }
 
-pub data Knowledge { dossiers: List<Dossier> }
+pub type Knowledge { pub readonly dossiers: List<Dossier> }
+  claim every dossier in @dossiers {
+    every suspect in dossier.suspects { suspect < @dossiers.size }
+  }
 
 // Why a suspect can't have built a robot.
 pub type Alibi =
@@ -33,6 +36,7 @@ pub spec fn Alibi.is_true_of(self, suspect: Robot, robot: Robot, family: Family)
 }
 
 pub fn deduce(notebook: Notebook) -> Knowledge {
+  claim never panics
   claim result.size() == notebook.size()
   claim every robot, dossier in result.dossiers {
     every suspect in dossier.suspects { notebook.may_have_built(suspect, robot) }
@@ -92,6 +96,10 @@ fn Knowledge.revised(self) -> Knowledge {
   claim result.size() == @size()
   claim every robot, dossier in result.dossiers { refines(dossier, @dossiers[robot]) }
   claim every robot, dossier in result.dossiers {
+    if lists_each_once(@dossiers[robot]) { lists_each_once(dossier) }
+  }
+
+  claim every robot, dossier in result.dossiers {
     every suspect in dossier.suspects { @alibi(suspect, robot) is none }
   }
 
@@ -105,6 +113,7 @@ fn Knowledge.revised(self) -> Knowledge {
 fn Knowledge.revised_dossier(self, robot: Robot) -> Dossier {
   require robot < @size()
   claim refines(result, @dossiers[robot])
+  claim if lists_each_once(@dossiers[robot]) { lists_each_once(result) }
   claim every family: Family {
     if holds(self, family) { describes(result, family, robot) }
   }
@@ -125,27 +134,49 @@ fn Knowledge.revised_dossier(self, robot: Robot) -> Dossier {
 
 pub fn Knowledge.size(self) -> Size { @dossiers.size }
 
-pub fn Knowledge.generation(self, robot: Robot) -> Size { @dossiers[robot].generation }
+pub fn Knowledge.generation(self, robot: Robot) -> Size {
+  require robot < @size()
 
-pub fn Knowledge.suspects(self, robot: Robot) -> [Robot] { @dossiers[robot].suspects }
+  @dossiers[robot].generation
+}
 
-pub fn Knowledge.has(self, robot: Robot, flaw: Flaw) -> Bool { @dossiers[robot].present.has(flaw) }
+pub fn Knowledge.suspects(self, robot: Robot) -> [Robot] {
+  require robot < @size()
 
-pub fn Knowledge.lacks(self, robot: Robot, flaw: Flaw) -> Bool { @dossiers[robot].absent.has(flaw) }
+  @dossiers[robot].suspects
+}
+
+pub fn Knowledge.has(self, robot: Robot, flaw: Flaw) -> Bool {
+  require robot < @size()
+
+  @dossiers[robot].present.has(flaw)
+}
+
+pub fn Knowledge.lacks(self, robot: Robot, flaw: Flaw) -> Bool {
+  require robot < @size()
+
+  @dossiers[robot].absent.has(flaw)
+}
 
 // A robot's builder, if only one suspect is left.
 pub fn Knowledge.builder(self, robot: Robot) -> Robot? {
+  require robot < @size()
+
   if @suspects(robot) is [only] { only } else { none }
 }
 
 // A robot added a flaw itself if none of its suspects has it.
 pub fn Knowledge.added(self, robot: Robot, flaw: Flaw) -> Bool {
+  require robot < @size()
+
   @has(robot, flaw) and @suspects(robot).all(suspect => @lacks(suspect, flaw))
 }
 
 // It didn't if it added a different one, or if the flaw is also in a robot of its own generation or
 // an earlier one.
 pub fn Knowledge.did_not_add(self, robot: Robot, flaw: Flaw) -> Bool {
+  require robot < @size()
+
   if @dossiers[robot].present.any(other => other != flaw and @added(robot, other)) { return true }
   for other in 0..@size() {
     if other != robot and @generation(other) <= @generation(robot) and @has(other, flaw) {
@@ -158,6 +189,9 @@ pub fn Knowledge.did_not_add(self, robot: Robot, flaw: Flaw) -> Bool {
 
 // A robot has what all its suspects have, and what any of its copies inherited.
 pub fn Knowledge.must_have(self, robot: Robot, flaw: Flaw) -> Bool {
+  require robot < @size()
+  claim if @has(robot, flaw) { result }
+
   if @has(robot, flaw) { return true }
   suspects = @suspects(robot)
   if not suspects.is_empty() and suspects.all(suspect => @has(suspect, flaw)) { return true }
@@ -172,6 +206,9 @@ pub fn Knowledge.must_have(self, robot: Robot, flaw: Flaw) -> Bool {
 // flaw nor added it. It also lacks what any of its copies lacks, and what was added too late to
 // reach it.
 pub fn Knowledge.must_lack(self, robot: Robot, flaw: Flaw) -> Bool {
+  require robot < @size()
+  claim if @lacks(robot, flaw) { result }
+
   if @lacks(robot, flaw) { return true }
   if @has(robot, flaw) { return false }
   if Flaw.all.count(found => @has(robot, found)) == @generation(robot) { return true }
@@ -190,6 +227,7 @@ pub fn Knowledge.must_lack(self, robot: Robot, flaw: Flaw) -> Bool {
 }
 
 pub fn Knowledge.alibi(self, suspect: Robot, robot: Robot) -> Alibi? {
+  require suspect < @size() and robot < @size()
   claim every family: Family {
     if holds(self, family) and result is some(found) { found.is_true_of(suspect, robot, family) }
   } by {

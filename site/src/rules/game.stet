@@ -35,7 +35,7 @@ pub type Game {
   family: Family,
   pub readonly notebook: Notebook,
   pub readonly tree: Tree,
-  pub readonly par: Int,
+  pub readonly par: Size,
   pub readonly spent: Int = 0,
   pub readonly tries_left: Int = tries,
   pub readonly has_used_hint: Bool = false,
@@ -61,6 +61,7 @@ pub type Game {
 
 pub fn Game.new(family: Family) -> Game {
   claim identical(result.family, family) and result.outcome == :open and result.remark is none
+  claim never panics
   claim result.par >= 18 and result.spent == 0
   claim result.tries_left == 3 and not result.has_used_hint
 
@@ -74,9 +75,13 @@ pub fn Game.new(family: Family) -> Game {
   Game { family, notebook: Notebook(family), tree: Tree(family.generations()), par }
 }
 
-fn inspections_by_hints(family: Family) -> Int {
+fn inspections_by_hints(family: Family) -> Size {
+  claim never panics
+
   var notebook = Notebook(family), count = 0
   while hint.pick(notebook) is some(next) {
+    invariant count == notebook.open_count() and notebook.size() == family.size()
+
     notebook.open(family, next.spot)
     count += 1
   }
@@ -104,6 +109,9 @@ pub fn Game.after(self, moves: [Move]) -> Game {
   claim is_replay(self, moves, result)
   claim takes_nothing_back(self, result)
 
+  // A save can hold any moves at all, and is replayed whenever its case is opened.
+  claim never panics
+
   // Nobody is charged for something that they didn't do.
   claim result.has_used_hint == @has_used_hint or moves.has(:ask_for_hint)
   claim @tries_left - result.tries_left <= moves.count(move => move is :present)
@@ -126,6 +134,7 @@ pub fn Game.after(self, moves: [Move]) -> Game {
 // A move that isn't allowed does nothing.
 pub fn Game.play(edit self, move: Move) {
   claim obeys_rules(old self, move, self)
+  claim never panics
   claim identical(@family, old @family)
   claim if old @outcome != :open { identical(self, old self) }
   claim move is :inspect(_) or @spent == old @spent
@@ -173,6 +182,7 @@ fn Game.inspect(edit self, spot: Spot) {
 
 // This isn't a method, so that it has no way to reach the family.
 fn advice(notebook: Notebook, tree: Tree, inspections_left: Int) -> Remark {
+  require tree.size() == notebook.size()
   claim result is not :rejection(_, _)
   claim if result == :stumped { hint.conclude(notebook, tree) is none }
   claim every possible: Family {

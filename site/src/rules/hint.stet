@@ -51,6 +51,7 @@ pub spec fn Conclusion.is_true_of(self, family: Family) -> Bool {
 
 // Returns none once every builder can be worked out.
 pub fn pick(notebook: Notebook) -> Hint? {
+  claim never panics
   claim if result is some(hint) {
     hint.spot.robot < notebook.size() and not notebook.is_open(hint.spot)
   }
@@ -85,6 +86,8 @@ pub fn pick(notebook: Notebook) -> Hint? {
 
 // Finds a link that follows from the notebook, and that the player's tree doesn't have yet.
 pub fn conclude(notebook: Notebook, tree: Tree) -> Conclusion? {
+  require tree.size() == notebook.size()
+  claim never panics
   claim every family: Family {
     if notebook.is_true_of(family) and result is some(conclusion) { conclusion.is_true_of(family) }
   }
@@ -109,6 +112,7 @@ pub fn conclude(notebook: Notebook, tree: Tree) -> Conclusion? {
 
 // An alibi that can be read straight off the tags is easier to follow, so it comes first.
 fn alibis(notebook: Notebook, known: Knowledge, robot: Robot) -> List<(Robot, Alibi)> {
+  require robot < known.size() and known.size() == notebook.size()
   claim every family: Family {
     if notebook.is_true_of(family) and soundness.holds(known, family) {
       every (suspect, alibi) in result {
@@ -155,6 +159,7 @@ fn worth(reason: Reason) -> Int {
 
 // There's no reason to open a hatch whose parts can all be worked out.
 fn reasons(known: Knowledge, spot: Spot) -> List<Reason> {
+  require spot.robot < known.size()
   claim every reason in result { reason.follows_from(known, spot) }
 
   robot = spot.robot

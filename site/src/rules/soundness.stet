@@ -39,7 +39,6 @@ pub spec fn covers(dossier: Dossier, notebook: Notebook, robot: Robot) -> Bool {
 // Nothing that was known has been forgotten, and there's no new suspect.
 pub spec fn refines(later: Dossier, earlier: Dossier) -> Bool {
   later.generation == earlier.generation
-    and (if lists_each_once(earlier) { lists_each_once(later) })
     and (every flaw in earlier.present { later.present.has(flaw) })
     and (every flaw in earlier.absent { later.absent.has(flaw) })
     and every suspect in later.suspects { earlier.suspects.has(suspect) }
@@ -114,6 +113,18 @@ proof fn must_lack_is_sound(known: Knowledge, family: Family, robot: Robot, flaw
     if known.added(other, flaw) { family.members[other].new_flaw == flaw }
   } by {
     added_is_sound(known, family, other, flaw)
+  }
+
+  prove every heir in 0..known.size() {
+    if known.builder(heir) == robot and known.lacks(heir, flaw) { not family.has(robot, flaw) }
+  }
+
+  prove every other in 0..known.size() {
+    if other != robot
+        and known.generation(other) >= known.generation(robot)
+        and known.added(other, flaw) {
+      not family.has(robot, flaw)
+    }
   }
 }
 
