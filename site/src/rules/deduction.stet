@@ -134,34 +134,16 @@ fn Knowledge.revised_dossier(self, robot: Robot) -> Dossier {
 
 pub fn Knowledge.size(self) -> Size { @dossiers.size }
 
-pub fn Knowledge.generation(self, robot: Robot) -> Size {
-  require robot < @size()
+pub fn Knowledge.generation(self, robot: Robot) -> Size { @dossiers[robot].generation }
 
-  @dossiers[robot].generation
-}
+pub fn Knowledge.suspects(self, robot: Robot) -> [Robot] { @dossiers[robot].suspects }
 
-pub fn Knowledge.suspects(self, robot: Robot) -> [Robot] {
-  require robot < @size()
+pub fn Knowledge.has(self, robot: Robot, flaw: Flaw) -> Bool { @dossiers[robot].present.has(flaw) }
 
-  @dossiers[robot].suspects
-}
-
-pub fn Knowledge.has(self, robot: Robot, flaw: Flaw) -> Bool {
-  require robot < @size()
-
-  @dossiers[robot].present.has(flaw)
-}
-
-pub fn Knowledge.lacks(self, robot: Robot, flaw: Flaw) -> Bool {
-  require robot < @size()
-
-  @dossiers[robot].absent.has(flaw)
-}
+pub fn Knowledge.lacks(self, robot: Robot, flaw: Flaw) -> Bool { @dossiers[robot].absent.has(flaw) }
 
 // A robot's builder, if only one suspect is left.
 pub fn Knowledge.builder(self, robot: Robot) -> Robot? {
-  require robot < @size()
-
   if @suspects(robot) is [only] { only } else { none }
 }
 
