@@ -3,6 +3,7 @@
 import ./family { Family, Robot, robots }
 import ./flaws { Flaw }
 import ./notebook { Notebook }
+import ./progress { doubt, is_no_setback, is_tidy }
 import ./soundness { covers, describes, holds, lists_each_once, refines }
 
 // What's known of one robot. Its suspects are the robots that may yet have built it.
@@ -37,6 +38,7 @@ pub spec fn Alibi.is_true_of(self, suspect: Robot, robot: Robot, family: Family)
 
 pub fn deduce(notebook: Notebook) -> Knowledge {
   claim never panics
+  claim terminates
   claim result.size() == notebook.size()
   claim every robot, dossier in result.dossiers {
     every suspect in dossier.suspects { notebook.may_have_built(suspect, robot) }
@@ -56,8 +58,11 @@ pub fn deduce(notebook: Notebook) -> Knowledge {
     }
 
     invariant every robot, dossier in known.dossiers { covers(dossier, notebook, robot) }
+    invariant every dossier in known.dossiers { is_tidy(dossier) }
+    decreases known.dossiers.sum(doubt)
 
     revised = known.revised()
+    proof progress.a_change_is_progress(revised.dossiers, known.dossiers)
     if revised == known { return known }
     known = revised
   }
@@ -67,6 +72,7 @@ pub fn deduce(notebook: Notebook) -> Knowledge {
 pub fn first_impressions(notebook: Notebook) -> Knowledge {
   claim result.size() == notebook.size()
   claim every robot, dossier in result.dossiers { covers(dossier, notebook, robot) }
+  claim every dossier in result.dossiers { is_tidy(dossier) }
   claim every family: Family {
     if notebook.is_true_of(family) { holds(result, family) }
   }
@@ -77,6 +83,7 @@ pub fn first_impressions(notebook: Notebook) -> Knowledge {
 fn first_dossier(notebook: Notebook, robot: Robot) -> Dossier {
   require robot < notebook.size()
   claim covers(result, notebook, robot)
+  claim is_tidy(result)
   claim every family: Family {
     if notebook.is_true_of(family) { describes(result, family, robot) }
   }
@@ -84,8 +91,8 @@ fn first_dossier(notebook: Notebook, robot: Robot) -> Dossier {
   generation = notebook.generations[robot]
   Dossier {
     generation,
-    present: Flaw.all.filter(flaw => notebook.saw_with(robot, flaw)),
-    absent: Flaw.all.filter(flaw => notebook.saw_without(robot, flaw)),
+    present: flaws_where(flaw => notebook.saw_with(robot, flaw)),
+    absent: flaws_where(flaw => notebook.saw_without(robot, flaw)),
     suspects: robots(notebook.size())
       .filter(elder => notebook.generations[elder] + 1 == generation),
   }
@@ -96,11 +103,17 @@ fn Knowledge.revised(self) -> Knowledge {
   claim result.size() == @size()
   claim every robot, dossier in result.dossiers { refines(dossier, @dossiers[robot]) }
   claim every robot, dossier in result.dossiers {
+    is_tidy(dossier) and if is_tidy(@dossiers[robot]) { is_no_setback(dossier, @dossiers[robot]) }
+  }
+
+  claim every robot, dossier in result.dossiers {
     if lists_each_once(@dossiers[robot]) { lists_each_once(dossier) }
   }
 
   claim every robot, dossier in result.dossiers {
-    every suspect in dossier.suspects { @alibi(suspect, robot) is none }
+    every suspect in dossier.suspects {
+      every flaw in @dossiers[suspect].present { not @dossiers[robot].absent.has(flaw) }
+    }
   }
 
   claim every family: Family {
@@ -113,6 +126,11 @@ fn Knowledge.revised(self) -> Knowledge {
 fn Knowledge.revised_dossier(self, robot: Robot) -> Dossier {
   require robot < @size()
   claim refines(result, @dossiers[robot])
+  claim is_tidy(result)
+  claim if is_tidy(@dossiers[robot]) { is_no_setback(result, @dossiers[robot]) } by {
+    progress.refining_is_no_setback(result, @dossiers[robot])
+  }
+
   claim if lists_each_once(@dossiers[robot]) { lists_each_once(result) }
   claim every family: Family {
     if holds(self, family) { describes(result, family, robot) }
@@ -126,10 +144,19 @@ fn Knowledge.revised_dossier(self, robot: Robot) -> Dossier {
 
   Dossier {
     generation: @generation(robot),
-    present: Flaw.all.filter(flaw => @must_have(robot, flaw)),
-    absent: Flaw.all.filter(flaw => @must_lack(robot, flaw)),
+    present: flaws_where(flaw => @must_have(robot, flaw)),
+    absent: flaws_where(flaw => @must_lack(robot, flaw)),
     suspects: @suspects(robot).filter(suspect => @alibi(suspect, robot) is none),
   }
+}
+
+fn flaws_where(is_wanted: fn(Flaw) -> Bool) -> List<Flaw> {
+  claim every flaw: Flaw { result.has(flaw) == is_wanted(flaw) }
+  claim progress.is_in_order(result)
+
+  wanted = Flaw.all.filter(is_wanted)
+  proof filter_same(Flaw.all, is_wanted, flaw => wanted.has(flaw))
+  wanted
 }
 
 pub fn Knowledge.size(self) -> Size { @dossiers.size }

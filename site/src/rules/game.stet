@@ -3,6 +3,7 @@
 import ./family { Family, Robot }
 import ./hint { Conclusion, Hint }
 import ./notebook { Notebook, Spot }
+import ./progress
 import ./tree { Objection, Tree }
 
 part rulebook
@@ -60,8 +61,9 @@ pub type Game {
   }
 
 pub fn Game.new(family: Family) -> Game {
-  claim identical(result.family, family) and result.outcome == :open and result.remark is none
   claim never panics
+  claim terminates
+  claim identical(result.family, family) and result.outcome == :open and result.remark is none
   claim result.par >= 18 and result.spent == 0
   claim result.tries_left == 3 and not result.has_used_hint
 
@@ -81,8 +83,11 @@ fn inspections_by_hints(family: Family) -> Size {
   var notebook = Notebook(family), count = 0
   while hint.pick(notebook) is some(next) {
     invariant count == notebook.open_count() and notebook.size() == family.size()
+    decreases notebook.shut_count(family.size())
 
+    spec earlier = notebook
     notebook.open(family, next.spot)
+    proof progress.opening_leaves_fewer_shut(notebook, earlier, next.spot, family.size())
     count += 1
   }
 
@@ -111,6 +116,7 @@ pub fn Game.after(self, moves: [Move]) -> Game {
 
   // A save can hold any moves at all, and is replayed whenever its case is opened.
   claim never panics
+  claim terminates
 
   // Nobody is charged for something that they didn't do.
   claim result.has_used_hint == @has_used_hint or moves.has(:ask_for_hint)

@@ -24,6 +24,14 @@ pub fn Notebook.is_open(self, spot: Spot) -> Bool {
 
 pub spec fn Notebook.open_count(self) -> Int { @opened.size }
 
+// How many hatches are shut on the first `count` robots.
+pub spec fn Notebook.shut_count(self, count: Size) -> Int {
+  claim result >= 0
+
+  if count == 0 { return 0 }
+  @shut_count(count - 1) + Hatch.all.count(hatch => not @is_open(Spot { robot: count - 1, hatch }))
+}
+
 pub spec fn Notebook.is_full(self) -> Bool {
   every spot: Spot { spot.robot >= @size() or @is_open(spot) }
 }
