@@ -77,6 +77,7 @@ pub fn Notebook.open(edit self, family: Family, spot: Spot) {
   require spot.robot < family.size()
   claim @findings(spot) == flaws_behind(family, spot)
   claim every other: Spot { other == spot or @findings(other) == old @findings(other) }
+  claim identical(self, Notebook { ..old self, opened: @opened })
   claim if old @is_true_of(family) { @is_true_of(family) }
 
   @opened[spot] = flaws_behind(family, spot)
@@ -92,6 +93,12 @@ fn flaws_behind(family: Family, spot: Spot) -> List<Flaw> {
   }
 
   Flaw.all.filter(flaw => flaw.hatch == spot.hatch and family.has(spot.robot, flaw))
+}
+
+// If two families fill the shelves alike, a new notebook can't tell them apart.
+pub proof fn the_shelves_show_nothing_else(one: Family, other: Family) {
+  require one.generations() == other.generations()
+  claim identical(Notebook(one), Notebook(other))
 }
 
 // If two families are alike behind a hatch, opening it can't tell them apart.
