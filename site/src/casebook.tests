@@ -1,5 +1,5 @@
 import test_tabs { css, open_blank_tab, open_tab }
-import ./player { give_up, has_cable, inspect, link }
+import ./player { give_up, has_cable, inspect, link, link_everyone_rightly, present }
 
 with test_tabs
 
@@ -30,6 +30,32 @@ test "a closed case can be started over" {
   tab.click("Start over")
   tab.click("Shut the hatches")
   expect tab.is_visible("25 inspections left")
+}
+
+test "starting over needs a yes, and leaves another case's moves alone" {
+  is_sure = each(false, true)
+  tab = open_tab("/")
+  inspect(tab, "Gus", "chest")
+  tab.click("Next case")
+  give_up(tab)
+  tab.click("Start over")
+  tab.click(if is_sure { "Shut the hatches" } else { "Cancel" })
+  expect tab.is_visible("0 spent, par 18") == is_sure
+  tab.visit("/?case=1")
+  expect tab.is_visible("1 spent, par 19")
+}
+
+test "a reload gives back neither a try nor the star for taking no hints" {
+  tab = open_tab("/")
+  tab.click("Hint")
+  link_everyone_rightly(tab)
+  link(tab, "Ivy", "Fizz")
+  present(tab)
+  tab.reload()
+  expect tab.texts(css(".present small")) == ["2 tries left"]
+  link(tab, "Ivy", "Gus")
+  present(tab)
+  expect tab.texts(css(".verdict .is-earned")) == ["Within par"]
 }
 
 test "two tabs share one case's inspections, and neither changes the other's case" {
