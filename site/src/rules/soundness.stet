@@ -88,10 +88,6 @@ proof fn added_is_sound(known: Knowledge, family: Family, robot: Robot, flaw: Fl
 pub proof fn did_not_add_is_sound(known: Knowledge, family: Family, robot: Robot, flaw: Flaw) {
   require holds(known, family) and robot < family.size()
   claim if known.did_not_add(robot, flaw) { family.members[robot].new_flaw != flaw }
-
-  prove every other: Flaw {
-    if known.added(robot, other) { family.members[robot].new_flaw == other }
-  }
 }
 
 proof fn must_have_is_sound(known: Knowledge, family: Family, robot: Robot, flaw: Flaw) {
@@ -131,8 +127,6 @@ proof fn must_lack_is_sound(known: Knowledge, family: Family, robot: Robot, flaw
 proof fn builder_has_no_alibi(known: Knowledge, family: Family, robot: Robot) {
   require holds(known, family) and robot < family.size()
   claim if family.members[robot].builder is some(builder) { known.alibi(builder, robot) is none }
-
-  did_not_add_is_sound(known, family, robot, family.members[robot].new_flaw)
 }
 
 pub proof fn open_hatches_leave_one_suspect(
