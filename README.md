@@ -17,31 +17,50 @@ It's written in Stet, whose pages are experimental. It has only been tried in Ch
 
 ## The rules that it keeps
 
-The proofs are about the code in site/src/rules, and about calls that return. That none of them panics or runs forever is only tested.
+The proofs are about the code in site/src/rules. The page gets its game from `Game.new` and `Game.after`, and it's proved that those never panic and always end, whatever moves a save holds. The other proofs are about calls that return.
 
-**A robot's flaws are exactly its builder's, plus one that appears nowhere earlier.** This is proved of every family, and so is that a case has fourteen robots. That the generator offers an unused flaw is checked on every call. The first robot was built by the inventor, and has one flaw.
+**A robot's flaws are exactly its builder's, plus one that appears nowhere earlier.** This is proved of every family, and so is that a case has fourteen robots. The first robot was built by the inventor, and has one flaw. It's only tested that the generator returns, which is tried for every case number, and that its robots fit five shelves.
 
-**A wrong tree is answered with a specific flaw that contradicts it.** It's proved that a finished tree is accepted exactly when it's the true one. Any other is answered with one of its links, and a flaw that the supposed builder has and its copy lacks, and both of those hatches are then open. A link that doesn't go up exactly one shelf can't be made. It's only tested that a wrong tree costs a try, unless the contradiction had already been seen.
+**A wrong tree is answered with a specific flaw that contradicts it.** It's proved that:
 
-**The hint picks an inspection using only what the player has already seen.** It's proved that the hint depends only on the player's notebook, tree and inspections left, and that it picks a hatch that's shut. The notebook holds just the shelves and what was behind the open hatches, and it's proved that a hatch shows nothing about the rest of the family. When there's nothing more to open, the hint names a link, which is proved to be a true one. It's only tested that its inspections are useful, that following it solves a case within par, and that its explanations are worded rightly.
+- A finished tree is accepted exactly when it's the true one, and an unfinished one isn't judged.
+- Any other is answered with one of its links, and a flaw that the supposed builder has and its copy lacks.
+- If a contradiction had already been seen, that's the answer, and it costs nothing and opens nothing. Otherwise it costs one of the three tries, and opens those two hatches and no others. The case is lost exactly when no tries are left.
+
+**The hint picks an inspection using only what the player has already seen.** It's proved that:
+
+- The hint depends only on the notebook, the tree and the inspections left, as they were when it was asked for. It costs the star for taking no hints, and changes nothing else.
+- The notebook starts with just the shelves, and a hatch shows nothing about the rest of the family. Par, and so the number of inspections left, does come from the family, but it's on the screen.
+- A suggested hatch is shut, and there's an inspection left to open it.
+- Each fact in a hint's reason is true. "May have built" means one shelf up, with no contradiction seen.
+- A link that the hint names is a true one that the tree lacks, and each alibi is a true one for another robot on the builder's shelf.
+- It says "Present your tree" only if the tree is right, and would be for any family that fits what's been seen. It asks for a guess only once there are no inspections left and it has no link to name.
+
+It's only tested that its inspections are useful, that every other robot on that shelf gets an alibi, and that following it solves a case for exactly par, or for less where par is 18.
+
+**A case's number always gives the same puzzle,** which saves and shared links rely on. This is only tested, against recorded values: the family and names of all 999,999 cases, the par and some verdicts of 200, and one save.
 
 Also proved:
 
-- The notebook is never wrong, and a true link is never found to contradict it.
-- An inspection opens one hatch, is spent only if that hatch was shut, and never exceeds the allowance.
-- The game gives out its history only once the case is closed, and no move changes a closed case.
+- Each move does just what rules/rulebook.stet says, and a list of moves is played in order, with none left out.
+- A case starts with three tries, every hatch shut, and only the second shelf linked.
+- An inspection opens one hatch, is spent only if that hatch was shut, and never exceeds the allowance. No more hatches are open than inspections and lost tries have paid for.
+- A link is taken exactly when it goes up one shelf. Making or removing one changes that robot's cable alone, and no other move changes the tree.
+- The notebook is never wrong. A link is found to be contradicted exactly when a flaw has been seen in the builder and a sound part in its copy, which never happens to a true link. Drawing it striped is only tested.
+- No move changes the family or par, shuts a hatch, or gives back an inspection, a try or a star. Each star is earned exactly when the case is solved on its terms.
+- The game gives out the true history, and only once the case is closed. No move changes a closed case. "Start over" isn't a move: it throws the case's moves away.
 
-All that's on the screen is only tested: the figures, tags, cables, stars and scenes, and also dragging, the keys, saving and the phone's layout. The animations were only checked by eye.
+All that's on the screen is only tested: the figures, tags, cables, stars, scenes and the wording of hints and verdicts, and also dragging, the keys, saving and the phone's layout. The animations were only checked by eye.
 
 ## The code
 
 In site/src:
 
-- rules/ is the game, with no vars or views. Start at game.stet.
+- rules/ is the game, with no vars or views. Start at game.stet. rulebook.stet says what each move has to do, and soundness.stet and progress.stet hold only proofs.
 - story/ has the cast, their lines and the wording of the hints.
 - art/ draws the robots, the parts and the scenery in SVG.
 - views/ has the pieces of the page, each with its styles.
-- casebook.stet saves the moves, and session.stet replays them to get the game. A case is generated from its number, so a change to the generator or the hints changes the cases that people have saved.
+- casebook.stet saves the moves, and session.stet replays them to get the game. A case is generated from its number, so a change to the generator, the hints or the flaw that a verdict cites changes the cases that people have saved. cases.tests is there to notice that.
 
 Of Stet's parts, it uses the look, icons, dialog, toasts, tooltips, shortcuts, and extra/sortable's `dragging`. It leaves these:
 

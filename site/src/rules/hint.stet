@@ -186,6 +186,7 @@ fn reasons(known: Knowledge, spot: Spot) -> List<Reason> {
   found
 }
 
+// This is `Reason.is_true_of` in terms of what's known, which is all that `reasons` can see.
 spec fn Reason.follows_from(self, known: Knowledge, spot: Spot) -> Bool {
   match self {
     :tell_apart(flaw, holder, other) => flaw.hatch == spot.hatch

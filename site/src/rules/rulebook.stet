@@ -114,6 +114,7 @@ spec fn costs_a_try(was: Game, objection: Objection, now: Game) -> Bool {
   })
 }
 
+// What the player is entitled to believe on hearing each remark.
 spec fn Remark.is_true_of(
   self,
   notebook: Notebook,

@@ -1,4 +1,5 @@
-// The proof that each step in deduction.stet leads from true beliefs to true beliefs.
+// The proof that each step in deduction.stet leads from true beliefs to true beliefs, and that
+// with every hatch open, they leave no builder in doubt.
 import ./deduction { Dossier, Knowledge }
 import ./family { Family, Robot }
 import ./flaws { Flaw }
