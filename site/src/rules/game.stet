@@ -146,9 +146,9 @@ pub fn Game.play(edit self, move: Move) {
   claim move is :inspect(_) or @spent == old @spent
   claim move is :inspect(_) | :present or identical(@notebook, old @notebook)
 
-  // A hint depends on nothing but what's on the screen.
+  // A hint depends on nothing but what was already on the screen.
   claim if old @outcome == :open and move == :ask_for_hint {
-    @remark == advice(@notebook, @tree, @inspections_left())
+    @remark == advice(old @notebook, old @tree, old @inspections_left())
   }
 
   if @outcome != :open { return }
