@@ -1,5 +1,7 @@
 import test_tabs { BrowserTab, css, open_tab }
-import ../player { has_cable, inspect, link, link_everyone_rightly, present, squander_inspections }
+import ../player {
+  choose, has_cable, inspect, link, link_everyone_rightly, present, squander_inspections,
+}
 
 with test_tabs
 
@@ -54,4 +56,45 @@ test "the hint says to present a tree only once it's right, and the evidence bea
   expect advice(tab) == ["Present your tree.", "What you’ve seen bears out every cable."]
   present(tab)
   expect tab.texts(css(".verdict p")) == ["You traced it in 19 inspections, and par is 19."]
+}
+
+// There are no inspections left, and every cable but Ivy's is right.
+fn open_with_only_guesses_left() -> BrowserTab {
+  tab = open_tab("/")
+  squander_inspections(tab)
+  link_everyone_rightly(tab)
+  guess_wrongly(tab, "Jinx")
+  tab
+}
+
+fn guess_wrongly(tab: BrowserTab, builder: Str) {
+  link(tab, "Ivy", builder)
+  present(tab)
+  tab.click("Back to the shelves")
+}
+
+test "the hint points out a striped cable before it asks for a guess" {
+  set_time_limit(120s)
+  tab = open_with_only_guesses_left()
+  choose(tab, "Dot")
+  tab.click("Hint")
+  expect advice(tab)
+    == ["Try another builder for Ivy.", "Its cable is striped because the evidence is against it."]
+  expect tab.texts(css(".slip"))
+    == ["Jinx can’t have built Ivy: Jinx has a sock for a filter, and Ivy doesn’t."]
+}
+
+test "the hint offers a fresh clue for a wrong tree, except on the last try" {
+  set_time_limit(120s)
+  tab = open_with_only_guesses_left()
+  link(tab, "Ivy", "Clank")
+  tab.click("Hint")
+  expect advice(tab)[1]
+    == "There are no inspections left, but a wrong tree is answered with a fresh clue."
+
+  guess_wrongly(tab, "Fizz")
+  link(tab, "Ivy", "Clank")
+  tab.click("Hint")
+  expect advice(tab)
+    == ["Time for your best guess.", "There are no inspections left, and this is your last try."]
 }
