@@ -133,3 +133,12 @@ spec fn Remark.is_true_of(
     :rejection(objection, _) => objection.refutes(tree, family)
   }
 }
+
+// A player who's told that a wrong tree brings a fresh clue, and presents one, is shown something
+// that they hadn't seen, and can play on.
+pub proof fn a_promised_clue_is_given(was: Game, now: Game) {
+  require was.outcome == :open and was.remark == :stumped and obeys_rules(was, :present, now)
+  claim if now.remark is some(:rejection(objection, _)) {
+    now.outcome == :open and not objection.is_shown(was.tree, was.notebook)
+  }
+}
