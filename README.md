@@ -29,12 +29,13 @@ The proofs are about the code in site/src/rules. The page gets its game from `Ga
 
 **The hint picks an inspection using only what the player has already seen.** It's proved that:
 
-- The hint depends only on the notebook, the tree and the inspections left, as they were when it was asked for. It costs the star for taking no hints, and changes nothing else.
+- The hint depends only on the notebook, the tree, and the inspections and tries left, as they were when it was asked for. It costs the star for taking no hints, and changes nothing else.
 - The notebook starts with just the shelves, and a hatch shows nothing about the rest of the family. Par, and so the number of inspections left, does come from the family, but it's on the screen.
 - A suggested hatch is shut, and there's an inspection left to open it.
 - Each fact in a hint's reason is true. "May have built" means one shelf up, with no contradiction seen.
 - A link that the hint names is a true one that the tree lacks, and each alibi is a true one for another robot on the builder's shelf.
-- It says "Present your tree" only if the tree is right, and would be for any family that fits what's been seen. It asks for a guess only once there are no inspections left and it has no link to name.
+- It says "Present your tree" only if the tree is right, and would be for any family that fits what's been seen.
+- It asks for a guess only once there are no inspections left, it has no link to name, and no link is contradicted. If it says that a wrong tree brings a fresh clue, then presenting that tree, finished and wrong, shows something new and leaves the case open.
 
 It's only tested that its inspections are useful, that every other robot on that shelf gets an alibi, and that following it solves a case for exactly par, or for less where par is 18.
 

@@ -59,7 +59,7 @@ fn choose_subject_of_remark() {
   @chosen = match @game.remark {
     some(:suggestion(hint)) => hint.spot.robot
     some(:conclusion(conclusion)) => conclusion.robot
-    some(:rejection(objection, _)) => objection.robot
+    some(:slip(objection)) | some(:rejection(objection, _)) => objection.robot
     else => @chosen
   }
 }

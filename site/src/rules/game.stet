@@ -28,8 +28,11 @@ pub type Outcome = open | solved | lost | abandoned
 pub type Remark =
   | suggestion(Hint)
   | conclusion(Conclusion)
-  | ready    // The evidence bears out the whole tree.
-  | stumped  // There are no inspections left, and nothing more can be worked out.
+  | ready            // The evidence bears out the whole tree.
+  // These three are for when there's no inspection left to suggest, and no link to name.
+  | slip(Objection)  // What's been seen already contradicts a link.
+  | stumped          // It's time to guess, and a wrong tree will bring a fresh clue.
+  | last_try         // It's time to guess, and a wrong tree will lose the case.
   | rejection(objection: Objection, cost_a_try: Bool)
 
 pub type Game {
@@ -56,7 +59,7 @@ pub type Game {
   // What the game says is true of this family, and of any other that would look the same so far.
   claim every possible: Family {
     if @notebook.is_true_of(possible) and @remark is some(said) {
-      said.is_true_of(@notebook, @tree, @spent < @par + 6, possible)
+      said.is_true_of(@notebook, @tree, @spent < @par + 6, @tries_left, possible)
     }
   }
 
@@ -148,7 +151,7 @@ pub fn Game.play(edit self, move: Move) {
 
   // A hint depends on nothing but what was already on the screen.
   claim if old @outcome == :open and move == :ask_for_hint {
-    @remark == advice(old @notebook, old @tree, old @inspections_left())
+    @remark == advice(old @notebook, old @tree, old @inspections_left(), old @tries_left)
   }
 
   if @outcome != :open { return }
@@ -158,7 +161,7 @@ pub fn Game.play(edit self, move: Move) {
     :link(robot, builder) => _ = @tree.link(robot, builder)
     :unlink(robot) => @tree.unlink(robot)
     :ask_for_hint => {
-      @remark = advice(@notebook, @tree, @inspections_left())
+      @remark = advice(@notebook, @tree, @inspections_left(), @tries_left)
       @has_used_hint = true
     }
     :present => @present()
@@ -187,20 +190,22 @@ fn Game.inspect(edit self, spot: Spot) {
 }
 
 // This isn't a method, so that it has no way to reach the family.
-fn advice(notebook: Notebook, tree: Tree, inspections_left: Int) -> Remark {
+fn advice(notebook: Notebook, tree: Tree, inspections_left: Int, tries_left: Int) -> Remark {
   require tree.size() == notebook.size()
   claim result is not :rejection(_, _)
-  claim if result == :stumped { hint.conclude(notebook, tree) is none }
+  claim if result is :slip(_) | :stumped | :last_try { hint.conclude(notebook, tree) is none }
   claim every possible: Family {
     if notebook.is_true_of(possible) and tree.generations == possible.generations() {
-      result.is_true_of(notebook, tree, inspections_left > 0, possible)
+      result.is_true_of(notebook, tree, inspections_left > 0, tries_left, possible)
     }
   }
 
   next = hint.pick(notebook)
   if inspections_left > 0 and next is some(suggestion) { return :suggestion(suggestion) }
   if hint.conclude(notebook, tree) is some(conclusion) { return :conclusion(conclusion) }
-  if next is none { :ready } else { :stumped }
+  if next is none { return :ready }
+  if tree.first_plain_objection(notebook) is some(slip) { return :slip(slip) }
+  if tries_left > 1 { :stumped } else { :last_try }
 }
 
 fn Game.present(edit self) {

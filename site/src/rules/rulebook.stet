@@ -78,7 +78,7 @@ spec fn sets_builder(was: Game, robot: Robot, builder: Robot?, now: Game) -> Boo
 
 // A hint depends on nothing but what was on the screen when it was asked for.
 spec fn is_hint(was: Game, now: Game) -> Bool {
-  now.remark == advice(was.notebook, was.tree, was.inspections_left())
+  now.remark == advice(was.notebook, was.tree, was.inspections_left(), was.tries_left)
     and identical(now, Game { ..was, has_used_hint: true, remark: now.remark })
 }
 
@@ -120,6 +120,7 @@ spec fn Remark.is_true_of(
   notebook: Notebook,
   tree: Tree,
   has_inspections: Bool,
+  tries_left: Int,
   family: Family,
 ) -> Bool {
   match self {
@@ -129,7 +130,9 @@ spec fn Remark.is_true_of(
       and next.reason.is_true_of(next.spot, notebook, family)
     :conclusion(found) => found.is_true_of(family) and tree.builders[found.robot] != found.builder
     :ready => tree.is_right(family)
-    :stumped => not has_inspections
+    :slip(objection) => not has_inspections and objection.is_shown(tree, notebook)
+    :stumped => not has_inspections and not tree.has_contradiction(notebook) and tries_left >= 2
+    :last_try => not has_inspections and not tree.has_contradiction(notebook) and tries_left < 2
     :rejection(objection, _) => objection.refutes(tree, family)
   }
 }

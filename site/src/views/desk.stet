@@ -54,9 +54,17 @@ view Advice() {
       <b>"Present your tree."</b>
       <p>"What you’ve seen bears out every cable."</p>
     }
+    some(:slip(slip)) => {
+      <b>"Try another builder for {session.name(slip.robot)}."</b>
+      <p>"Its cable is striped because the evidence is against it."</p>
+    }
     some(:stumped) => {
       <b>"Time for your best guess."</b>
       <p>"There are no inspections left, but a wrong tree is answered with a fresh clue."</p>
+    }
+    some(:last_try) => {
+      <b>"Time for your best guess."</b>
+      <p>"There are no inspections left, and this is your last try."</p>
     }
     else => <p>{next_step()}</p>
   }
