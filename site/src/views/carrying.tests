@@ -53,3 +53,27 @@ test "a finger can carry a robot, unless it's interrupted" {
   expect has_cable(tab, "Mabel", "Gus") == not is_interrupted
   expect tab.count(css(".carried")) == 0
 }
+
+// The third and fourth shelves are in view, and the fifth is behind the workbench.
+fn open_on_a_phone() -> BrowserTab {
+  tab = open_tab("/")
+  tab.resize(360, 640)
+  tab.scroll_by(css("h1"), 0.0, tab.bounding_box("Gus").y - 50.0)
+  tab
+}
+
+test "a drop at the edge of a robot's tag isn't taken by its neighbor" {
+  tab = open_on_a_phone()
+  hold_over(tab, "Ivy", "Gus")
+  tab.point_at(css("[aria-label=Clank] .tag"), 2.0, 20.0)
+  tab.pointer_up()
+  expect has_cable(tab, "Clank", "Ivy")
+}
+
+test "a drop on the meter doesn't reach the robot that's hidden behind it" {
+  tab = open_on_a_phone()
+  hold_over(tab, "Gus", "Fizz")
+  tab.point_at(css(".meter"), 300.0, 10.0)
+  tab.pointer_up()
+  expect not has_cable(tab, "Ada", "Gus")
+}
