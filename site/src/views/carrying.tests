@@ -1,4 +1,4 @@
-import test_tabs { BrowserTab, css, open_tab, wait }
+import test_tabs { BoundingBox, BrowserTab, css, open_tab, wait }
 import ../player { has_cable, link }
 
 with test_tabs
@@ -76,4 +76,30 @@ test "a drop on the meter doesn't reach the robot that's hidden behind it" {
   tab.point_at(css(".meter"), 300.0, 10.0)
   tab.pointer_up()
   expect not has_cable(tab, "Ada", "Gus")
+}
+
+test "a robot is aimed at right up to its edges, but only where it's in sight" {
+  set_time_limit(120s)
+  (width, shelf_top) = each((320, 50.0), (360, 2.0), (360, 350.0), (720, 200.0), (1180, 300.0))
+  tab = open_on_a_phone()
+  hold_over(tab, "Ivy", "Gus")
+  tab.resize(width, 640)
+  tab.scroll_by(css("aside"), 0.0, tab.bounding_box("Gus").y - shelf_top)
+  covers = tab.bounding_boxes(css(".meter, aside"))
+  for name in ["Jinx", "Clank", "Gus", "Fizz"] {
+    for piece in [css("[aria-label={name}]"), css("[aria-label={name}] .tag")] {
+      box = tab.bounding_box(piece)
+      for (x, y) in [(2.0, 2.0), (box.width - 2.0, box.height - 2.0)] {
+        tab.point_at(piece, x, y)
+        pointer = BoundingBox { x: box.x + x, y: box.y + y, width: 0.1, height: 0.1 }
+        expected: List<Text> = if covers.any(cover => cover.overlaps(pointer)) {
+          []
+        } else {
+          [name]
+        }
+
+        expect tab.texts(css(".is-target .name")) == expected
+      }
+    }
+  }
 }
