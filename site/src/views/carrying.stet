@@ -1,4 +1,5 @@
 // Dragging a robot onto its builder.
+import browser
 import page
 import extra/sortable/dragging
 import widgets/toasts
@@ -27,14 +28,33 @@ fn lift(robot: Robot) {
 }
 
 fn aim() {
-  @target =
-    robots(robot_count).first_where(robot => is_over("#robot-{robot}") or is_over("#tag-{robot}"))
+  @target = if is_over_wall() { nearest_within_reach() } else { none }
 }
 
-fn is_over(selector: Str) -> Bool {
-  box = page.rect(selector) else return false
-  -reach <= @drag.pointer.x - box.x <= box.width + reach
-    and -reach <= @drag.pointer.y - box.y <= box.height + reach
+// On a phone, the shelves scroll behind the meter and the workbench.
+fn is_over_wall() -> Bool {
+  topmost = document.element_from_point(@drag.pointer.x, @drag.pointer.y) else return false
+  topmost.matches(".wall, .wall *")
+}
+
+fn nearest_within_reach() -> Robot? {
+  var nearest: Robot? = none, shortest = reach
+  for robot in robots(robot_count) {
+    distance = min(distance_to("#robot-{robot}"), distance_to("#tag-{robot}"))
+    if distance <= shortest {
+      nearest = robot
+      shortest = distance
+    }
+  }
+
+  nearest
+}
+
+// How far the pointer is outside an element, which is negative when it's inside.
+fn distance_to(selector: Str) -> F64 {
+  box = page.rect(selector) else panic("every robot and tag is on the wall")
+  (x, y) = (@drag.pointer.x - box.x, @drag.pointer.y - box.y)
+  max(max(-x, x - box.width), max(-y, y - box.height))
 }
 
 fn drop() {
