@@ -103,3 +103,14 @@ test "a robot is aimed at right up to its edges, but only where it's in sight" {
     }
   }
 }
+
+test "going back in the middle of a drag doesn't move a cable in the other case" {
+  tab = open_tab("/")
+  link(tab, "Gus", "Lug")
+  tab.click("Next case")
+  hold_over(tab, css("#robot-6"), css("#robot-2"))
+  tab.back()
+  tab.point_at("Mabel", 30.0, 50.0)
+  tab.pointer_up()
+  expect has_cable(tab, "Lug", "Gus")
+}
