@@ -95,3 +95,34 @@ test "the game can still be played when nothing can be saved" {
   inspect(tab, "Gus", "head")
   expect tab.is_visible("23 inspections left")
 }
+
+type Gesture = press | drag | giving_up | starting_over
+
+test "nothing that's begun in one case can be finished in another" {
+  set_time_limit(120s)
+  gesture = each(Gesture.all)
+  tab = open_tab("/")
+  if gesture == :starting_over { give_up(tab) }
+  tab.click("Next case")
+  if gesture == :starting_over { give_up(tab) }
+  save = tab.stored(:local, "casebook")
+
+  match gesture {
+    :press | :drag => {
+      tab.point_at(css("#robot-6"), 30.0, 50.0)
+      tab.pointer_down()
+      if gesture == :drag { tab.point_at(css("#robot-6"), 30.0, 30.0) }
+      tab.back()
+      for name in ["Lug", "Mabel"] { tab.point_at(name, 30.0, 50.0) }
+      tab.pointer_up()
+    }
+    :giving_up | :starting_over => {
+      tab.click(if gesture == :giving_up { "Give up" } else { "Start over" })
+      expect tab.count(css("dialog")) == 1
+      tab.back()
+    }
+  }
+
+  expect tab.is_visible("Case 1") and tab.count(css(".carried, dialog")) == 0
+  expect tab.stored(:local, "casebook") == save
+}
