@@ -4,6 +4,7 @@ import page
 import extra/sortable/dragging
 import widgets/toasts
 import ../art/robot { Portrait }
+import ../casebook
 import ../rules/family { Robot, robot_count, robots }
 import ../session
 
@@ -88,6 +89,13 @@ task cancel_on_escape {
   run while @held is not none
 
   await Window.wait_for_key("Escape")
+  @drag.stop()
+  let_go()
+}
+
+task cancel_when_the_case_changes {
+  restart on casebook.number
+
   @drag.stop()
   let_go()
 }
