@@ -45,3 +45,25 @@ test "poking at the workshop or the theater never breaks the page" {
   if each(false, true) { give_up(tab) }
   tab.run_random_steps(40)
 }
+
+test "on a phone that's held sideways, the workbench doesn't hide the robot that a hint picks" {
+  tab = open_tab("/")
+  tab.resize(667, 375)
+  tab.click("Hint")
+  robot = tab.bounding_box(css(".robot[aria-pressed=true]"))
+  expect not robot.overlaps(tab.bounding_box(css("aside")))
+}
+
+test "on a phone that's held sideways, the history starts with the actors' heads in view" {
+  tab = open_tab("/")
+  tab.resize(667, 375)
+  give_up(tab)
+  expect tab.bounding_box(css(".stage")).y > -1.0
+}
+
+test "on a tablet, the inspections left can be seen from the bottom shelf" {
+  tab = open_tab("/")
+  tab.resize(1024, 768)
+  choose(tab, "Hob")
+  expect tab.bounding_box(css(".meter")).y > -1.0
+}
