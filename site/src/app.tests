@@ -1,4 +1,4 @@
-import test_tabs { css, open_tab }
+import test_tabs { BoundingBox, css, open_tab }
 import ./player { choose, give_up }
 
 with test_tabs
@@ -66,4 +66,45 @@ test "on a tablet, the inspections left can be seen from the bottom shelf" {
   tab.resize(1024, 768)
   choose(tab, "Hob")
   expect tab.bounding_box(css(".meter")).y > -1.0
+}
+
+// Phones and tablets either way up, and a laptop at its own size and zoomed to 200% and 400%.
+const windows = [
+  (320, 568), (568, 320), (375, 667), (667, 375), (844, 390), (768, 1024), (1024, 768), (1280, 800),
+  (640, 400), (320, 256),
+]
+
+fn is_inside(box: BoundingBox, height: Int) -> Bool {
+  box.y > -1.0 and box.y + box.height < F64(height) + 1.0
+}
+
+test "in any window, the chosen robot, its tag and the meter are all in sight" {
+  set_time_limit(240s)
+  (width, height) = each(windows)
+  tab = open_tab("/")
+  tab.resize(width, height)
+  expect not tab.overflows_horizontally(css("html"))
+  for name in ["Hob", "Dot", "Ivy", "the hint's"] {
+    if name == "the hint's" { tab.click("Hint") } else { choose(tab, name) }
+    covers = tab.bounding_boxes(css(".meter, aside"))
+    for box in tab.bounding_boxes(css(".robot[aria-pressed=true], [aria-pressed=true] .tag")) {
+      expect is_inside(box, height) and not covers.any(cover => cover.overlaps(box))
+    }
+
+    expect is_inside(tab.bounding_box(css(".meter")), height)
+    expect not tab.overflows_horizontally(css("aside"))
+  }
+}
+
+test "in any window, the whole stage is in sight at the start and when a scene is picked" {
+  set_time_limit(240s)
+  (width, height) = each(windows)
+  tab = open_tab("/")
+  tab.resize(width, height)
+  choose(tab, "Hob")
+  give_up(tab)
+  expect is_inside(tab.bounding_box(css(".stage")), height)
+  tab.click("Hob, the first with a cookie for a chip")
+  expect is_inside(tab.bounding_box(css(".stage")), height)
+  expect not tab.overflows_horizontally(css("html"))
 }
