@@ -65,7 +65,12 @@ dialog { border: 3px solid var(--ink); border-radius: 18px; background: var(--pa
   *, ::before { animation: none !important; transition: none !important; }
 }
 
-/* On a phone, a robot that's scrolled to has to clear the meter and the workbench. */
+/* A robot that's scrolled to needs room for the tag that hangs below it. */
+@media (width < 1180px) {
+  .robot { scroll-margin: 10px 0 70px; }
+}
+
+/* On a phone, it has to clear the meter and the workbench too. */
 @media (width < 720px) {
-  .robot { scroll-margin: 70px 0 400px; }
+  .robot { scroll-margin: 70px 0 min(400px, 100dvh - 154px); }
 }

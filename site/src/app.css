@@ -21,7 +21,7 @@ aside {
 }
 
 @media (width < 1180px) {
-  aside { position: sticky; top: 8px; align-self: start; max-height: calc(100dvh - 16px); overflow-y: auto; }
+  aside { position: sticky; top: 52px; align-self: start; max-height: calc(100dvh - 64px); overflow-y: auto; }
 }
 
 /* On a phone, the workbench stays at the bottom while the shelves scroll behind it. */
@@ -37,4 +37,14 @@ aside {
     border-radius: 16px 16px 0 0;
     box-shadow: 0 -4px 16px #0007;
   }
+}
+
+/* In a low window, that would hide the shelves. So it goes beside them, or else scrolls with them. */
+@media (540px <= width < 720px) and (height < 540px) {
+  main { grid-template-columns: repeat(2, minmax(0, 1fr)); padding-bottom: 8px; }
+  aside { inset: 52px 0 auto; margin: 0; border-radius: 14px; box-shadow: none; }
+}
+
+@media (width < 540px) and (height < 440px) {
+  aside { position: static; max-height: none; }
 }

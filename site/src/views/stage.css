@@ -55,6 +55,11 @@ svg { position: absolute; inset: 0; width: 100%; height: 100%; }
 .aghast { left: 19%; animation-delay: 0.9s; }
 .chorus { animation-delay: 2s; }
 
+/* On a small stage, a narrow bubble would grow past the top. */
+@container (width < 300px) {
+  .speech { max-width: 38%; padding: 0.3em 0.4em; font-size: 12px; }
+}
+
 /* The first beat */
 .builder { transition: translate 0.4s; }
 .building .builder { translate: 24px 0; animation: walk-on 0.6s; }

@@ -12,7 +12,7 @@ import ../story/script
 pub view Stage(history: Family, cue: Cue, is_paused: Bool) {
   live member = history.members.get(cue.scene)
 
-  <div class="stage {cue.beat.name}" class.is-paused={is_paused}>
+  <div class="stage {cue.beat.name}" id="stage" class.is-paused={is_paused}>
     <svg viewBox="0 0 800 560" aria-hidden="true">
       <Backdrop day={1 + cue.scene * cue.scene * 2} age={F64(cue.scene) / F64(finale)}/>
       if @member is some(member) {

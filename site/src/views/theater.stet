@@ -11,6 +11,11 @@ pub view Theater(history: Family) {
   var is_paused = false
   live is_over = @cue.scene == finale
 
+  task raise_curtain {
+    await next_draw()
+    show_stage()
+  }
+
   task perform {
     run while not @is_paused and not @is_over
     restart on @cue
@@ -27,7 +32,7 @@ pub view Theater(history: Family) {
   // On a phone, the tree is below the stage.
   fn jump_to(scene: SceneNumber) {
     go_to(scene)
-    Window.scroll_into_view("theater")
+    show_stage()
   }
 
   fn play_or_pause() {
@@ -62,6 +67,12 @@ pub view Theater(history: Family) {
     </div>
   </section>
   <Pedigree history={history} scene={@cue.scene} on.choose={jump_to(value)}/>
+}
+
+// In a low window, the whole theater doesn't fit, and the stage matters most.
+fn show_stage() {
+  Window.scroll_into_view("theater")
+  Window.scroll_into_view("stage")
 }
 
 view Caption(history: Family, robot: Robot) {
