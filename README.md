@@ -29,8 +29,8 @@ The proofs are about the code in site/src/rules. The page gets its game from `Ga
 
 **The hint picks an inspection using only what the player has already seen.** It's proved that:
 
-- The hint depends only on the notebook, the tree, and the inspections and tries left, as they were when it was asked for. It costs the star for taking no hints, and changes nothing else.
-- The notebook starts with just the shelves, and a hatch shows nothing about the rest of the family. Par, and so the number of inspections left, does come from the family, but it's on the screen.
+- The hatch that it picks, and its reason, depend on the notebook alone. Whatever else it says depends only on that, the tree, the tries left and whether any inspections are, all as they were when it was asked for. It costs the star for taking no hints, and changes nothing else.
+- The notebook starts with just the shelves, and a hatch shows nothing about the rest of the family. Par, and so the number of inspections left, does come from the family, but the hint only learns whether they've run out.
 - A suggested hatch is shut, and there's an inspection left to open it.
 - Each fact in a hint's reason is true. "May have built" means one shelf up, with no contradiction seen.
 - A link that the hint names is a true one that the tree lacks, and each alibi is a true one for another robot on the builder's shelf.

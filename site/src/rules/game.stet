@@ -151,7 +151,7 @@ pub fn Game.play(edit self, move: Move) {
 
   // A hint depends on nothing but what was already on the screen.
   claim if old @outcome == :open and move == :ask_for_hint {
-    @remark == advice(old @notebook, old @tree, old @inspections_left(), old @tries_left)
+    @remark == advice(old @notebook, old @tree, old @inspections_left() > 0, old @tries_left)
   }
 
   if @outcome != :open { return }
@@ -161,7 +161,7 @@ pub fn Game.play(edit self, move: Move) {
     :link(robot, builder) => _ = @tree.link(robot, builder)
     :unlink(robot) => @tree.unlink(robot)
     :ask_for_hint => {
-      @remark = advice(@notebook, @tree, @inspections_left(), @tries_left)
+      @remark = advice(@notebook, @tree, @inspections_left() > 0, @tries_left)
       @has_used_hint = true
     }
     :present => @present()
@@ -189,19 +189,20 @@ fn Game.inspect(edit self, spot: Spot) {
   @spent += 1
 }
 
-// This isn't a method, so that it has no way to reach the family.
-fn advice(notebook: Notebook, tree: Tree, inspections_left: Int, tries_left: Int) -> Remark {
+// This isn't a method, so that it has no way to reach the family. Nor is it told how many
+// inspections are left, since that follows from par, which comes from the family.
+fn advice(notebook: Notebook, tree: Tree, has_inspections: Bool, tries_left: Int) -> Remark {
   require tree.size() == notebook.size()
   claim result is not :rejection(_, _)
   claim if result is :slip(_) | :stumped | :last_try { hint.conclude(notebook, tree) is none }
   claim every possible: Family {
     if notebook.is_true_of(possible) and tree.generations == possible.generations() {
-      result.is_true_of(notebook, tree, inspections_left > 0, tries_left, possible)
+      result.is_true_of(notebook, tree, has_inspections, tries_left, possible)
     }
   }
 
   next = hint.pick(notebook)
-  if inspections_left > 0 and next is some(suggestion) { return :suggestion(suggestion) }
+  if has_inspections and next is some(suggestion) { return :suggestion(suggestion) }
   if hint.conclude(notebook, tree) is some(conclusion) { return :conclusion(conclusion) }
   if next is none { return :ready }
   if tree.first_plain_objection(notebook) is some(slip) { return :slip(slip) }

@@ -78,7 +78,7 @@ spec fn sets_builder(was: Game, robot: Robot, builder: Robot?, now: Game) -> Boo
 
 // A hint depends on nothing but what was on the screen when it was asked for.
 spec fn is_hint(was: Game, now: Game) -> Bool {
-  now.remark == advice(was.notebook, was.tree, was.inspections_left(), was.tries_left)
+  now.remark == advice(was.notebook, was.tree, was.inspections_left() > 0, was.tries_left)
     and identical(now, Game { ..was, has_used_hint: true, remark: now.remark })
 }
 
@@ -125,6 +125,7 @@ spec fn Remark.is_true_of(
 ) -> Bool {
   match self {
     :suggestion(next) => has_inspections
+      and hint.pick(notebook) == next
       and next.spot.robot < notebook.size()
       and not notebook.is_open(next.spot)
       and next.reason.is_true_of(next.spot, notebook, family)
