@@ -17,9 +17,9 @@ It's written in Stet, whose pages are experimental. It has only been tried in Ch
 
 ## The rules that it keeps
 
-The proofs are about the code in site/src/rules. The page gets its game from `Game.new` and `Game.after`, and it's proved that those never panic and always end, whatever moves a save holds. The other proofs are about calls that return.
+The proofs are about the code in site/src/rules. The page gets its game from `generate`, `Game.new` and `Game.after`, and it's proved that those never panic and always end, whatever moves a save holds. The other proofs are about calls that return.
 
-**A robot's flaws are exactly its builder's, plus one that appears nowhere earlier.** This is proved of every family, and so is that a case has fourteen robots. The first robot was built by the inventor, and has one flaw. It's only tested that the generator returns, which is tried for every case number, and that its robots fit five shelves.
+**A robot's flaws are exactly its builder's, plus one that appears nowhere earlier.** This is proved of every family, and so is that a case has fourteen robots, with one to four on each of five shelves. The first robot was built by the inventor, and has one flaw.
 
 **A wrong tree is answered with a specific flaw that contradicts it.** It's proved that:
 

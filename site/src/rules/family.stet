@@ -60,7 +60,7 @@ pub fn Family.build(edit self, builder: Robot, new_flaw: Flaw) {
 }
 
 // The ways to spread the robots over five generations. A shelf has room for four.
-const shapes = [
+const shapes: [[Size; robot_count]; 5] = [
   [1, 2, 2, 2, 3, 3, 3, 3, 4, 4, 4, 4, 5, 5],
   [1, 2, 2, 2, 3, 3, 3, 4, 4, 4, 4, 5, 5, 5],
   [1, 2, 2, 2, 3, 3, 3, 3, 4, 4, 4, 5, 5, 5],
@@ -68,15 +68,36 @@ const shapes = [
   [1, 2, 2, 3, 3, 3, 4, 4, 4, 4, 5, 5, 5, 5],
 ]
 
+// Everyone has a place on one of the five shelves, and no shelf is empty or overfull.
+spec fn fits_shelves(generations: [Size]) -> Bool {
+  (every generation in generations { 1 <= generation <= 5 })
+    and every shelf in 1..=5 { 1 <= generations.count(it => it == shelf) <= 4 }
+}
+
+fn shape(number: Size) -> [Size] {
+  require number < shapes.size
+  claim result.size == robot_count and result[0] == 1
+  claim fits_shelves(result)
+  claim every robot in 1..robot_count {
+    any elder in 0..robot { result[elder] == result[robot] - 1 }
+  }
+
+  shapes[number]
+}
+
 // Each robot's builder is drawn by itself, so a robot's number says nothing about who built it.
 pub fn generate(seed: Int) -> Family {
+  claim never panics
+  claim terminates
   claim result.size() == robot_count
+  claim fits_shelves(result.generations())
 
   var rng = random.new(seed)
   flaws = rng.sample(Flaw.all, robot_count)
-  generations = shapes[rng.below(shapes.size)]
+  generations = shape(rng.below(shapes.size))
   var family = Family(flaws[0])
   for robot in 1..robot_count {
+    invariant family.generations() == generations[..robot]
     invariant every member in family.members {
       every later in robot..robot_count { not member.flaws.has(flaws[later]) }
     }
