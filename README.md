@@ -33,11 +33,11 @@ The proofs are about the code in site/src/rules. The page gets its game from `ge
 - The notebook starts with just the shelves, and a hatch shows nothing about the rest of the family. Par, and so the number of inspections left, does come from the family, but the hint only learns whether they've run out.
 - A suggested hatch is shut, and there's an inspection left to open it.
 - Each fact in a hint's reason is true. "May have built" means one shelf up, with no contradiction seen.
-- A link that the hint names is a true one that the tree lacks, and each alibi is a true one for another robot on the builder's shelf.
+- A link that the hint names is a true one that the tree lacks, and every other robot on the builder's shelf gets an alibi, which is true.
 - It says "Present your tree" only if the tree is right, and would be for any family that fits what's been seen.
 - It asks for a guess only once there are no inspections left, it has no link to name, and no link is contradicted. If it says that a wrong tree brings a fresh clue, then presenting that tree, finished and wrong, shows something new and leaves the case open.
 
-It's only tested that its inspections are useful, that every other robot on that shelf gets an alibi, and that following it solves a case for exactly par, or for less where par is 18.
+It's only tested that its inspections are useful, and that following it solves a case for exactly par, or for less where par is 18.
 
 **A case's number always gives the same puzzle,** which saves and shared links rely on. This is only tested, against recorded values: the family and names of all 999,999 cases, the par and some verdicts of 200, and one save.
 

@@ -4,7 +4,9 @@ import ./family { Family, Robot, robots }
 import ./flaws { Flaw }
 import ./notebook { Notebook }
 import ./progress { doubt, is_no_setback, is_tidy }
-import ./soundness { covers, describes, holds, lists_each_once, refines }
+import ./soundness {
+  accounts_for_all, covers, describes, holds, is_cleared, lists_each_once, refines,
+}
 
 // What's known of one robot. Its suspects are the robots that may yet have built it.
 pub data Dossier {
@@ -45,6 +47,7 @@ pub fn deduce(notebook: Notebook) -> Knowledge {
   }
 
   claim every dossier in result.dossiers { lists_each_once(dossier) }
+  claim accounts_for_all(result)
 
   claim every family: Family {
     if notebook.is_true_of(family) { holds(result, family) }
@@ -59,10 +62,19 @@ pub fn deduce(notebook: Notebook) -> Knowledge {
 
     invariant every robot, dossier in known.dossiers { covers(dossier, notebook, robot) }
     invariant every dossier in known.dossiers { is_tidy(dossier) }
+    invariant accounts_for_all(known)
     decreases known.dossiers.sum(doubt)
 
     revised = known.revised()
     proof progress.a_change_is_progress(revised.dossiers, known.dossiers)
+    prove every robot in 0..known.size() {
+      every elder in 0..known.size() {
+        if is_cleared(known, elder, robot) { is_cleared(revised, elder, robot) }
+      }
+    } by {
+      soundness.an_alibi_lasts(revised, known, elder, robot)
+    }
+
     if revised == known { return known }
     known = revised
   }
@@ -73,6 +85,7 @@ pub fn first_impressions(notebook: Notebook) -> Knowledge {
   claim result.size() == notebook.size()
   claim every robot, dossier in result.dossiers { covers(dossier, notebook, robot) }
   claim every dossier in result.dossiers { is_tidy(dossier) }
+  claim accounts_for_all(result)
   claim every family: Family {
     if notebook.is_true_of(family) { holds(result, family) }
   }
@@ -83,6 +96,10 @@ pub fn first_impressions(notebook: Notebook) -> Knowledge {
 fn first_dossier(notebook: Notebook, robot: Robot) -> Dossier {
   require robot < notebook.size()
   claim covers(result, notebook, robot)
+  claim every elder, generation in notebook.generations {
+    if generation + 1 == result.generation { result.suspects.has(elder) }
+  }
+
   claim is_tidy(result)
   claim every family: Family {
     if notebook.is_true_of(family) { describes(result, family, robot) }
@@ -102,6 +119,12 @@ fn first_dossier(notebook: Notebook, robot: Robot) -> Dossier {
 fn Knowledge.revised(self) -> Knowledge {
   claim result.size() == @size()
   claim every robot, dossier in result.dossiers { refines(dossier, @dossiers[robot]) }
+  claim every robot, dossier in result.dossiers {
+    every elder in @suspects(robot) {
+      dossier.suspects.has(elder) or is_cleared(self, elder, robot)
+    }
+  }
+
   claim every robot, dossier in result.dossiers {
     is_tidy(dossier) and if is_tidy(@dossiers[robot]) { is_no_setback(dossier, @dossiers[robot]) }
   }
@@ -126,6 +149,10 @@ fn Knowledge.revised(self) -> Knowledge {
 fn Knowledge.revised_dossier(self, robot: Robot) -> Dossier {
   require robot < @size()
   claim refines(result, @dossiers[robot])
+  claim every elder in @suspects(robot) {
+    result.suspects.has(elder) or is_cleared(self, elder, robot)
+  }
+
   claim is_tidy(result)
   claim if is_tidy(@dossiers[robot]) { is_no_setback(result, @dossiers[robot]) } by {
     progress.refining_is_no_setback(result, @dossiers[robot])
@@ -237,6 +264,7 @@ pub fn Knowledge.must_lack(self, robot: Robot, flaw: Flaw) -> Bool {
 
 pub fn Knowledge.alibi(self, suspect: Robot, robot: Robot) -> Alibi? {
   require suspect < @size() and robot < @size()
+  claim (result is not none) == is_cleared(self, suspect, robot)
   claim every family: Family {
     if holds(self, family) and result is some(found) { found.is_true_of(suspect, robot, family) }
   } by {

@@ -37,10 +37,15 @@ pub spec fn Reason.is_true_of(self, spot: Spot, notebook: Notebook, family: Fami
   }
 }
 
-// It's the true link, and each alibi is a true one for another robot on the builder's shelf.
+// It's the true link, and everyone else on the builder's shelf has a true alibi.
 pub spec fn Conclusion.is_true_of(self, family: Family) -> Bool {
   @robot < family.size()
     and family.members[@robot].builder == @builder
+    and (every rival in 0..family.size() {
+      if rival != @builder and family.generation(rival) == family.generation(@builder) {
+        any (suspect, _) in @alibis { suspect == rival }
+      }
+    })
     and every (suspect, alibi) in @alibis {
       suspect < family.size()
         and suspect != @builder
@@ -113,6 +118,13 @@ pub fn conclude(notebook: Notebook, tree: Tree) -> Conclusion? {
 // An alibi that can be read straight off the tags is easier to follow, so it comes first.
 fn alibis(notebook: Notebook, known: Knowledge, robot: Robot) -> List<(Robot, Alibi)> {
   require robot < known.size() and known.size() == notebook.size()
+  claim every elder in 0..known.size() {
+    if known.generation(elder) + 1 == known.generation(robot)
+        and soundness.is_cleared(known, elder, robot) {
+      any (suspect, _) in result { suspect == elder }
+    }
+  }
+
   claim every family: Family {
     if notebook.is_true_of(family) and soundness.holds(known, family) {
       every (suspect, alibi) in result {

@@ -130,6 +130,44 @@ proof fn builder_has_no_alibi(known: Knowledge, family: Family, robot: Robot) {
   claim if family.members[robot].builder is some(builder) { known.alibi(builder, robot) is none }
 }
 
+// Enough is known to give the suspect an alibi.
+pub spec fn is_cleared(known: Knowledge, suspect: Robot, robot: Robot) -> Bool {
+  (any flaw: Flaw { known.has(suspect, flaw) and known.lacks(robot, flaw) }) or any flaw: Flaw {
+    is_extra(known, suspect, robot, flaw)
+      and (known.did_not_add(robot, flaw)
+        or any other: Flaw { other != flaw and is_extra(known, suspect, robot, other) })
+  }
+}
+
+spec fn is_extra(known: Knowledge, suspect: Robot, robot: Robot, flaw: Flaw) -> Bool {
+  known.has(robot, flaw) and known.lacks(suspect, flaw)
+}
+
+// Everyone on the shelf above a robot is either still a suspect or has an alibi.
+pub spec fn accounts_for_all(known: Knowledge) -> Bool {
+  every robot in 0..known.size() {
+    every elder in 0..known.size() {
+      if known.generation(elder) + 1 == known.generation(robot) {
+        known.suspects(robot).has(elder) or is_cleared(known, elder, robot)
+      }
+    }
+  }
+}
+
+pub proof fn an_alibi_lasts(later: Knowledge, earlier: Knowledge, suspect: Robot, robot: Robot) {
+  require later.size() == earlier.size() and suspect < later.size() and robot < later.size()
+  require every other, dossier in later.dossiers { refines(dossier, earlier.dossiers[other]) }
+  claim if is_cleared(earlier, suspect, robot) { is_cleared(later, suspect, robot) }
+
+  prove every flaw: Flaw {
+    if earlier.added(robot, flaw) { later.added(robot, flaw) }
+  }
+
+  prove every flaw: Flaw {
+    if earlier.did_not_add(robot, flaw) { later.did_not_add(robot, flaw) }
+  }
+}
+
 pub proof fn open_hatches_leave_one_suspect(
   notebook: Notebook,
   family: Family,
