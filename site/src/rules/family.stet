@@ -74,13 +74,15 @@ spec fn fits_shelves(generations: [Size]) -> Bool {
     and every shelf in 1..=5 { 1 <= generations.count(it => it == shelf) <= 4 }
 }
 
+spec fn has_elder(generations: [Size], robot: Robot) -> Bool {
+  any elder in 0..robot { generations[elder] == generations[robot] - 1 }
+}
+
 fn shape(number: Size) -> [Size] {
   require number < shapes.size
   claim result.size == robot_count and result[0] == 1
   claim fits_shelves(result)
-  claim every robot in 1..robot_count {
-    any elder in 0..robot { result[elder] == result[robot] - 1 }
-  }
+  claim every robot in 1..robot_count { has_elder(result, robot) }
 
   shapes[number]
 }
@@ -102,12 +104,25 @@ pub fn generate(seed: Int) -> Family {
       every later in robot..robot_count { not member.flaws.has(flaws[later]) }
     }
 
-    elders = robots(robot).filter(elder => generations[elder] == generations[robot] - 1)
-
-    // `below` is promised to draw the same in later versions of Stet, and `choice` isn't.
-    builder = elders[rng.below(elders.size)]
-    family.build(builder, flaws[robot])
+    family.build(draw_builder(edit rng, generations, robot), flaws[robot])
   }
 
   family
+}
+
+fn draw_builder(edit rng: random.Rng, generations: [Size], robot: Robot) -> Robot {
+  proved require robot < generations.size and has_elder(generations, robot)
+  claim never panics
+  claim result < robot and generations[result] == generations[robot] - 1
+
+  var elders = List<Robot>()
+  for elder in 0..robot {
+    invariant not elders.is_empty()
+      or every earlier in 0..elder { generations[earlier] != generations[robot] - 1 }
+
+    if generations[elder] == generations[robot] - 1 { elders.push(elder) }
+  }
+
+  // `below` is promised to draw the same in later versions of Stet, and `choice` isn't.
+  elders[rng.below(elders.size)]
 }
