@@ -50,10 +50,17 @@ pub fn Family.generation(self, robot: Robot) -> Size { @members[robot].flaws.siz
 
 pub fn Family.generations(self) -> List<Size> { @members.map(member => member.flaws.size) }
 
+pub spec fn Family.is_free_of(self, flaw: Flaw) -> Bool {
+  every member in @members { not member.flaws.has(flaw) }
+}
+
 pub fn Family.build(edit self, builder: Robot, new_flaw: Flaw) {
   require builder < @size()
-  proved require every member in @members { not member.flaws.has(new_flaw) }
+  proved require @is_free_of(new_flaw)
   claim @size() == old @size() + 1
+  claim every flaw: Flaw {
+    if flaw != new_flaw and old @is_free_of(flaw) { @is_free_of(flaw) }
+  }
 
   flaws = @members[builder].flaws + [new_flaw]
   @members.push(Member { builder, new_flaw, flaws })
@@ -96,13 +103,15 @@ pub fn generate(seed: Int) -> Family {
 
   var rng = random.new(seed)
   flaws = rng.sample(Flaw.all, robot_count)
+  prove every later in 0..robot_count {
+    every earlier in 0..later { flaws[earlier] != flaws[later] }
+  }
+
   generations = shape(rng.below(shapes.size))
   var family = Family(flaws[0])
   for robot in 1..robot_count {
     invariant family.generations() == generations[..robot]
-    invariant every member in family.members {
-      every later in robot..robot_count { not member.flaws.has(flaws[later]) }
-    }
+    invariant every later in robot..robot_count { family.is_free_of(flaws[later]) }
 
     family.build(draw_builder(edit rng, generations, robot), flaws[robot])
   }
