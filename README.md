@@ -37,7 +37,7 @@ The proofs are about the code in site/src/rules. The page gets its game from `ge
 - It says "Present your tree" only if the tree is right, and would be for any family that fits what's been seen.
 - It asks for a guess only once there are no inspections left, it has no link to name, and no link is contradicted. If it says that a wrong tree brings a fresh clue, then presenting that tree, finished and wrong, shows something new and leaves the case open.
 
-It's only tested that its inspections are useful, and that following it solves a case for exactly par, or for less where par is 18.
+It's only tested that its inspections are useful, and that following it solves a case for exactly par, or for less where par is 18. Its reasoning isn't complete, so it can ask for an inspection or a guess where a sharper player could work the link out.
 
 **A case's number always gives the same puzzle,** which saves and shared links rely on. This is only tested, against recorded values: the family and names of all 999,999 cases, the par and some verdicts of 200, and one save.
 
@@ -49,9 +49,9 @@ Also proved:
 - A link is taken exactly when it goes up one shelf. Making or removing one changes that robot's cable alone, and no other move changes the tree.
 - The notebook is never wrong. A link is found to be contradicted exactly when a flaw has been seen in the builder and a sound part in its copy, which never happens to a true link. Drawing it striped is only tested.
 - No move changes the family or par, shuts a hatch, or gives back an inspection, a try or a star. Each star is earned exactly when the case is solved on its terms.
-- The game gives out the true history, and only once the case is closed. No move changes a closed case. "Start over" isn't a move: it throws the case's moves away.
+- The game gives out the true history, and only once the case is closed. No move changes a closed case. "Start over" isn't a move: it throws the case's moves away, so all its stars can be won after its history has been seen.
 
-All that's on the screen is only tested: the figures, tags, cables, stars, scenes and the wording of hints and verdicts, and also dragging, the keys, saving and the phone's layout. The animations were only checked by eye.
+All that's on the screen is only tested: the figures, tags, cables, stars, scenes and the wording of hints and verdicts, and also dragging, the keys, saving, the layout in ten sizes of window, and that giving up and starting over need a yes. No proof stops a view from generating the family again and showing it. The animations were only checked by eye.
 
 ## The code
 

@@ -1,5 +1,5 @@
 // What follows from the notebook, by steps that a person could take. soundness.stet proves that
-// none of them ever reaches a false conclusion.
+// none of them ever reaches a false conclusion. They can miss a true one.
 import ./family { Family, Robot, robots }
 import ./flaws { Flaw }
 import ./notebook { Notebook }

@@ -1,5 +1,5 @@
-// One case, from the first inspection to the verdict. The family is private to this file, so the
-// page can't show what the player hasn't earned.
+// One case, from the first inspection to the verdict. A game keeps its family private until the
+// case is closed. The page could still generate it again, so views have to ask only the game.
 import ./family { Family, Robot }
 import ./hint { Conclusion, Hint }
 import ./notebook { Notebook, Spot }
