@@ -14,7 +14,7 @@
 //             Boris: button (head)
 //         Fizz: wires (head)
 //       Ada: duck (chest)
-import test_tabs { BrowserTab, css, role }
+import test_tabs { BrowserTab, css, open_blank_tab, role }
 
 // On a page with this many shapes, a selector is found much sooner than a name.
 fn labeled(label: Str) -> Text { css("[aria-label='{label}']") }
@@ -60,4 +60,23 @@ pub fn present(tab: BrowserTab) { tab.click(css(".present")) }
 pub fn give_up(tab: BrowserTab) {
   tab.click("Give up")
   tab.click("Show me")
+}
+
+pub fn solve(tab: BrowserTab) {
+  link_everyone_rightly(tab)
+  present(tab)
+}
+
+pub fn start_over(tab: BrowserTab) {
+  tab.click("Start over")
+  tab.click("Shut the hatches")
+}
+
+pub fn is_practice(tab: BrowserTab) -> Bool { tab.has_text(css("nav"), "Practice") }
+
+pub fn open_with_save(save: Str, address: Str = "/") -> BrowserTab {
+  tab = open_blank_tab()
+  tab.store(:local, "casebook", save)
+  tab.visit(address)
+  tab
 }

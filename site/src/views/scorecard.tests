@@ -1,0 +1,85 @@
+import test_tabs { BrowserTab, css, open_tab }
+import ../player {
+  give_up, has_cable, is_practice, link, link_everyone_rightly, open_with_save, present, solve,
+  start_over,
+}
+
+with test_tabs
+
+fn stars_shown(tab: BrowserTab) -> List<Text> {
+  titles = tab.texts(css(".stars .is-earned"))
+  expect tab.name_of(css(".stars")) == "{titles.size} of 3 stars"
+  titles
+}
+
+test "an answer that's copied from the history wins no stars" {
+  set_time_limit(120s)
+  tab = open_tab("/")
+  link_everyone_rightly(tab)
+  link(tab, "Ivy", "Fizz")
+  present(tab)
+  tab.click("Back to the shelves")
+  give_up(tab)
+  start_over(tab)
+  expect is_practice(tab) and tab.is_visible("25 inspections left")
+  tab.reload()
+  expect is_practice(tab) and tab.is_visible("25 inspections left")
+
+  solve(tab)
+  expect tab.texts(css(".verdict :is(h2, p)")) == [
+    "That’s the family!",
+    "You traced it in 0 inspections, and par is 19.",
+    "This was practice, so these are the stars from your first attempt.",
+  ]
+  expect stars_shown(tab) == []
+  tab.click("Watch the sorry history")
+  expect stars_shown(tab) == []
+}
+
+test "practice neither loses a star nor adds one" {
+  set_time_limit(120s)
+  tab = open_tab("/")
+  tab.click("Hint")
+  solve(tab)
+  expect stars_shown(tab) == ["Right first time", "Within par"]
+  tab.click("Watch the sorry history")
+  start_over(tab)
+  give_up(tab)
+  expect stars_shown(tab) == ["Right first time", "Within par"]
+  start_over(tab)
+  solve(tab)
+  expect stars_shown(tab) == ["Right first time", "Within par"]
+  tab.click("Watch the sorry history")
+  tab.click("Next case")
+  expect tab.is_visible("Case 2") and not is_practice(tab)
+}
+
+test "starting over in two tabs is practice in both" {
+  set_time_limit(120s)
+  tabs = [open_tab("/"), open_tab("/")]
+  give_up(tabs[0])
+  for tab in tabs { tab.click("Start over") }
+  for tab in tabs {
+    tab.click("Shut the hatches")
+    solve(tab)
+  }
+
+  for tab in tabs { expect is_practice(tab) and stars_shown(tab) == [] }
+}
+
+test "in a save from before there was practice, each case's moves are its first attempt" {
+  set_time_limit(120s)
+  tab = open_with_save(
+    `{"latest":1,"moves":[[1,[{"inspect":{"robot":6,"hatch":"chest"}},{"link":[6,2]}]],[12,["give_up"]]]}`
+  )
+  expect tab.is_visible("1 spent, par 19") and has_cable(tab, "Mabel", "Gus")
+  expect not is_practice(tab)
+  link(tab, "Gus", "Lug")  // Otherwise `solve` would take the right cable out again.
+  solve(tab)
+  expect stars_shown(tab) == ["Right first time", "Within par", "No hints"]
+
+  tab.visit("/?case=12")
+  expect tab.is_visible("The inventor builds Clank") and not is_practice(tab)
+  start_over(tab)
+  expect is_practice(tab) and tab.is_visible("0 spent, par 24")
+}
