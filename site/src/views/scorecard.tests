@@ -83,3 +83,51 @@ test "in a save from before there was practice, each case's moves are its first 
   start_over(tab)
   expect is_practice(tab) and tab.is_visible("0 spent, par 24")
 }
+
+type Ending = perfect | hinted | second_try | lost | given_up
+
+fn stars_for(ending: Ending) -> List<Text> {
+  match ending {
+    :perfect => ["Right first time", "Within par", "No hints"]
+    :hinted => ["Right first time", "Within par"]
+    :second_try => ["Within par", "No hints"]
+    :lost | :given_up => []
+  }
+}
+
+fn close_case(tab: BrowserTab, ending: Ending) {
+  if ending == :given_up { return give_up(tab) }
+  if ending == :hinted { tab.click("Hint") }
+  link_everyone_rightly(tab)
+  builders_of_ivy: List<Text> = match ending {
+    :second_try => ["Fizz", "Gus"]
+    :lost => ["Jinx", "Fizz", "Clank"]
+    else => []
+  }
+
+  for tried, builder in builders_of_ivy {
+    if tried > 0 { hear_verdict(tab) }
+    link(tab, "Ivy", builder)
+  }
+
+  hear_verdict(tab)
+}
+
+fn hear_verdict(tab: BrowserTab) {
+  present(tab)
+  tab.click(css(".verdict button"))
+}
+
+test "however a case first closes, those are its stars, whatever is played later in any tab" {
+  set_time_limit(240s)
+  first = each(Ending.all)
+  tabs = [open_tab("/"), open_tab("/")]
+  close_case(tabs[0], first)
+  for tab in tabs { expect stars_shown(tab) == stars_for(first) }
+  for round, later in Ending.all {
+    start_over(tabs[round % 2])
+    tabs[round % 2].reload()
+    close_case(tabs[1 - round % 2], later)
+    for tab in tabs { expect stars_shown(tab) == stars_for(first) }
+  }
+}
