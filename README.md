@@ -5,6 +5,7 @@ A workshop was left alone, and now it holds fourteen robots of declining quality
 - **Inspect.** Pick a robot and open its head, chest or belly. Each hatch costs one of a limited number of inspections. A robot's shelf tells you how many flaws it has.
 - **Link.** Drag each robot onto its builder, one shelf up, or use the "Built by" buttons. With a finger, hold the robot first. A cable turns striped if you've seen a flaw in the builder and a sound part in its copy.
 - **Present the tree.** You have three tries. There's a star each for being right first time, staying within par, and taking no hints.
+- **Practice.** A case's stars are settled when it first closes, whether it's solved, lost or given up. "Start over" then begins practice, by the same rules and as often as you like. The stars that are shown are always the first attempt's. In a save from before there was practice, each case's moves are its first attempt.
 
 Par is what following the hints would spend, or 18 if that's more, and you get six inspections beyond it. Cases are numbered, so `?case=12` is the same puzzle for everyone, and the browser keeps your moves in each.
 
@@ -49,7 +50,7 @@ Also proved:
 - A link is taken exactly when it goes up one shelf. Making or removing one changes that robot's cable alone, and no other move changes the tree.
 - The notebook is never wrong. A link is found to be contradicted exactly when a flaw has been seen in the builder and a sound part in its copy, which never happens to a true link. Drawing it striped is only tested.
 - No move changes the family or par, shuts a hatch, or gives back an inspection, a try or a star. Each star is earned exactly when the case is solved on its terms.
-- The game gives out the true history, and only once the case is closed. No move changes a closed case. "Start over" isn't a move: it throws the case's moves away, so all its stars can be won after its history has been seen.
+- The game gives out the true history, and only once the case is closed. No move changes a closed case.
 
 All that's on the screen is only tested: the figures, tags, cables, stars, scenes and the wording of hints and verdicts, and also dragging, the keys, saving, the layout in ten sizes of window, and that giving up and starting over need a yes. No proof stops a view from generating the family again and showing it. The animations were only checked by eye.
 
@@ -61,7 +62,7 @@ In site/src:
 - story/ has the cast, their lines and the wording of the hints.
 - art/ draws the robots, the parts and the scenery in SVG.
 - views/ has the pieces of the page, each with its styles.
-- casebook.stet saves the moves, and session.stet replays them to get the game. A case is generated from its number, so a change to the generator, the hints or the flaw that a verdict cites changes the cases that people have saved. cases.tests is there to notice that.
+- casebook.stet saves the moves, in the form that rules/save.stet gives, and replays them to get the game. session.stet has what the views share. A case is generated from its number, so a change to the generator, the hints or the flaw that a verdict cites changes the cases that people have saved. cases.tests is there to notice that.
 
 Of Stet's parts, it uses the look, icons, dialog, toasts, tooltips, shortcuts, and extra/sortable's `dragging`. It leaves these:
 

@@ -1,24 +1,24 @@
-// Which case is open, and the moves that have been made in each. A case's number is its seed, so
-// that and its moves are all that the browser has to keep.
-import json { Json }
+// Which case is open, and the game that its saved moves lead to.
 import router
 import storage
-import ./rules/game { Move }
+import ./rules/family
+import ./rules/game { Game, Move }
+import ./rules/save { CaseNumber, Save }
 
-pub const last_number = 999_999
-
-pub type CaseNumber = Int where 1 <= it <= last_number
-
-data Casebook { latest: CaseNumber = 1, moves: Map<Int, List<Move>> = Map() }
-Casebook is Json
-
-live saved = storage.slot("casebook", Casebook {})
+live saved = storage.slot("casebook", Save())
 
 // This is read once, so that a move in another tab can't switch this tab's case.
 var resumed: CaseNumber = @saved.value.latest
 
 pub live number: CaseNumber = number_in_address() else @resumed
-pub live moves: List<Move> = @saved.value.moves.get(@number) else []
+pub live is_practice = @saved.value.is_practice(@number)
+
+// Finding a case's par takes a moment, so this is kept apart from the moves.
+live untouched = Game(family.generate(@number))
+live moves = @saved.value.moves(@number)
+
+pub live game = @untouched.after(@moves)
+pub live stars = @saved.value.stars(@number, @untouched)
 
 fn number_in_address() -> CaseNumber? {
   text = try router.query("case")
@@ -32,13 +32,10 @@ task show_number_in_address {
 
 pub fn record(move: Move) {
   current = @number
-  @saved.change(casebook => {
-    casebook.latest = current
-    casebook.moves.get_or_insert(current, []).push(move)
-  })
+  @saved.change(it => it.record(current, move))
 }
 
 pub fn start_over() {
-  current = @number
-  @saved.change(casebook => _ = casebook.moves.swap_remove(current))
+  (current, start) = (@number, @untouched)
+  @saved.change(it => it.start_over(current, start))
 }

@@ -79,11 +79,8 @@ test "going back while a question is open doesn't give up the wrong case" {
 
 test "a bad address or a damaged save gives a fresh first case" {
   tab = open_blank_tab()
-  impossible = Casebook {
-    moves: Map.of([1], number => (number, [Move.link(99, 0), :unlink(99), :present])),
-  }
-
-  tab.store(:local, "casebook", each("\{oops", json.encode(impossible)))
+  impossible = `{"latest":1,"moves":[[1,[{"link":[99,0]},{"unlink":99},"present"]]]}`
+  tab.store(:local, "casebook", each("\{oops", impossible))
   tab.visit(each("/?case=0", "/?case=spoon"))
   expect tab.is_visible("Case 1") and tab.is_visible("25 inspections left")
 }

@@ -2,10 +2,10 @@
 // fails, the change has given people a different puzzle from the one that they shared or saved.
 // The expected values were recorded from the game as it was first published.
 import test_tabs { css, open_blank_tab, open_tab }
-import ./casebook { last_number }
 import ./player { give_up, has_cable }
 import ./rules/family { generate, robot_count, robots }
 import ./rules/game { Game }
+import ./rules/save { last_number }
 import ./story/cast
 
 // Stands for a series of numbers that's too long to write out.

@@ -1,7 +1,7 @@
 // The case that's being played.
 import ./casebook
 import ./rules/family { Robot, robot_count, robots }
-import ./rules/game { Game, Move }
+import ./rules/game { Move }
 import ./rules/layout
 import ./rules/notebook { Spot }
 import ./story/cast
@@ -9,10 +9,7 @@ import ./story/wording { Narrator }
 
 const first_copy: Robot = 1
 
-// Finding a case's par takes a moment, so this is kept apart from the moves.
-live untouched = Game(family.generate(casebook.number))
-
-pub live game = @untouched.after(casebook.moves)
+pub live game = casebook.game
 pub live characters = cast.deal(casebook.number)
 pub live narrator = Narrator { cast: @characters, notebook: @game.notebook }
 pub live places = layout.places(@game.tree)

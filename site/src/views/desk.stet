@@ -34,9 +34,10 @@ fn show_hint() {
 // Back can change the case while the question is open.
 fn give_up() {
   asked_about = casebook.number
+  cost = if casebook.is_practice { "your stars won’t change" } else { "earn no stars" }
   is_sure = await dialog.confirm(
     "Give up on this case?",
-    detail: "You’ll see what really happened, and earn no stars.",
+    detail: "You’ll see what really happened, and {cost}.",
     accept: "Show me",
     decline: "Keep going",
   )

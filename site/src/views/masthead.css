@@ -6,6 +6,7 @@ h1 span { display: inline-block; rotate: 4deg; translate: 0 2px; color: var(--br
 
 nav { display: flex; align-items: center; gap: 10px; }
 b { font: 700 18px var(--font-heading); }
+.practice { padding: 1px 8px; border-radius: 6px; background: var(--manila); color: var(--ink); font-size: 13px; font-weight: 700; }
 button { margin-right: 8px; color: #c5d6d6; font-size: 14px; }
 
 a {

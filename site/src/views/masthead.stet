@@ -2,6 +2,7 @@
 import icons { Icon }
 import widgets/dialog
 import ../casebook
+import ../rules/save { last_number }
 
 pub view Masthead(is_case_closed: Bool) {
   <header>
@@ -16,7 +17,8 @@ pub view Masthead(is_case_closed: Bool) {
         </a>
       }
       <b>"Case {casebook.number}"</b>
-      if casebook.number < casebook.last_number {
+      if casebook.is_practice { <span class="practice">"Practice"</span> }
+      if casebook.number < last_number {
         <a
           href="?case={casebook.number + 1}"
           aria-label="Next case"
@@ -35,7 +37,7 @@ fn start_over() {
   asked_about = casebook.number
   is_sure = await dialog.confirm(
     "Start this case over?",
-    detail: "Its hatches will be shut again, and its stars forgotten.",
+    detail: "This begins practice. The hatches are shut again, and the stars stay as your first attempt left them.",
     accept: "Shut the hatches",
   )
   if is_sure and casebook.number == asked_about { casebook.start_over() }

@@ -1,9 +1,9 @@
 import icons { Icon }
+import ../casebook
 import ../rules/stars { Star }
-import ../session
 
 pub view Scorecard() {
-  live earned = stars.earned(session.game)
+  live earned = casebook.stars
 
   <ul class="stars" aria-label="{@earned.size} of {Star.all.size} stars">
     for star in Star.all {

@@ -84,6 +84,27 @@ test "in a save from before there was practice, each case's moves are its first 
   expect is_practice(tab) and tab.is_visible("0 spent, par 24")
 }
 
+test "the questions say what will become of the stars" {
+  tab = open_tab("/")
+  tab.click("Give up")
+  expect tab.is_visible("You’ll see what really happened, and earn no stars.")
+  tab.click("Show me")
+  tab.click("Start over")
+  expect tab.has_text(css("dialog"), "This begins practice.")
+  tab.click("Shut the hatches")
+  tab.click("Give up")
+  expect tab.is_visible("You’ll see what really happened, and your stars won’t change.")
+}
+
+test "giving up in one tab, just after the case was solved in another, loses nothing" {
+  set_time_limit(120s)
+  (one, other) = (open_tab("/"), open_tab("/"))
+  other.click("Give up")
+  solve(one)
+  other.click("Show me")
+  for tab in [one, other] { expect stars_shown(tab).size == 3 }
+}
+
 type Ending = perfect | hinted | second_try | lost | given_up
 
 fn stars_for(ending: Ending) -> List<Text> {

@@ -2,6 +2,7 @@
 import widgets/dialog
 import ../art/parts { PartIcon }
 import ../art/robot { Portrait }
+import ../casebook
 import ../rules/family { Robot, robot_count }
 import ../rules/flaws { Flaw }
 import ../rules/tree { Objection }
@@ -41,6 +42,9 @@ view Triumph() {
   <p>
     "You traced it in {session.game.spent.with_noun("inspection", "inspections")}, and par is {session.game.par}."
   </p>
+  if casebook.is_practice {
+    <p>"This was practice, so these are the stars from your first attempt."</p>
+  }
   <Scorecard/>
 }
 
