@@ -40,6 +40,14 @@ The proofs are about the code in site/src/rules. The page gets its game from `ge
 
 It's only tested that its inspections are useful, and that following it solves a case for exactly par, or for less where par is 18. Its reasoning isn't complete, so it can ask for an inspection or a guess where a sharper player could work the link out.
 
+**Once a case has closed, nothing changes its stars.** It's proved that:
+
+- In a first attempt, the stars are those that its moves earn. Once that has closed, no move and no starting over, in this case or another, changes them.
+- A move is added to the attempt that's being played, and changes no other case.
+- Starting over begins an empty practice if the first attempt has closed, and otherwise does nothing. It changes no other case.
+
+Reloading, and sharing the save between tabs, are only tested.
+
 **A case's number always gives the same puzzle,** which saves and shared links rely on. This is only tested, against recorded values: the family and names of all 999,999 cases, the par and some verdicts of 200, and one save.
 
 Also proved:

@@ -115,6 +115,7 @@ pub fn Game.history(self) -> Family? {
 
 pub fn Game.after(self, moves: [Move]) -> Game {
   claim is_replay(self, moves, result)
+  claim identical(result, replayed(self, moves))
   claim takes_nothing_back(self, result)
 
   // A save can hold any moves at all, and is replayed whenever its case is opened.
@@ -129,6 +130,7 @@ pub fn Game.after(self, moves: [Move]) -> Game {
   var game = self
   for at, move in moves {
     invariant is_replay(self, moves[..at], game)
+    invariant identical(game, replayed(self, moves[..at]))
     invariant takes_nothing_back(self, game)
     invariant game.has_used_hint == @has_used_hint or moves[..at].has(:ask_for_hint)
     invariant @tries_left - game.tries_left <= moves[..at].count(made => made is :present)
@@ -138,6 +140,30 @@ pub fn Game.after(self, moves: [Move]) -> Game {
   }
 
   game
+}
+
+// The rulebook leaves a verdict free to choose its objection, so comparing two replays takes this.
+spec fn replayed(start: Game, moves: [Move]) -> Game {
+  last = moves.last() else return start
+  after_one(replayed(start, moves[..moves.size - 1]), last)
+}
+
+fn after_one(start: Game, move: Move) -> Game {
+  claim never panics
+
+  var game = start
+  game.play(move)
+  game
+}
+
+pub proof fn later_moves_leave_a_closed_case(start: Game, moves: [Move], longer: [Move]) {
+  require moves.size <= longer.size and longer[..moves.size] == moves
+  require replayed(start, moves).outcome != :open
+  claim identical(replayed(start, longer), replayed(start, moves))
+
+  if longer.size > moves.size {
+    later_moves_leave_a_closed_case(start, moves, longer[..longer.size - 1])
+  }
 }
 
 // A move that isn't allowed does nothing.

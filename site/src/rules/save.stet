@@ -14,6 +14,7 @@ pub type Save {
   // The latest practice of each case that has been started over.
   practices: Map<Int, List<Move>> = Map(),
 }
+  claim every method { keeps_first_attempts(old self, self) }
 
 pub Save is Json { first_attempts as "moves" }
 
@@ -32,10 +33,16 @@ pub fn Save.moves(self, number: CaseNumber) -> List<Move> {
 
 // Here and below, `untouched` is the case as it is before any move.
 pub fn Save.stars(self, number: CaseNumber, untouched: Game) -> List<Star> {
+  claim if not @is_practice(number) { result == stars.earned(untouched.after(@moves(number))) }
+
   stars.earned(untouched.after(@first_attempt(number)))
 }
 
 pub fn Save.record(edit self, number: CaseNumber, move: Move) {
+  claim @moves(number) == old @moves(number) + [move]
+  claim @is_practice(number) == old @is_practice(number)
+  claim every other: CaseNumber { other == number or is_same_case(old self, self, other) }
+
   @latest = number
   if edit @practices.get(number) is some(practice) {
     practice.push(move)
@@ -45,5 +52,40 @@ pub fn Save.record(edit self, number: CaseNumber, move: Move) {
 }
 
 pub fn Save.start_over(edit self, number: CaseNumber, untouched: Game) {
+  // Only a closed case can be started over, so a first attempt never gets anything back.
+  claim if untouched.after(old @first_attempt(number)).outcome == :open {
+    identical(self, old self)
+  } else {
+    @is_practice(number) and @moves(number).is_empty()
+  }
+
+  claim every other: CaseNumber { other == number or is_same_case(old self, self, other) }
+
   if untouched.after(@first_attempt(number)).outcome != :open { @practices[number] = [] }
+}
+
+spec fn is_same_case(was: Save, now: Save, number: CaseNumber) -> Bool {
+  now.first_attempt(number) == was.first_attempt(number)
+    and now.practices.get(number) == was.practices.get(number)
+}
+
+// A first attempt is only ever added to.
+spec fn keeps_first_attempts(was: Save, now: Save) -> Bool {
+  every number: CaseNumber {
+    (earlier, later) = (was.first_attempt(number), now.first_attempt(number))
+    earlier.size <= later.size and later[..earlier.size] == earlier
+  }
+}
+
+// Once a case has closed, nothing that's done to the save changes its stars.
+pub proof fn stars_are_settled(was: Save, now: Save, number: CaseNumber, untouched: Game) {
+  require keeps_first_attempts(was, now)
+  require untouched.after(was.first_attempt(number)).outcome != :open
+  claim now.stars(number, untouched) == was.stars(number, untouched)
+
+  game.later_moves_leave_a_closed_case(
+    untouched,
+    was.first_attempt(number),
+    now.first_attempt(number),
+  )
 }
