@@ -1,5 +1,7 @@
-import test_tabs { css, open_blank_tab, open_tab }
-import ./player { give_up, has_cable, inspect, link, link_everyone_rightly, present }
+import test_tabs { BrowserTab, css, open_blank_tab, open_tab }
+import ./player {
+  give_up, has_cable, inspect, is_practice, link, link_everyone_rightly, open_with_save, present,
+}
 
 with test_tabs
 
@@ -122,4 +124,38 @@ test "nothing that's begun in one case can be finished in another" {
 
   expect tab.is_visible("Case 1") and tab.count(css(".carried, dialog")) == 0
   expect tab.stored(:local, "casebook") == save
+}
+
+const bad_move_in_case_2 = `{"latest":1,"moves":[[1,[{"inspect":{"robot":6,"hatch":"chest"}},{"link":[6,2]}]],[12,["give_up"]],[2,["dance"]]]}`
+const case_notice = "This case’s moves couldn’t be read, so it has started afresh."
+const save_notice = "Your save couldn’t be read, so every case has started afresh."
+
+fn notices(tab: BrowserTab) -> List<Text> { tab.texts(css(".unread")) }
+
+test "a move that can't be read costs only its own case, which says so until it's played" {
+  tab = open_with_save(bad_move_in_case_2)
+  expect tab.is_visible("1 spent, par 19") and has_cable(tab, "Mabel", "Gus")
+  inspect(tab, "Ivy", "head")
+  tab.reload()
+  expect tab.is_visible("2 spent, par 19") and notices(tab) == []
+  tab.visit("/?case=12")
+  expect tab.is_visible("The inventor builds Clank")
+
+  tab.visit("/?case=2")
+  expect tab.is_visible("0 spent, par 18") and notices(tab) == [case_notice]
+  tab.reload()
+  expect notices(tab) == [case_notice] and not is_practice(tab)
+  inspect(tab, "Gus", "head")
+  expect notices(tab) == []
+  tab.reload()
+  expect tab.is_visible("1 spent, par 18") and notices(tab) == []
+  expect tab.stored(:local, "casebook.unread") == bad_move_in_case_2
+}
+
+test "the page says when the whole save can't be read, and not when there isn't one" {
+  tab = open_with_save("\{oops")
+  expect tab.is_visible("25 inspections left") and notices(tab) == [save_notice]
+  inspect(tab, "Gus", "head")
+  expect notices(tab) == [] and tab.stored(:local, "casebook.unread") == "\{oops"
+  expect notices(open_tab("/", browser: "unused")) == []
 }
