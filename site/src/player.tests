@@ -74,9 +74,9 @@ pub fn start_over(tab: BrowserTab) {
 
 pub fn is_practice(tab: BrowserTab) -> Bool { tab.has_text(css("nav"), "Practice") }
 
-pub fn open_with_save(save: Str, address: Str = "/") -> BrowserTab {
-  tab = open_blank_tab()
+pub fn open_with_save(save: Str, browser: Str = "tab") -> BrowserTab {
+  tab = open_blank_tab(browser: browser)
   tab.store(:local, "casebook", save)
-  tab.visit(address)
+  tab.visit("/")
   tab
 }
