@@ -9,6 +9,10 @@ A workshop was left alone, and now it holds fourteen robots of declining quality
 
 Par is what following the hints would spend, or 18 if that's more, and you get six inspections beyond it. Cases are numbered, so `?case=12` is the same puzzle for everyone, and the browser keeps your moves in each.
 
+If a saved move can't be read, only its case starts afresh, and the page says so whenever that case is opened, until a move is made in it. A case's stars are read from its first attempt's moves. So a bad move in practice costs only that practice, and a bad move in a first attempt brings a new first attempt. If the save as a whole can't be read, every case starts afresh, and the page says that until the next move, though a tab that had already read it carries on. Either way, the old text is copied to the key "casebook.unread" before it's saved over. With no room for that copy, a save that's only partly unreadable is saved over all the same.
+
+A browser that's killed can lose the last minute of moves, and if two tabs save within a few milliseconds, one move can be lost. That goes for the move that closed a case too.
+
 It's written in Stet, whose pages are experimental. It has only been tried in Chromium.
 
     stet run --watch    # serves the page, and needs Node 22.15 or later

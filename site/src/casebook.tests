@@ -207,3 +207,33 @@ test "whatever the bad move and wherever it is, its case starts afresh and no ot
     }
   }
 }
+
+test "a save that's damaged while the page is open is salvaged too" {
+  tab = open_with_save(each("\{oops", `{"moves":[[1,["dance"]]]}`, `{"moves":[]}`))
+  tab.store(:local, "casebook", bad_move_in_case_2)
+  expect tab.is_visible("1 spent, par 19") and notices(tab) == []
+  inspect(tab, "Ivy", "head")
+  other = open_tab("/?case=2")
+  expect notices(other) == [case_notice]
+  inspect(other, "Ivy", "head")
+  expect tab.is_visible("2 spent, par 19")
+}
+
+test "a tab that's open when the whole save is ruined carries on, and puts it back" {
+  tab = open_tab("/")
+  inspect(tab, "Gus", "head")
+  tab.store(:local, "casebook", "\{oops")
+  expect tab.is_visible("1 spent, par 19") and notices(tab) == []
+  inspect(tab, "Ivy", "head")
+  tab.reload()
+  expect tab.is_visible("2 spent, par 19") and tab.stored(:local, "casebook.unread") == "\{oops"
+}
+
+test "a tab that didn't hear of the damage doesn't save over the other cases" {
+  tab = open_tab("/?case=3")
+  tab.store(:local, "casebook", bad_move_in_case_2, is_heard: false)
+  tab.click("Hint")
+  tab.visit("/?case=1")
+  expect tab.is_visible("1 spent, par 19")
+  expect tab.stored(:local, "casebook.unread") == bad_move_in_case_2
+}

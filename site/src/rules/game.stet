@@ -1,5 +1,6 @@
 // One case, from the first inspection to the verdict. A game keeps its family private until the
 // case is closed. The page could still generate it again, so views have to ask only the game.
+import json { Json }
 import ./family { Family, Robot }
 import ./hint { Conclusion, Hint }
 import ./notebook { Notebook, Spot }
@@ -21,6 +22,8 @@ pub type Move =
   | ask_for_hint
   | present
   | give_up
+
+pub Move is Json
 
 pub type Outcome = open | solved | lost | abandoned
 

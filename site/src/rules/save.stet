@@ -1,6 +1,6 @@
 // What the browser keeps. A case's number is its seed, so that and its moves are all that's needed.
 // The moves of a first attempt are kept for good, since the case's stars come from them.
-import json { Json }
+import json { Json, RawJson }
 import ./game { Game, Move }
 import ./stars { Star }
 
@@ -13,12 +13,56 @@ pub type Save {
   first_attempts: Map<Int, List<Move>> = Map(),
   // The latest practice of each case that has been started over.
   practices: Map<Int, List<Move>> = Map(),
+  // The cases whose moves couldn't be read, until a move is made in them.
+  unread: Set<Int> = Set(),
 }
   claim every method { keeps_first_attempts(old self, self) }
 
 pub Save is Json { first_attempts as "moves" }
 
 pub fn Save.new() -> Save { Save {} }
+
+// Returns none if the text as a whole can't be read.
+pub fn from_text(text: Str) -> Save? {
+  json.try_decode<Save>(text) else salvage(try json.try_decode<RawSave>(text))
+}
+
+pub fn is_damaged(text: Str) -> Bool { json.try_decode<Save>(text) is none }
+
+// A Save whose attempts haven't been read yet.
+data RawSave is Json {
+  latest: CaseNumber = 1,
+  moves: Map<Int, RawJson> = Map(),
+  practices: Map<Int, RawJson> = Map(),
+  unread: Set<Int> = Set(),
+}
+
+fn read_moves(attempt: RawJson) -> List<Move>? { json.try_decode<List<Move>>(attempt.text()) }
+
+fn salvage(raw: RawSave) -> Save {
+  var save = Save { latest: raw.latest, unread: raw.unread }
+  for number, attempt in raw.practices {
+    moves = read_moves(attempt)
+    if moves is none { save.unread.add(number) }
+    save.practices[number] = moves else []
+  }
+
+  for number, attempt in raw.moves {
+    if read_moves(attempt) is some(moves) {
+      save.first_attempts[number] = moves
+    } else {
+      // Its stars can't be read, so it gets a new first attempt.
+      _ = save.practices.swap_remove(number)
+      save.unread.add(number)
+    }
+  }
+
+  save
+}
+
+pub fn Save.has_unread_case(self) -> Bool { not @unread.is_empty() }
+
+pub fn Save.is_unread(self, number: CaseNumber) -> Bool { @unread.has(number) }
 
 pub fn Save.is_practice(self, number: CaseNumber) -> Bool { @practices.has(number) }
 
@@ -44,6 +88,7 @@ pub fn Save.record(edit self, number: CaseNumber, move: Move) {
   claim every other: CaseNumber { other == number or is_same_case(old self, self, other) }
 
   @latest = number
+  @unread.swap_remove(number)
   if edit @practices.get(number) is some(practice) {
     practice.push(move)
   } else {

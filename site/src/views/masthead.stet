@@ -7,6 +7,15 @@ import ../rules/save { last_number }
 pub view Masthead(is_case_closed: Bool) {
   <header>
     <h1>"Copies of " <span>"Copies"</span></h1>
+    if casebook.is_save_unread {
+      <p class="unread" role="alert">
+        "Your save couldn’t be read, so every case has started afresh."
+      </p>
+    } else if casebook.is_case_unread {
+      <p class="unread" role="alert">
+        "This case’s moves couldn’t be read, so it has started afresh."
+      </p>
+    }
     <nav aria-label="Cases">
       if is_case_closed {
         <button class="link" on.click={await start_over()}>"Start over"</button>

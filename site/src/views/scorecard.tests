@@ -105,6 +105,20 @@ test "giving up in one tab, just after the case was solved in another, loses not
   for tab in [one, other] { expect stars_shown(tab).size == 3 }
 }
 
+test "a bad move in practice leaves the stars alone" {
+  set_time_limit(120s)
+  tab = open_tab("/")
+  close_case(tab, :hinted)
+  start_over(tab)
+  give_up(tab)
+  save = tab.stored(:local, "casebook") else panic("nothing was saved")
+  tab.store(:local, "casebook", save.replace("give_up", "dance"))
+  tab.reload()
+  expect is_practice(tab) and tab.count(css(".unread")) == 1
+  solve(tab)
+  expect stars_shown(tab) == stars_for(:hinted)
+}
+
 type Ending = perfect | hinted | second_try | lost | given_up
 
 fn stars_for(ending: Ending) -> List<Text> {
