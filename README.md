@@ -52,6 +52,8 @@ It's only tested that its inspections are useful, and that following it solves a
 
 Reloading, and sharing the save between tabs, are only tested.
 
+**An unreadable move in one case never changes another case.** Once a damaged save has been split into its cases, it's proved that each one that can be read keeps its moves and its practice, that each other is marked and starts with no moves, and that it's practice only if it was before and its first attempt can be read. It's also proved that a move clears its own case's mark and no other. Splitting the text, reading the moves and keeping the old text are only tested.
+
 **A case's number always gives the same puzzle,** which saves and shared links rely on. This is only tested, against recorded values: the family and names of all 999,999 cases, the par and some verdicts of 200, and one save.
 
 Also proved:

@@ -39,15 +39,61 @@ data RawSave is Json {
 
 fn read_moves(attempt: RawJson) -> List<Move>? { json.try_decode<List<Move>>(attempt.text()) }
 
+spec fn moves_in(attempts: Map<Int, RawJson>, number: Int) -> List<Move>? {
+  read_moves(try attempts.get(number))
+}
+
+spec fn is_bad(attempts: Map<Int, RawJson>, number: Int) -> Bool {
+  attempts.has(number) and moves_in(attempts, number) is none
+}
+
 fn salvage(raw: RawSave) -> Save {
+  claim never panics
+
+  // A case starts afresh exactly if its own moves can't be read, whatever is wrong with the others.
+  claim every number: CaseNumber {
+    if not is_bad(raw.moves, number) and not is_bad(raw.practices, number) {
+      result.practices.get(number) == moves_in(raw.practices, number)
+        and result.is_unread(number) == raw.unread.has(number)
+    } else {
+      result.is_unread(number) and result.moves(number).is_empty()
+    }
+  }
+
+  // A first attempt is kept exactly if it can be read, and there's no practice after one that
+  // can't.
+  claim every number: CaseNumber {
+    result.first_attempts.get(number) == moves_in(raw.moves, number)
+      and result.is_practice(number)
+        == (raw.practices.has(number) and not is_bad(raw.moves, number))
+  }
+
   var save = Save { latest: raw.latest, unread: raw.unread }
   for number, attempt in raw.practices {
+    invariant every other: Int {
+      is_done = raw.practices.has(other) and not _rest.has(other)
+      save.practices.get(other)
+          == (if is_done { some(moves_in(raw.practices, other) else []) } else { none })
+        and save.unread.has(other)
+          == (raw.unread.has(other) or (is_done and is_bad(raw.practices, other)))
+    }
+
     moves = read_moves(attempt)
     if moves is none { save.unread.add(number) }
     save.practices[number] = moves else []
   }
 
+  spec practiced = save
   for number, attempt in raw.moves {
+    invariant every other: Int {
+      is_dropped = not _rest.has(other) and is_bad(raw.moves, other)
+      save.first_attempts.get(other)
+          == (if _rest.has(other) { none } else { moves_in(raw.moves, other) })
+        and save.practices.get(other)
+          == (if is_dropped { none } else { practiced.practices.get(other) })
+        and save.unread.has(other) == (practiced.unread.has(other) or is_dropped)
+    }
+
     if read_moves(attempt) is some(moves) {
       save.first_attempts[number] = moves
     } else {
@@ -84,7 +130,7 @@ pub fn Save.stars(self, number: CaseNumber, untouched: Game) -> List<Star> {
 
 pub fn Save.record(edit self, number: CaseNumber, move: Move) {
   claim @moves(number) == old @moves(number) + [move]
-  claim @is_practice(number) == old @is_practice(number)
+  claim @is_practice(number) == old @is_practice(number) and not @is_unread(number)
   claim every other: CaseNumber { other == number or is_same_case(old self, self, other) }
 
   @latest = number
@@ -112,6 +158,7 @@ pub fn Save.start_over(edit self, number: CaseNumber, untouched: Game) {
 spec fn is_same_case(was: Save, now: Save, number: CaseNumber) -> Bool {
   now.first_attempt(number) == was.first_attempt(number)
     and now.practices.get(number) == was.practices.get(number)
+    and now.is_unread(number) == was.is_unread(number)
 }
 
 // A first attempt is only ever added to.
