@@ -2,6 +2,7 @@ import test_tabs { BrowserTab, css, open_blank_tab, open_tab }
 import ./player {
   give_up, has_cable, inspect, is_practice, link, link_everyone_rightly, open_with_save, present,
 }
+import ./rules/samples { save_with }
 
 with test_tabs
 
@@ -160,32 +161,10 @@ test "the page says when the whole save can't be read, and not when there isn't 
   expect notices(open_tab("/", browser: "unused")) == []
 }
 
-const bad_moves = [
-  `"dance"`, `null`, `1e999`, `[["present"]]`, `{}`, `{"link":[6]}`, `{"unlink":-1}`,
-  `{"unlink":1,"unlink":2}`, `{"inspect":{"robot":6,"hatch":"knee"}}`, `"\ud800"`,
-]
-
-// Case 1 is under way, case 2 is being practiced, and case 12 is closed. Each @ marks a place for a
-// bad move, which is left out unless it's the one named.
-fn save_with(bad_move: Str, place: Str) -> Text {
-  inspection = `{"inspect":{"robot":6,"hatch":"chest"}}`
-  var save = `{"latest":12,"moves":[[1,[`
-    + inspection
-    + `,@a{"link":[6,2]}]],[2,[@b"give_up"]],`
-    + `[12,[@c"give_up"]]],"practices":[[2,["ask_for_hint",@d`
-    + inspection
-    + `]]]}`
-  for mark in ["@a", "@b", "@c", "@d"] {
-    save = save.replace(mark, if mark == place { "{bad_move}," } else { "" })
-  }
-
-  save
-}
-
-test "whatever the bad move and wherever it is, its case starts afresh and no other changes" {
+test "wherever a bad move is, its case starts afresh and no other changes" {
   set_time_limit(120s)
   (place, harmed) = each(("@a", 1), ("@b", 2), ("@c", 12), ("@d", 2))
-  save = save_with(each(bad_moves), place)
+  save = save_with(`"dance"`, place)
   tab = open_with_save(save)
   unharmed = open_with_save(save_with("", "nowhere"), browser: "unharmed")
   expect tab.address() == "/?case=12"

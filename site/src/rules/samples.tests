@@ -22,3 +22,20 @@ pub fn notes(opened: [(Robot, Hatch)]) -> Notebook {
   for (robot, hatch) in opened { notebook.open(small_family(), Spot { robot, hatch }) }
   notebook
 }
+
+// Case 1 is under way, case 2 is being practiced, and case 12 is closed. Each @ marks a place for a
+// bad move, which is left out unless it's the one named.
+pub fn save_with(bad_move: Str, place: Str) -> Text {
+  inspection = `{"inspect":{"robot":6,"hatch":"chest"}}`
+  var save = `{"latest":12,"moves":[[1,[`
+    + inspection
+    + `,@a{"link":[6,2]}]],[2,[@b"give_up"]],`
+    + `[12,[@c"give_up"]]],"practices":[[2,["ask_for_hint",@d`
+    + inspection
+    + `]]]}`
+  for mark in ["@a", "@b", "@c", "@d"] {
+    save = save.replace(mark, if mark == place { "{bad_move}," } else { "" })
+  }
+
+  save
+}
