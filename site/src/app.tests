@@ -1,5 +1,5 @@
-import test_tabs { BoundingBox, css, open_tab }
-import ./player { choose, give_up }
+import test_tabs { BoundingBox, BrowserTab, css, open_tab }
+import ./player { choose, give_up, inspect, link }
 
 with test_tabs
 
@@ -107,4 +107,38 @@ test "in any window, the whole stage is in sight at the start and when a scene i
   tab.click("Hob, the first with a cookie for a chip")
   expect is_inside(tab.bounding_box(css(".stage")), height)
   expect not tab.overflows_horizontally(css("html"))
+}
+
+fn open_with_hob_striped(width: Int, height: Int) -> BrowserTab {
+  tab = open_tab("/")
+  tab.resize(width, height)
+  inspect(tab, "Ivy", "chest")
+  for hatch in ["head", "chest", "belly"] { inspect(tab, "Hob", hatch) }
+  link(tab, "Hob", "Ivy")
+  expect tab.name_of(css(".is-refuted")) == "Ivy built Hob"
+  tab
+}
+
+fn encloses(outer: BoundingBox, inner: BoundingBox) -> Bool {
+  inner.x > outer.x - 1.0
+    and inner.y > outer.y - 1.0
+    and inner.x + inner.width < outer.x + outer.width + 1.0
+    and inner.y + inner.height < outer.y + outer.height + 1.0
+}
+
+fn expect_whole_game_in_sight(tab: BrowserTab, width: Int, height: Int) {
+  window = BoundingBox { x: 0.0, y: 0.0, width: F64(width), height: F64(height) }
+  pieces = tab.bounding_boxes(css(".robot :is(.portrait, .name, .tag), .meter, .desk button"))
+  covers = tab.bounding_boxes(css(".note, .clues, .unread, .bench, .advice"))
+  expect pieces.size == 14 * 3 + 1 + 3
+  expect tab.bounding_box(css("main")).y == 0.0  // The page hasn't scrolled.
+  for box in pieces + covers { expect encloses(window, box) }
+  for box in pieces { expect not covers.any(cover => cover.overlaps(box)) }
+  expect encloses(tab.bounding_box(css("aside")), tab.bounding_box(css(".present")))
+}
+
+test "on a common laptop, a striped cable pushes nothing out of sight" {
+  set_time_limit(120s)
+  (width, height) = each((1280, 620), (1366, 650))
+  expect_whole_game_in_sight(open_with_hob_striped(width, height), width, height)
 }
