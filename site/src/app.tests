@@ -1,5 +1,5 @@
 import test_tabs { BoundingBox, BrowserTab, css, open_tab }
-import ./player { choose, give_up, inspect, link }
+import ./player { choose, give_up, inspect, link, open_with_save }
 
 with test_tabs
 
@@ -141,4 +141,43 @@ test "on a common laptop, a striped cable pushes nothing out of sight" {
   set_time_limit(120s)
   (width, height) = each((1280, 620), (1366, 650))
   expect_whole_game_in_sight(open_with_hob_striped(width, height), width, height)
+}
+
+// Ivy has a long greeting, four builders to choose from, a striped cable and a hint of three
+// alibis.
+fn save_with_fullest_workbench() -> Text {
+  inspections = List.filled_by(25, count => {
+    hatch = ["head", "chest", "belly"][count % 3]
+    `{"inspect":{"robot":` + "{1 + count / 3}" + `,"hatch":"` + hatch + `"}}`
+  })
+
+  links = `{"link":[4,1]},{"link":[5,1]},{"link":[6,2]},{"link":[7,2]},{"link":[8,5]}`
+  `{"moves":[[1,[` + "{inspections.join(",")},{links}" + `,"ask_for_hint"]]]}`
+}
+
+const laptop_windows = [
+  (1280, 620), (1366, 650), (1280, 699), (1536, 730), (1280, 759), (1280, 760), (1920, 800),
+  (2560, 620), (1280, 1400), (2560, 1300),
+]
+
+test "in any window of at least 1280 by 620, the whole game is in sight, whatever it has to say" {
+  set_time_limit(240s)
+  (save, words) = each(
+    (save_with_fullest_workbench(), "Only Gus can have built Ivy."),
+    (
+      `{"latest":999999,"moves":[[999999,["give_up"]]],"practices":[[999999,[0]]]}`,
+      "couldn’t be read",
+    ),
+    (`{"latest":12,"moves":[[12,["ask_for_hint"]]]}`, "Try "),
+    ("\{oops", "couldn’t be read"),
+  )
+  tab = open_with_save(save)
+  expect tab.has_text(css("main"), words)
+  for (width, height) in laptop_windows {
+    tab.resize(width, height)
+    expect_whole_game_in_sight(tab, width, height)
+
+    // There's room for the advice's heading and two more lines.
+    if tab.count(css(".advice p")) == 3 { expect tab.bounding_box(css(".advice")).height >= 72.0 }
+  }
 }
