@@ -13,6 +13,8 @@ If a saved move can't be read, only its case starts afresh, and the page says so
 
 A browser that's killed can lose the last minute of moves, and if two tabs save within a few milliseconds, one move can be lost. That goes for the move that closed a case too.
 
+In any window of at least 1280 by 620, all fourteen robots with their names and tags, the meter, Hint and Present are in sight without scrolling. Long advice scrolls by itself.
+
 It's written in Stet, whose pages are experimental. It has only been tried in Chromium.
 
     stet run --watch    # serves the page, and needs Node 22.15 or later
@@ -66,7 +68,7 @@ Also proved:
 - No move changes the family or par, shuts a hatch, or gives back an inspection, a try or a star. Each star is earned exactly when the case is solved on its terms.
 - The game gives out the true history, and only once the case is closed. No move changes a closed case.
 
-All that's on the screen is only tested: the figures, tags, cables, stars, scenes and the wording of hints and verdicts, and also dragging, the keys, saving, the layout in ten sizes of window, and that giving up and starting over need a yes. No proof stops a view from generating the family again and showing it. The animations were only checked by eye.
+All that's on the screen is only tested: the figures, tags, cables, stars, scenes and the wording of hints and verdicts, and also dragging, the keys, saving, the layout in twenty sizes of window, and that giving up and starting over need a yes. No proof stops a view from generating the family again and showing it. The animations were only checked by eye.
 
 ## The code
 

@@ -48,6 +48,11 @@ dialog { border: 3px solid var(--ink); border-radius: 18px; background: var(--pa
   user-select: none;
 }
 
+/* A wide wall shrinks further, so that all five shelves fit a window that's 620 pixels high. */
+@media (width >= 1180px) {
+  .pegboard { --pitch: clamp(108px, min((100dvh - 76px) / 5, 12.2vw), 200px); }
+}
+
 .name {
   display: block;
   width: 54px;

@@ -20,6 +20,11 @@ aside {
   color: var(--ink);
 }
 
+/* Where the workbench would outgrow the window, the advice scrolls by itself. */
+@media (width >= 1180px) {
+  aside { max-height: max(100dvh - 68px, 552px); }
+}
+
 @media (width < 1180px) {
   aside { position: sticky; top: 52px; align-self: start; max-height: calc(100dvh - 64px); overflow-y: auto; }
 }

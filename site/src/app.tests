@@ -1,5 +1,8 @@
+import json
 import test_tabs { BoundingBox, BrowserTab, css, open_tab }
 import ./player { choose, give_up, inspect, link, open_with_save }
+import ./rules/family { Robot, generate }
+import ./rules/game { Game, Move }
 
 with test_tabs
 
@@ -155,6 +158,27 @@ fn save_with_fullest_workbench() -> Text {
   `{"moves":[[1,[` + "{inspections.join(",")},{links}" + `,"ask_for_hint"]]]}`
 }
 
+// This is the longest that the hints get in the first fifty cases.
+fn save_with_long_advice() -> Text {
+  json.fill(`{"latest":50,"moves":[[50,?]]}`, moves_to_conclusion(50, 10))
+}
+
+// Follows the hints until one names this robot's builder.
+fn moves_to_conclusion(number: Int, robot: Robot) -> List<Move> {
+  var played = Game(generate(number)), moves = List<Move>()
+  loop {
+    played.play(:ask_for_hint)
+    move: Move = match played.remark {
+      some(:suggestion(hint)) => :inspect(hint.spot)
+      some(:conclusion(found)) if found.robot != robot => :link(found.robot, found.builder)
+      else => return moves + [:ask_for_hint]
+    }
+
+    played.play(move)
+    moves.push(move)
+  }
+}
+
 const laptop_windows = [
   (1280, 620), (1366, 650), (1280, 699), (1536, 730), (1280, 759), (1280, 760), (1920, 800),
   (2560, 620), (1280, 1400), (2560, 1300),
@@ -164,6 +188,7 @@ test "in any window of at least 1280 by 620, the whole game is in sight, whateve
   set_time_limit(240s)
   (save, words) = each(
     (save_with_fullest_workbench(), "Only Gus can have built Ivy."),
+    (save_with_long_advice(), "lacks two of"),
     (
       `{"latest":999999,"moves":[[999999,["give_up"]]],"practices":[[999999,[0]]]}`,
       "couldn’t be read",

@@ -20,7 +20,7 @@ button:hover { border-color: var(--ink); }
 button[aria-pressed="true"] { border-color: var(--ink); background: var(--brass); }
 button :global(.portrait) { height: 46px; }
 
-@media (width < 720px) {
+@media (width < 720px), (width >= 1180px) and (height < 760px) {
   .builders { min-height: 36px; }
   p { font-size: 13px; }
   h3 { width: auto; font-size: 14px; }

@@ -10,6 +10,18 @@ p { margin: 0; }
 small { color: inherit; font-weight: 400; }
 .give-up { justify-self: center; margin-bottom: -6px; color: #6b5f55; font-size: 13px; }
 
+@media (width >= 1180px) {
+  .desk { grid-template-rows: minmax(0, auto); min-height: 0; }
+  .advice { overflow-y: auto; }
+}
+
+@media (width >= 1180px) and (height < 760px) {
+  .desk { grid-template-columns: 1fr auto; }
+  .advice { grid-column: span 2; padding-block: 6px; }
+  .present { flex-direction: column; gap: 0; padding-block: 2px; line-height: 1.15; }
+  .give-up { align-self: center; margin: 0; }
+}
+
 @media (width < 720px) {
   .desk { grid-template-columns: 1fr auto; align-items: center; gap: 6px 10px; }
   .advice { grid-column: span 2; padding: 5px 10px; font-size: 13px; }

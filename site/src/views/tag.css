@@ -5,7 +5,7 @@
   display: grid;
   grid-template: repeat(3, minmax(0, 1fr)) / 100%;
   gap: 1px;
-  width: min(var(--figure), 11cqw);
+  width: min(max(var(--figure), 82px), 11cqw);
   height: calc(var(--figure) * 0.88);
   overflow: hidden;
   border-radius: 6px;
