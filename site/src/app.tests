@@ -206,3 +206,11 @@ test "in any window of at least 1280 by 620, the whole game is in sight, whateve
     if tab.count(css(".advice p")) == 3 { expect tab.bounding_box(css(".advice")).height >= 72.0 }
   }
 }
+
+test "the workbench names each open hatch, on a laptop and on a phone" {
+  set_time_limit(120s)
+  (width, height) = each((1280, 620), (1366, 650), (360, 700))
+  tab = open_with_hob_striped(width, height)
+  expect tab.texts(css(".hatch-name")) == ["head", "chest", "belly"]
+  for box in tab.bounding_boxes(css(".hatch-name")) { expect is_inside(box, height) }
+}
