@@ -214,3 +214,22 @@ test "the workbench names each open hatch, on a laptop and on a phone" {
   expect tab.texts(css(".hatch-name")) == ["head", "chest", "belly"]
   for box in tab.bounding_boxes(css(".hatch-name")) { expect is_inside(box, height) }
 }
+
+test "in any window, an open hatch's name is in sight beside its parts, and covers none of them" {
+  set_time_limit(240s)
+  tab = open_with_hob_striped(1280, 800)
+  for (width, height) in windows[..] + laptop_windows[..] {
+    tab.resize(width, height)
+    names = tab.bounding_boxes(css(".hatch-name"))
+    parts = tab.bounding_boxes(css(".compartment li"))
+    expect names.size == 3
+    for at, compartment in tab.bounding_boxes(css(".compartment")) {
+      for box in [names[at]] + parts[at * 5..at * 5 + 5] { expect encloses(compartment, box) }
+      expect not parts.any(part => part.overlaps(names[at]))
+    }
+
+    for at in 1..=3 {
+      expect not tab.overflows_horizontally(css(".compartment:nth-child({at}) .hatch-name"))
+    }
+  }
+}
