@@ -13,7 +13,7 @@ If a saved move can't be read, only its case starts afresh, and the page says so
 
 A browser that's killed can lose the last minute of moves, and if two tabs save within a few milliseconds, one move can be lost. That goes for the move that closed a case too.
 
-In any window of at least 1280 by 620, all fourteen robots with their names and tags, the meter, Hint and Present are in sight without scrolling. Long advice scrolls by itself.
+In any window of at least 1280 by 620, all fourteen robots with their names and tags, the meter, Hint and Present are in sight without scrolling. Long advice scrolls by itself. At every size, an open hatch on the workbench keeps its name.
 
 It's written in Stet, whose pages are experimental. It has only been tried in Chromium.
 

@@ -77,5 +77,5 @@ dialog { border: 3px solid var(--ink); border-radius: 18px; background: var(--pa
 
 /* On a phone, it has to clear the meter and the workbench too. */
 @media (width < 720px) {
-  .robot { scroll-margin: 70px 0 min(400px, 100dvh - 154px); }
+  .robot { scroll-margin: 70px 0 min(412px, 100dvh - 154px); }
 }

@@ -28,6 +28,8 @@ p { margin: 0; }
 
 .compartment {
   position: relative;
+  display: grid;
+  grid-template: minmax(0, 1fr) / 46px minmax(0, 1fr);
   height: clamp(56px, 8.4dvh, 88px);
   border-radius: 9px;
   background: #38343f;
@@ -63,7 +65,9 @@ p { margin: 0; }
 .is-open .door { transform: rotateY(-92deg); opacity: 0; pointer-events: none; }
 .is-open:has(.door:focus-visible) { outline: 2px solid var(--ink); outline-offset: 2px; }
 
-ul { display: grid; grid-template: 100% / repeat(5, 1fr); height: 100%; margin: 0; padding: 5px; list-style: none; }
+.hatch-name { align-self: center; padding-left: 7px; color: var(--paper); font: 700 13px/1 var(--font-heading); text-transform: capitalize; }
+
+ul { display: grid; grid-template: 100% / repeat(5, 1fr); height: 100%; margin: 0; padding: 5px 5px 5px 0; list-style: none; }
 li { display: grid; grid-template-rows: minmax(0, 1fr) auto; justify-items: center; color: #b4bdc2; font-size: 11px; }
 li :global(.part-icon) { height: 100%; opacity: 0.55; scale: 0.85; }
 
@@ -94,7 +98,8 @@ li.is-flawed :global(.part-icon) { opacity: 1; scale: 1; animation: boing 0.6s 0
   h2 { margin: 0; font-size: 20px; }
 
   .casing { grid-template-columns: repeat(3, minmax(0, 1fr)); gap: 4px; padding: 4px; border-radius: 13px; }
-  .compartment { height: 80px; }
+  .compartment { grid-template: auto minmax(0, 1fr) / 100%; height: 92px; }
+  .hatch-name { padding: 3px 0 0; font-size: 12px; text-align: center; }
   .door { flex-direction: column; justify-content: center; padding: 0; --rivets: none; }
   .door span { max-width: 72px; font-size: 12px; line-height: 1.15; text-align: center; }
   .door span :global(svg) { display: none; }

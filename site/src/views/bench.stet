@@ -49,6 +49,7 @@ view Compartment(spot: Spot) {
         <span><Icon name={icons.lock}/>"No inspections left"</span>
       }
     </button>
+    if @is_open { <b class="hatch-name">{spot.hatch.name}</b> }
     <ul aria-label="Inside {@title}" aria-live="polite">
       if session.game.notebook.findings(spot) is some(found) {
         for flaw in Flaw.all if flaw.hatch == spot.hatch {
