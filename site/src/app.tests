@@ -233,3 +233,14 @@ test "in any window, an open hatch's name is in sight beside its parts, and cove
     }
   }
 }
+
+test "in any window, the masthead has room for a closed practice of a long-numbered case" {
+  set_time_limit(120s)
+  attempts = `[[999998,["give_up"]]]`
+  tab = open_with_save(`{"latest":999998,"moves":` + attempts + `,"practices":` + attempts + `}`)
+  expect tab.texts(css("nav :is(b, .practice)")) == ["Case 999998", "Practice"]
+  for (width, height) in windows {
+    tab.resize(width, height)
+    expect not tab.overflows_horizontally(css("header"))
+  }
+}

@@ -7,7 +7,7 @@ h1 span { display: inline-block; rotate: 4deg; translate: 0 2px; color: var(--br
 /* On a laptop, this stays in the title's row, so that it can't push the shelves out of sight. */
 .unread { flex: 1; margin: 0; padding: 4px 10px; border-radius: 8px; background: var(--wrong); color: white; font-size: 13px; line-height: 1.3; text-align: center; }
 
-nav { display: flex; align-items: center; gap: 10px; }
+nav { display: flex; flex-wrap: wrap; justify-content: end; align-items: center; gap: 10px; }
 b { font: 700 18px var(--font-heading); }
 .practice { padding: 1px 8px; border-radius: 6px; background: var(--manila); color: var(--ink); font-size: 13px; font-weight: 700; }
 button { margin-right: 8px; color: #c5d6d6; font-size: 14px; }
