@@ -1,5 +1,5 @@
 import test_tabs { css, open_tab, role }
-import ../player { has_cable, inspect, link }
+import ../player { choose, has_cable, inspect, link }
 
 with test_tabs
 
@@ -54,4 +54,16 @@ test "every cable that's been contradicted is striped, until it's moved" {
   expect tab.name_of(css(".is-refuted")) == "Ivy built Hob"
   expect tab.texts(css(".advice"))
     == ["Hob’s cable is striped because the evidence is against it. Try another builder."]
+}
+
+test "on the screen, the builders are offered in their shelf's order, whichever is the true one" {
+  set_time_limit(120s)
+  tab = open_tab("/")
+  for name in ["Gus", "Jinx"] {
+    choose(tab, name)
+    for prefix in ["", "Built by "] {
+      lefts = ["Lug", "Mabel", "Ada"].map(elder => tab.bounding_box("{prefix}{elder}").x)
+      expect lefts[0] < lefts[1] < lefts[2]
+    }
+  }
 }
