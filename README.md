@@ -56,6 +56,19 @@ Reloading, and sharing the save between tabs, are only tested.
 
 **An unreadable move in one case never changes another case.** Once a damaged save has been split into its cases, it's proved that each one that can be read keeps its moves and its practice, that each other is marked and starts with no moves, and that it's practice only if it was before and its first attempt can be read. It's also proved that a move clears its own case's mark and no other. Splitting the text, reading the moves and keeping the old text are only tested.
 
+**While a case is open, the page shows nothing of its family but the shelves, par, the open hatches and what hints and verdicts have said.** No proof says what a view draws. Instead, a game's family is a private field, and the compiler enforces these limits in package.stet on every view, including one that's added later:
+
+- Only casebook.stet may generate a family, and it gives out just the game in play and the case's stars.
+- Only the generator and the cast may use `random`, so a view can't repeat the generator's draws with it.
+- A view may read that game, but can't try a move on a copy of it or of the save, such as giving up to see the history.
+
+test/peeks.sh plants eight such peeks and expects each to be refused, and a test measures the order of the "Built by" buttons on the screen. These could still slip by:
+
+- A leak in a module that the limits let through: casebook.stet, story/cast.stet, or family.stet, game.stet and save.stet in rules/. So could a change to the limits that none of the eight notices.
+- Answers that are written into the code or the styles, or a copy of the generator with its own arithmetic for the random numbers.
+- A view that remembers the history of a closed case and shows it during practice, or that makes a real move without being asked.
+- A view that shows what can be worked out from the open hatches, which would be a free hint.
+
 **A case's number always gives the same puzzle,** which saves and shared links rely on. This is only tested, against recorded values: the family and names of all 999,999 cases, the par and some verdicts of 200, and one save.
 
 Also proved:
@@ -68,7 +81,7 @@ Also proved:
 - No move changes the family or par, shuts a hatch, or gives back an inspection, a try or a star. Each star is earned exactly when the case is solved on its terms.
 - The game gives out the true history, and only once the case is closed. No move changes a closed case.
 
-All that's on the screen is only tested: the figures, tags, cables, stars, scenes and the wording of hints and verdicts, and also dragging, the keys, saving, the layout in twenty sizes of window, and that giving up and starting over need a yes. No proof stops a view from generating the family again and showing it. The animations were only checked by eye.
+All that's on the screen is only tested: the figures, tags, cables, stars, scenes and the wording of hints and verdicts, and also dragging, the keys, saving, the layout in twenty sizes of window, and that giving up and starting over need a yes. The animations were only checked by eye.
 
 ## The code
 

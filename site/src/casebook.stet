@@ -1,4 +1,5 @@
-// Which case is open, and the game that its saved moves lead to.
+// Which case is open, and the game that its saved moves lead to. Only this module may generate a
+// family or replay a save (package.stet), so it mustn't give out any game but the one in play.
 import router
 import storage
 import ./rules/family

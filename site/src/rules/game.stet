@@ -1,5 +1,5 @@
 // One case, from the first inspection to the verdict. A game keeps its family private until the
-// case is closed. The page could still generate it again, so views have to ask only the game.
+// case is closed. The limits in package.stet keep views from getting at it another way.
 import json { Json }
 import ./family { Family, Robot }
 import ./hint { Conclusion, Hint }
