@@ -4,16 +4,28 @@ A workshop was left alone, and now it holds fourteen robots of declining quality
 
 - **Inspect.** Pick a robot and open its head, chest or belly. Each hatch costs one of a limited number of inspections. A robot's shelf tells you how many flaws it has.
 - **Link.** Drag each robot onto its builder, one shelf up, or use the "Built by" buttons. With a finger, hold the robot first. A cable turns striped if you've seen a flaw in the builder and a sound part in its copy.
+- **Pencil.** The "Pencil" button, or P, turns it on and off. While it's on, nothing spends an inspection. You note which flaws you think a robot has or lacks, and cross out suspects. Notes are free, and are never evidence.
 - **Present the tree.** You have three tries. There's a star each for being right first time, staying within par, and taking no hints.
+- **Marking.** Once a case closes, "How did I do?" marks the cables and the remaining notes of the attempt that was just played.
 - **Practice.** A case's stars are settled when it first closes, whether it's solved, lost or given up. "Start over" then begins practice, by the same rules and as often as you like. The stars that are shown are always the first attempt's. In a save from before there was practice, each case's moves are its first attempt.
 
 Par is what following the hints would spend, or 18 if that's more, and you get six inspections beyond it. Cases are numbered, so `?case=12` is the same puzzle for everyone, and the browser keeps your moves in each.
 
-If a saved move can't be read, only its case starts afresh, and the page says so whenever that case is opened, until a move is made in it. A case's stars are read from its first attempt's moves. So a bad move in practice costs only that practice, and a bad move in a first attempt brings a new first attempt. If the save as a whole can't be read, every case starts afresh, and the page says that until the next move, though a tab that had already read it carries on. Either way, the old text is copied to the key "casebook.unread" before it's saved over. With no room for that copy, a save that's only partly unreadable is saved over all the same.
+The pencil's rules are these:
+
+- It's off whenever a case is opened or started over, and each tab has its own. While it's on, the keys 1, 2 and 3 do nothing, and B and dragging link as usual.
+- Each shut hatch offers its five flaws, and a press goes from blank to "has", to "lacks", to blank. These notes show on the workbench, on the robot's tag and when that flaw is traced. They don't count as flaws found, so a flaw that has only been noted can't be traced.
+- Opening a hatch, by inspection or verdict, rubs out its notes. The page names the wrong ones for as long as it would show a hint.
+- A "Built by" button crosses a suspect out, or restores it. Crossing out the current builder removes the cable. The last suspect can't be crossed out, and isn't linked for you. B skips crossed-out suspects, and linking to one any other way rubs out its cross.
+- A cable that isn't striped is dotted if its builder has a flaw that its copy lacks, going by findings and notes together. It's presented and judged like any other.
+- A note leaves a hint on the screen, unless it takes a cable out.
+- A note is saved as a move. So it belongs to its attempt, is shared between tabs, and can't change once the case closes.
+
+If a saved move or note can't be read, only its case starts afresh, and the page says so whenever that case is opened, until a move is made in it. A case's stars are read from its first attempt's moves. So a bad move in practice costs only that practice, and a bad move in a first attempt brings a new first attempt. If the save as a whole can't be read, every case starts afresh, and the page says that until the next move, though a tab that had already read it carries on. Either way, the old text is copied to the key "casebook.unread" before it's saved over. With no room for that copy, nothing is saved over: play goes on unsaved, the page says so, and the first move that finds room saves them all. That key holds only the latest damaged text.
 
 A browser that's killed can lose the last minute of moves, and if two tabs save within a few milliseconds, one move can be lost. That goes for the move that closed a case too.
 
-In any window of at least 1280 by 620, all fourteen robots with their names and tags, the meter, Hint and Present are in sight without scrolling. Long advice scrolls by itself. At every size, an open hatch on the workbench keeps its name.
+In any window of at least 1280 by 620, all fourteen robots with their names and tags, the meter, Pencil, Hint and Present are in sight without scrolling, however many notes there are. Long advice scrolls by itself. At every size, an open hatch on the workbench keeps its name.
 
 It's written in Stet, whose pages are experimental. It has only been tried in Chromium.
 
