@@ -8,22 +8,30 @@ import ./rules/save { CaseNumber, Save }
 
 live saved = storage.slot("casebook", Save(), from_text: save.from_text)
 
+type Change = move(CaseNumber, Move) | fresh_start(CaseNumber, Game)
+
+// What's been played while there was no room for a copy of a damaged save.
+var unsaved = List<Change>()
+
+live current = if @unsaved.is_empty() { @saved.value } else { changed(@saved.value, @unsaved) }
+
 // This is read once, so that a move in another tab can't switch this tab's case.
 var resumed: CaseNumber = @saved.value.latest
 
 pub live number: CaseNumber = number_in_address() else @resumed
-pub live is_practice = @saved.value.is_practice(@number)
-pub live is_case_unread = @saved.value.is_unread(@number)
+pub live is_practice = @current.is_practice(@number)
+pub live is_case_unread = @current.is_unread(@number)
+pub live is_waiting_for_room = not @unsaved.is_empty()
 
 // A tab that had already read the save carries on with what it read, and saves that again.
 pub live is_save_unread = @saved.is_unreadable and @saved.found is none
 
 // Finding a case's par takes a moment, so this is kept apart from the moves.
 live untouched = Game(family.generate(@number))
-live moves = @saved.value.moves(@number)
+live moves = @current.moves(@number)
 
 pub live game = @untouched.after(@moves)
-pub live stars = @saved.value.stars(@number, @untouched)
+pub live stars = @current.stars(@number, @untouched)
 
 fn number_in_address() -> CaseNumber? {
   text = try router.query("case")
@@ -35,22 +43,36 @@ task show_number_in_address {
   if number_in_address() is none { router.replace("?case={@number}") }
 }
 
-pub fn record(move: Move) {
-  current = @number
-  keep_damaged_text()
-  @saved.change(it => it.record(current, move))
+pub fn record(move: Move) { make(:move(@number, move)) }
+
+pub fn start_over() { make(:fresh_start(@number, @untouched)) }
+
+fn make(take change: Change) {
+  @unsaved.push(change)
+  if not keep_damaged_text() { return }
+  changes = replace(edit @unsaved, [])
+  @saved.change(it => apply(edit it, changes))
 }
 
-pub fn start_over() {
-  (current, start) = (@number, @untouched)
-  keep_damaged_text()
-  @saved.change(it => it.start_over(current, start))
+fn apply(edit kept: Save, changes: [Change]) {
+  for change in changes {
+    match change {
+      :move(case_number, move) => kept.record(case_number, move)
+      :fresh_start(case_number, start) => kept.start_over(case_number, start)
+    }
+  }
 }
 
-// The slot only does this by itself for a text that it can read none of.
-fn keep_damaged_text() {
+fn changed(take kept: Save, changes: [Change]) -> Save {
+  apply(edit kept, changes)
+  kept
+}
+
+// Returns false if there's damaged text and no room for its copy. The slot only does this by itself
+// for a text that it can read none of.
+fn keep_damaged_text() -> Bool {
   @saved.read_again()  // A tab that was frozen may have missed a write.
-  if not @saved.value.has_unread_case() { return }
-  text = Storage.get(:local, "casebook") else return
-  if save.is_damaged(text) { _ = Storage.set(:local, "casebook.unread", text) }
+  if not @saved.value.has_unread_case() { return true }
+  text = Storage.get(:local, "casebook") else return true
+  not save.is_damaged(text) or Storage.set(:local, "casebook.unread", text)
 }

@@ -216,3 +216,47 @@ test "a tab that didn't hear of the damage doesn't save over the other cases" {
   expect tab.is_visible("1 spent, par 19")
   expect tab.stored(:local, "casebook.unread") == bad_move_in_case_2
 }
+
+const unsaved_notice =
+  "There’s no room to keep a copy of your damaged save, so your moves aren’t being saved."
+
+test "a damaged save that's too big to copy is left alone, though what's left of it would fit" {
+  set_time_limit(120s)
+  save = bad_move_in_case_2.replace("dance", "dance".repeat(600_000))
+  tab = open_with_save(save)
+  inspect(tab, "Ivy", "head")
+  expect tab.is_visible("2 spent, par 19")
+  expect tab.stored(:local, "casebook")?.size == save.size
+  expect tab.stored_keys(:local) == ["casebook"] and notices(tab) == [unsaved_notice]
+}
+
+test "with no room for a copy, play goes on unsaved, and is all saved once there's room" {
+  save = each(bad_move_in_case_2, "\{oops")
+  tab = open_with_save(save)
+  tab.visit("/?case=2")
+  tab.set_storage_full(true)
+  give_up(tab)
+  player.start_over(tab)
+  inspect(tab, "Gus", "head")
+  expect is_practice(tab) and tab.is_visible("1 spent, par 18")
+  expect tab.stored(:local, "casebook") == save and tab.has_text(css("body"), "saved")
+
+  tab.set_storage_full(false)
+  inspect(tab, "Gus", "chest")
+  expect tab.stored(:local, "casebook.unread") == save and notices(tab) == []
+  tab.reload()
+  expect is_practice(tab) and tab.is_visible("2 spent, par 18")
+}
+
+test "moves that are waiting for room are added to those that another tab has saved since" {
+  one = open_with_save(bad_move_in_case_2)
+  one.set_storage_full(true)
+  inspect(one, "Ivy", "head")
+  one.set_storage_full(false)
+  other = open_tab("/")
+  inspect(other, "Ivy", "chest")
+  expect one.is_visible("3 spent, par 19") and other.is_visible("2 spent, par 19")
+  inspect(one, "Ivy", "belly")
+  expect one.is_visible("4 spent, par 19") and other.is_visible("4 spent, par 19")
+  expect one.stored(:local, "casebook.unread") == bad_move_in_case_2
+}
