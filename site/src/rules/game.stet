@@ -4,6 +4,7 @@ import json { Json }
 import ./family { Family, Robot }
 import ./hint { Conclusion, Hint }
 import ./notebook { Notebook, Spot }
+import ./notes { Note, Notes }
 import ./progress
 import ./tree { Objection, Tree }
 
@@ -22,6 +23,8 @@ pub type Move =
   | ask_for_hint
   | present
   | give_up
+  | note(Note)
+  | rub_out(Note)
 
 pub Move is Json
 
@@ -48,6 +51,9 @@ pub type Game {
   pub readonly has_used_hint: Bool = false,
   pub readonly outcome: Outcome = :open,
   pub readonly remark: Remark? = none,
+  pub readonly notes: Notes = Notes(),
+  // The notes that were wrong about the hatches that have just opened. They go when a remark would.
+  pub readonly disproved: List<Note> = [],
 }
   // The evidence never lies.
   claim @notebook.is_true_of(@family)
@@ -59,6 +65,10 @@ pub type Game {
   // Nobody wins with a wrong tree, or loses with the right one.
   claim if @outcome == :solved { @tree.is_right(@family) }
   claim if @outcome == :lost { not @tree.is_right(@family) }
+  // There are no notes on an open hatch.
+  claim every note: Note {
+    if @notes.has(note) { not note.is_settled(@notebook) }
+  }
   // What the game says is true of this family, and of any other that would look the same so far.
   claim every possible: Family {
     if @notebook.is_true_of(possible) and @remark is some(said) {
@@ -72,6 +82,7 @@ pub fn Game.new(family: Family) -> Game {
   claim identical(result.family, family) and result.outcome == :open and result.remark is none
   claim result.par >= 18 and result.spent == 0
   claim result.tries_left == 3 and not result.has_used_hint
+  claim result.notes.written.is_empty() and result.disproved.is_empty()
 
   // All that's given away is the shelves, and the links that follow from those alone.
   claim every spot: Spot { not result.notebook.is_open(spot) }
@@ -184,7 +195,7 @@ pub fn Game.play(edit self, move: Move) {
   }
 
   if @outcome != :open { return }
-  @remark = none
+  if move is not :note(_) | :rub_out(_) { @clear_answer() }
   match move {
     :inspect(spot) => @inspect(spot)
     :link(robot, builder) => _ = @tree.link(robot, builder)
@@ -195,7 +206,14 @@ pub fn Game.play(edit self, move: Move) {
     }
     :present => @present()
     :give_up => @outcome = :abandoned
+    :note(note) => if @notes.can_write(note, @notebook) { @notes.write(note) }
+    :rub_out(note) => @notes.rub_out(note)
   }
+}
+
+fn Game.clear_answer(edit self) {
+  @remark = none
+  @disproved = []
 }
 
 pub fn Game.can_inspect(self, spot: Spot) -> Bool {
@@ -215,6 +233,7 @@ fn Game.inspect(edit self, spot: Spot) {
 
   if not @can_inspect(spot) { return }
   @notebook.open(@family, spot)
+  @disproved = @notes.settle(@notebook)
   @spent += 1
 }
 
@@ -266,6 +285,7 @@ fn Game.present(edit self) {
 
   @notebook.open(@family, Spot { robot: objection.builder, hatch: objection.flaw.hatch })
   @notebook.open(@family, Spot { robot: objection.robot, hatch: objection.flaw.hatch })
+  @disproved = @notes.settle(@notebook)
   @remark = :rejection(objection, true)
   @tries_left -= 1
   if @tries_left == 0 { @outcome = :lost }

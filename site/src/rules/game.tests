@@ -57,3 +57,37 @@ test "doing as the hints say solves any case at the first try, within par" (seed
   expect game.outcome == :solved and game.tries_left == 3 and game.spent <= game.par
   expect game.par == max(game.spent, 18)
 }
+
+test "a note takes the place of its opposite, costs nothing and leaves the hint" {
+  hinted = played([:ask_for_hint])
+  noted = hinted.after([:note(:has(3, :egg)), :note(:lacks(3, :egg)), :note(:has(4, :egg))])
+  expect noted.notes.written == Set.of([Note.lacks(3, :egg), Note.has(4, :egg)])
+  expect noted.after([:rub_out(:lacks(3, :egg)), :rub_out(:has(4, :egg))]) == hinted
+}
+
+test "there's no noting an open hatch, a robot that isn't there or a closed case" {
+  opened = played([:note(:has(1, :sock)), :inspect(Spot { robot: 1, hatch: :chest })])
+  expect opened.after([:note(:has(1, :egg)), :note(:lacks(5, :egg))]) == opened
+  closed = opened.after([:give_up])
+  expect closed.after([:note(:has(2, :egg)), :rub_out(:has(1, :sock))]) == closed
+}
+
+test "opening a hatch rubs out its notes, and the wrong ones are named until the next real move" {
+  written: List<Note> = [
+    :has(3, :duck), :lacks(3, :spoon), :has(3, :egg), :lacks(3, :pickle), :has(3, :sock),
+  ]
+  var game = played(written.map(note => Move.note(note)))
+  game.play(:inspect(Spot { robot: 3, hatch: :chest }))
+  expect game.notes.written.keys() == [:has(3, :sock)]
+  game.play(:note(:has(4, :sock)))
+  expect game.disproved == [:lacks(3, :spoon), :has(3, :egg)]
+  game.play(:link(3, 1))
+  expect game.disproved == []
+}
+
+test "a verdict rubs out the notes on both hatches that it opens" {
+  written: List<Note> = [:has(1, :spoon), :has(1, :egg), :has(4, :spoon), :has(3, :egg)]
+  game = played(written.map(note => Move.note(note)) + [:link(3, 1), :link(4, 1), :present])
+  expect game.notes.written.keys() == [:has(3, :egg)]
+  expect game.disproved == [:has(1, :egg), :has(4, :spoon)]
+}

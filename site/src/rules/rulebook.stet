@@ -31,11 +31,16 @@ pub spec fn obeys_rules(was: Game, move: Move, now: Game) -> Bool {
     :unlink(robot) => sets_builder(was, robot, none, now)
     :ask_for_hint => is_hint(was, now)
     :present => is_verdict(was, now)
-    :give_up => identical(now, Game { ..was, outcome: :abandoned, remark: none })
+    :give_up => identical(now, Game { ..unanswered(was), outcome: :abandoned })
+    :note(note) => is_note(was, note, now)
+    :rub_out(note) => identical(now, Game { ..was, notes: now.notes }) and rubs_out(was, note, now)
   }
 }
 
-spec fn is_refused(was: Game, now: Game) -> Bool { identical(now, Game { ..was, remark: none }) }
+// The game without its answer to the last move.
+spec fn unanswered(was: Game) -> Game { Game { ..was, remark: none, disproved: [] } }
+
+spec fn is_refused(was: Game, now: Game) -> Bool { identical(now, unanswered(was)) }
 
 // These hatches are now open, and every other is as it was.
 spec fn opens_only(was: Game, spots: [Spot], now: Game) -> Bool {
@@ -48,6 +53,25 @@ spec fn opens_only(was: Game, spots: [Spot], now: Game) -> Bool {
   }
 }
 
+// The notes on open hatches are gone, and no others. Those that were wrong are named.
+spec fn settles_notes(was: Game, now: Game) -> Bool {
+  every note: Note {
+    (is_seen, is_wrong) = match note {
+      :has(robot, flaw) => (
+        now.notebook.is_open(Spot { robot, hatch: flaw.hatch }),
+        now.notebook.saw_without(robot, flaw),
+      )
+      :lacks(robot, flaw) => (
+        now.notebook.is_open(Spot { robot, hatch: flaw.hatch }),
+        now.notebook.saw_with(robot, flaw),
+      )
+    }
+
+    now.notes.has(note) == (was.notes.has(note) and not is_seen)
+      and now.disproved.has(note) == (was.notes.has(note) and is_wrong)
+  }
+}
+
 // An inspection opens one hatch that was shut, and there are six to spend beyond par.
 spec fn is_inspection(was: Game, spot: Spot, now: Game) -> Bool {
   if spot.robot >= was.family.size() or was.notebook.is_open(spot) or was.spent == was.par + 6 {
@@ -55,8 +79,16 @@ spec fn is_inspection(was: Game, spot: Spot, now: Game) -> Bool {
   }
 
   opens_only(was, [spot], now)
+    and settles_notes(was, now)
     and now.spent == was.spent + 1
-    and identical(now, Game { ..was, notebook: now.notebook, spent: now.spent, remark: none })
+    and identical(now, Game {
+      ..was,
+      notebook: now.notebook,
+      spent: now.spent,
+      remark: none,
+      notes: now.notes,
+      disproved: now.disproved,
+    })
 }
 
 // A link is taken if it goes up exactly one shelf, whether it's true or not.
@@ -70,7 +102,7 @@ spec fn is_link(was: Game, robot: Robot, builder: Robot, now: Game) -> Bool {
 }
 
 spec fn sets_builder(was: Game, robot: Robot, builder: Robot?, now: Game) -> Bool {
-  identical(now, Game { ..was, tree: now.tree, remark: none })
+  identical(now, Game { ..unanswered(was), tree: now.tree })
     and every other, link in was.tree.builders {
       now.tree.builders[other] == if other == robot { builder } else { link }
     }
@@ -79,7 +111,7 @@ spec fn sets_builder(was: Game, robot: Robot, builder: Robot?, now: Game) -> Boo
 // A hint depends on nothing but what was on the screen when it was asked for.
 spec fn is_hint(was: Game, now: Game) -> Bool {
   now.remark == advice(was.notebook, was.tree, was.inspections_left() > 0, was.tries_left)
-    and identical(now, Game { ..was, has_used_hint: true, remark: now.remark })
+    and identical(now, Game { ..unanswered(was), has_used_hint: true, remark: now.remark })
 }
 
 // A finished tree is accepted if it's the true one, and is otherwise answered with an objection.
@@ -87,7 +119,7 @@ spec fn is_verdict(was: Game, now: Game) -> Bool {
   if any robot in 1..was.family.size() { was.tree.builders[robot] is none } {
     is_refused(was, now)
   } else if was.tree.is_right(was.family) {
-    identical(now, Game { ..was, outcome: :solved, remark: none })
+    identical(now, Game { ..unanswered(was), outcome: :solved })
   } else {
     now.remark is some(:rejection(objection, cost_a_try))
       and objection.refutes(was.tree, was.family)
@@ -96,7 +128,7 @@ spec fn is_verdict(was: Game, now: Game) -> Bool {
       and if cost_a_try {
         costs_a_try(was, objection, now)
       } else {
-        identical(now, Game { ..was, remark: now.remark })
+        identical(now, Game { ..unanswered(was), remark: now.remark })
       }
   }
 }
@@ -105,13 +137,41 @@ spec fn is_verdict(was: Game, now: Game) -> Bool {
 spec fn costs_a_try(was: Game, objection: Objection, now: Game) -> Bool {
   hatch = objection.flaw.hatch
   exhibits = [Spot { robot: objection.builder, hatch }, Spot { robot: objection.robot, hatch }]
-  opens_only(was, exhibits, now) and now.tries_left == was.tries_left - 1 and identical(now, Game {
-    ..was,
-    notebook: now.notebook,
-    tries_left: now.tries_left,
-    outcome: if was.tries_left == 1 { :lost } else { :open },
-    remark: now.remark,
-  })
+  opens_only(was, exhibits, now)
+    and settles_notes(was, now)
+    and now.tries_left == was.tries_left - 1
+    and identical(now, Game {
+      ..was,
+      notebook: now.notebook,
+      tries_left: now.tries_left,
+      outcome: if was.tries_left == 1 { :lost } else { :open },
+      remark: now.remark,
+      notes: now.notes,
+      disproved: now.disproved,
+    })
+}
+
+spec fn is_note(was: Game, note: Note, now: Game) -> Bool {
+  match note {
+    :has(robot, flaw) =>
+      notes_flaw(was, Spot { robot, hatch: flaw.hatch }, note, :lacks(robot, flaw), now)
+    :lacks(robot, flaw) =>
+      notes_flaw(was, Spot { robot, hatch: flaw.hatch }, note, :has(robot, flaw), now)
+  }
+}
+
+// Any flaw can be noted behind a shut hatch, whether that's true or not. Only the notes change.
+spec fn notes_flaw(was: Game, spot: Spot, note: Note, opposite: Note, now: Game) -> Bool {
+  if spot.robot >= was.notebook.size() or was.notebook.is_open(spot) { return identical(now, was) }
+  identical(now, Game { ..was, notes: now.notes }) and every other: Note {
+    now.notes.has(other) == (other == note or (other != opposite and was.notes.has(other)))
+  }
+}
+
+spec fn rubs_out(was: Game, note: Note, now: Game) -> Bool {
+  every other: Note {
+    now.notes.has(other) == (other != note and was.notes.has(other))
+  }
 }
 
 // What the player is entitled to believe on hearing each remark.

@@ -3,6 +3,7 @@ import ./samples { save_with }
 const bad_moves = [
   `"dance"`, `null`, `1e999`, `[["present"]]`, `{}`, `{"link":[6]}`, `{"unlink":-1}`,
   `{"unlink":1,"unlink":2}`, `{"inspect":{"robot":6,"hatch":"knee"}}`, `"\ud800"`,
+  `{"note":{"has":[6,"kazoo"]}}`, `{"note":{"suspects":[6,"egg"]}}`, `{"rub_out":null}`,
 ]
 
 test "whatever the bad move and wherever it is, its case starts afresh and no other changes" {

@@ -1,0 +1,70 @@
+// What the player has written in pencil. Nothing here can reach the family.
+import json { Json }
+import ./family { Robot }
+import ./flaws { Flaw }
+import ./notebook { Notebook, Spot }
+
+pub type Note = has(Robot, Flaw) | lacks(Robot, Flaw)
+
+pub Note is Json
+
+// The robot that it's about.
+pub fn Note.robot(self) -> Robot {
+  match self {
+    :has(robot, _) | :lacks(robot, _) => robot
+  }
+}
+
+// Whether the player has seen the part that it's about.
+pub fn Note.is_settled(self, notebook: Notebook) -> Bool {
+  match self {
+    :has(robot, flaw) | :lacks(robot, flaw) => notebook.is_open(Spot { robot, hatch: flaw.hatch })
+  }
+}
+
+fn Note.is_disproved(self, notebook: Notebook) -> Bool {
+  match self {
+    :has(robot, flaw) => notebook.saw_without(robot, flaw)
+    :lacks(robot, flaw) => notebook.saw_with(robot, flaw)
+  }
+}
+
+pub type Notes { pub readonly written: Set<Note> = Set() }
+  claim every robot: Robot {
+    every flaw: Flaw {
+      not (@written.has(:has(robot, flaw)) and @written.has(:lacks(robot, flaw)))
+    }
+  }
+
+pub fn Notes.new() -> Notes { Notes {} }
+
+pub fn Notes.has(self, note: Note) -> Bool { @written.has(note) }
+
+// What's been noted about one flaw on one robot.
+pub fn Notes.about(self, robot: Robot, flaw: Flaw) -> Note? {
+  if @has(:has(robot, flaw)) { return :has(robot, flaw) }
+  if @has(:lacks(robot, flaw)) { :lacks(robot, flaw) } else { none }
+}
+
+pub fn Notes.can_write(self, note: Note, notebook: Notebook) -> Bool {
+  note.robot() < notebook.size() and not note.is_settled(notebook)
+}
+
+// A note takes the place of its opposite.
+pub fn Notes.write(edit self, note: Note) {
+  match note {
+    :has(robot, flaw) => @rub_out(:lacks(robot, flaw))
+    :lacks(robot, flaw) => @rub_out(:has(robot, flaw))
+  }
+
+  @written.add(note)
+}
+
+pub fn Notes.rub_out(edit self, note: Note) { @written.swap_remove(note) }
+
+// Rubs out the notes on every open hatch, and returns those that were wrong.
+pub fn Notes.settle(edit self, notebook: Notebook) -> List<Note> {
+  wrong = @written.keys().filter(note => note.is_disproved(notebook))
+  @written.retain(note => not note.is_settled(notebook))
+  wrong
+}
