@@ -9,6 +9,8 @@
   --night: #1b2c33;
   --brass: #ffd166;
   --wrong: #c2321c;
+  --pencil: #24499e;
+  --jotter: #d3e3fa;
   --font-heading: Rockwell, "Roboto Slab", "Bitstream Charter", Georgia, serif;
   color-scheme: light;
 }

@@ -4,13 +4,14 @@ import ./rules/flaws { Hatch }
 import ./rules/notebook { Spot }
 import ./session
 
-pub type Shortcut = open(Hatch) | next_builder
+pub type Shortcut = open(Hatch) | next_builder | pencil
 
 pub const commands = [
   Command { id: Shortcut.open(:head), label: "Open the head", keys: "1" },
   Command { id: Shortcut.open(:chest), label: "Open the chest", keys: "2" },
   Command { id: Shortcut.open(:belly), label: "Open the belly", keys: "3" },
   Command { id: Shortcut.next_builder, label: "Try the next builder", keys: "b" },
+  Command { id: Shortcut.pencil, label: "Turn the pencil on or off", keys: "p" },
 ]
 
 var listener = shortcuts.Listener()
@@ -21,6 +22,7 @@ pub fn press(event: KeyEvent) {
   match shortcut {
     :open(hatch) => session.inspect(Spot { robot: session.chosen, hatch })
     :next_builder => try_next_builder()
+    :pencil => session.toggle_pencil()
   }
 }
 

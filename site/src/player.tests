@@ -41,6 +41,28 @@ pub fn link(tab: BrowserTab, name: Str, builder: Str) {
   tab.click(labeled("Built by {builder}"))
 }
 
+pub fn toggle_pencil(tab: BrowserTab) { tab.click(css(".pencil")) }
+
+// The button for a flaw such as "egg", which is there while the pencil is on.
+pub fn guess(flaw: Str) -> Text { css(".guess[aria-label*='{flaw}']") }
+
+// Writes notes such as "Ivy has egg" or "Ivy lacks spoon", where there were none.
+pub fn note(tab: BrowserTab, lines: [Str]) {
+  toggle_pencil(tab)
+  for line in lines {
+    [name, verb, flaw] = line.split(' ').list()[..] else panic("a note has three words")
+    choose(tab, name)
+    tab.click(guess(flaw))
+    if verb == "lacks" { tab.click(guess(flaw)) }
+  }
+
+  toggle_pencil(tab)
+}
+
+pub fn tag(tab: BrowserTab, name: Str) -> List<Text> {
+  tab.texts(css("[aria-label={name}] .entry"))
+}
+
 pub fn has_cable(tab: BrowserTab, builder: Str, name: Str) -> Bool {
   tab.count(role(:img, "{builder} built {name}")) == 1
 }

@@ -1,6 +1,7 @@
 // The case that's being played.
 import ./casebook
 import ./rules/family { Robot, robot_count, robots }
+import ./rules/flaws { Flaw }
 import ./rules/game { Move }
 import ./rules/layout
 import ./rules/notebook { Spot }
@@ -17,6 +18,8 @@ pub live places = layout.places(@game.tree)
 // The robot that's on the workbench.
 pub var chosen: Robot = first_copy
 
+pub var is_pencil_on = false
+
 var has_just_presented = false
 
 // A move in another tab can take the verdict away.
@@ -31,12 +34,30 @@ task open_case {
   choose_subject_of_remark()
 }
 
+// The outcome changes when a case is started over.
+task put_pencil_down {
+  restart on casebook.number, @game.outcome
+
+  @is_pencil_on = false
+}
+
+pub fn toggle_pencil() { @is_pencil_on = not @is_pencil_on }
+
 pub fn choose(robot: Robot) { @chosen = robot }
 
 pub fn play(move: Move) { casebook.record(move) }
 
 pub fn inspect(spot: Spot) {
-  if @game.can_inspect(spot) { play(:inspect(spot)) }
+  if not @is_pencil_on and @game.can_inspect(spot) { play(:inspect(spot)) }
+}
+
+// From blank to "has", to "lacks", to blank.
+pub fn cycle_note(robot: Robot, flaw: Flaw) {
+  play(match @game.notes.about(robot, flaw) {
+    none => :note(:has(robot, flaw))
+    some(:has(_, _)) => :note(:lacks(robot, flaw))
+    some(note) => :rub_out(note)
+  })
 }
 
 pub fn ask_for_hint() {

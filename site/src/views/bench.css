@@ -1,13 +1,14 @@
 .bench { display: grid; gap: 10px; }
 
-.patient { display: grid; grid-template-columns: 66px auto 1fr; gap: 4px 12px; align-items: baseline; }
+.patient { display: grid; grid-template-columns: 66px auto 1fr auto; gap: 4px 10px; align-items: baseline; }
 .patient :global(.portrait) { grid-row: span 2; align-self: end; height: 88px; }
 h2 { margin: 6px 0 0; font-size: 26px; line-height: 1.1; }
 p { margin: 0; }
-.found { font-size: 14px; }
+.found { font-size: 14px; line-height: 1.1; }
+.patient :global(.pencil) { align-self: center; }
 
 .greeting {
-  grid-column: span 2;
+  grid-column: span 3;
   place-self: start;
   padding: 6px 12px;
   border: 2px solid var(--ink);
@@ -65,6 +66,9 @@ p { margin: 0; }
 .is-open .door { transform: rotateY(-92deg); opacity: 0; pointer-events: none; }
 .is-open:has(.door:focus-visible) { outline: 2px solid var(--ink); outline-offset: 2px; }
 
+.compartment > :global(.jottings) { position: absolute; inset: 48% 24px auto auto; z-index: 1; height: 24px; pointer-events: none; }
+.is-noted .door span { margin-bottom: 26px; }
+
 .hatch-name { align-self: center; padding-left: 7px; color: var(--paper); font: 700 13px/1 var(--font-heading); text-transform: capitalize; }
 
 ul { display: grid; grid-template: 100% / repeat(5, 1fr); height: 100%; margin: 0; padding: 5px 5px 5px 0; list-style: none; }
@@ -86,14 +90,15 @@ li.is-flawed :global(.part-icon) { opacity: 1; scale: 1; animation: boing 0.6s 0
 }
 
 @media (width >= 1180px) and (height < 760px) {
-  .patient { grid-template-columns: 52px auto 1fr; }
+  .patient { grid-template-columns: 52px auto 1fr auto; }
   .patient :global(.portrait) { height: 68px; }
   h2 { margin: 0; }
 }
 
 @media (width < 720px) {
   .bench { gap: 6px; }
-  .patient { display: flex; }
+  .patient { display: flex; align-items: center; }
+  .found { flex: 1; }
   .patient :global(.portrait), .greeting { display: none; }
   h2 { margin: 0; font-size: 20px; }
 
@@ -101,8 +106,10 @@ li.is-flawed :global(.part-icon) { opacity: 1; scale: 1; animation: boing 0.6s 0
   .compartment { grid-template: auto minmax(0, 1fr) / 100%; height: 92px; }
   .hatch-name { padding: 3px 0 0; font-size: 12px; text-align: center; }
   .door { flex-direction: column; justify-content: center; padding: 0; --rivets: none; }
+  .is-noted .door { gap: 2px; }
   .door span { max-width: 72px; font-size: 12px; line-height: 1.15; text-align: center; }
   .door span :global(svg) { display: none; }
+  .compartment > :global(.jottings) { inset: auto 5px 6px; }
   ul { grid-template: repeat(2, minmax(0, 1fr)) / repeat(3, minmax(0, 1fr)); padding: 3px 1px; }
   li { font-size: 9px; line-height: 1.2; }
   li.is-flawed { margin: 0; letter-spacing: -0.3px; }

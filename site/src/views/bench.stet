@@ -8,6 +8,8 @@ import ../rules/notebook { Spot }
 import ../session
 import ../story/script
 import ./builders { Builders }
+import ./jottings { Jottings }
+import ./pencil { Jotter, PencilSwitch }
 
 pub view Bench(robot: Robot) {
   live who = session.characters[robot]
@@ -19,6 +21,7 @@ pub view Bench(robot: Robot) {
       <Portrait who={@who} generation={@generation}/>
       <h2>{@who.title}</h2>
       <p class="found">"{@found} of {@generation.with_noun("flaw", "flaws")} found"</p>
+      <PencilSwitch/>
       <p class="greeting">{script.greetings[robot]}</p>
     </div>
     <div class="casing">
@@ -28,27 +31,34 @@ pub view Bench(robot: Robot) {
   </section>
 }
 
-// The door stays in the page once it's open, so that it can swing aside and keep the focus.
+// The door stays in the page once it's open, so that it can swing aside and keep the focus. When
+// the pencil takes its place, the focus falls to the compartment.
 view Compartment(spot: Spot) {
   live is_open = session.game.notebook.is_open(spot)
   live is_hinted = session.game.remark is some(:suggestion(hint)) and hint.spot == spot
+  live is_noted = not jottings.noted_flaws(spot).is_empty()
   live title = "{session.name(spot.robot)}’s {spot.hatch.name}"
 
-  <div class="compartment" class.is-open={@is_open}>
-    <button
-      class="plain door"
-      class.is-hinted={@is_hinted}
-      aria-label={if @is_open { "{@title} is open" } else { "Open {@title}" }}
-      aria-disabled={not session.game.can_inspect(spot)}
-      on.click={session.inspect(spot)}
-    >
-      <b>{spot.hatch.name}</b>
-      if session.game.inspections_left() > 0 {
-        <span><Icon name={icons.search}/>"Open for 1 inspection"</span>
-      } else {
-        <span><Icon name={icons.lock}/>"No inspections left"</span>
-      }
-    </button>
+  <div class="compartment" class.is-open={@is_open} class.is-noted={@is_noted} tabindex="-1">
+    if session.is_pencil_on and not @is_open {
+      <Jotter spot={spot}/>
+    } else {
+      <button
+        class="plain door"
+        class.is-hinted={@is_hinted}
+        aria-label={if @is_open { "{@title} is open" } else { "Open {@title}" }}
+        aria-disabled={not session.game.can_inspect(spot)}
+        on.click={session.inspect(spot)}
+      >
+        <b>{spot.hatch.name}</b>
+        if session.game.inspections_left() > 0 {
+          <span><Icon name={icons.search}/>"Open for 1 inspection"</span>
+        } else {
+          <span><Icon name={icons.lock}/>"No inspections left"</span>
+        }
+      </button>
+      if @is_noted { <Jottings spot={spot}/> }
+    }
     if @is_open { <b class="hatch-name">{spot.hatch.name}</b> }
     <ul aria-label="Inside {@title}" aria-live="polite">
       if session.game.notebook.findings(spot) is some(found) {

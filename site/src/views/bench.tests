@@ -1,9 +1,7 @@
-import test_tabs { BrowserTab, css, open_tab }
-import ../player { choose, inspect, squander_inspections }
+import test_tabs { css, open_tab }
+import ../player { choose, inspect, squander_inspections, tag }
 
 with test_tabs
-
-fn tag(tab: BrowserTab, name: Str) -> List<Text> { tab.texts(css("[aria-label={name}] .entry")) }
 
 test "an inspection opens one hatch on one robot, and its tag remembers what was there" {
   tab = open_tab("/")

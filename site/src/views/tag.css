@@ -14,6 +14,7 @@
 
 .entry { display: flex; align-items: center; justify-content: center; gap: 2px; padding: 1px 2px; white-space: nowrap; }
 .shut { background: #10242a55; color: #b9d0d0; }
+.entry.noted { display: block; padding: 0; }
 .sound { background: var(--manila); color: #27603d; }
 .flawed { background: var(--paper); }
 .flawed :global(.part-icon) { flex: 0 1 auto; min-width: 0; height: 100%; }

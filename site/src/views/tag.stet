@@ -1,15 +1,20 @@
-// The paper tag beside a robot, which has a line for what was found behind each hatch.
+// The paper tag beside a robot, which has a line for what was found or noted behind each hatch.
 import icons { Icon }
 import ../art/parts { PartIcon }
 import ../rules/family { Robot }
 import ../rules/flaws { Hatch }
 import ../rules/notebook { Spot }
 import ../session
+import ./jottings { Jottings }
 
 pub view Tag(robot: Robot) {
   <span class="tag" id="tag-{robot}">
     for hatch in Hatch.all {
-      match session.game.notebook.findings(Spot { robot, hatch }) {
+      spot = Spot { robot, hatch }
+      match session.game.notebook.findings(spot) {
+        none if not jottings.noted_flaws(spot).is_empty() => <span class="entry noted">
+          <Jottings spot={spot}/>
+        </span>
         none => <span class="entry shut">"{hatch.name}?"</span>
         some([]) => <span class="entry sound"><Icon name={icons.check}/>"{hatch.name} ok"</span>
         some(found) => {

@@ -1,0 +1,30 @@
+// Notes on flaws, which are drawn in blue pencil and read out as notes, unlike anything seen.
+import ../art/parts { PartIcon }
+import ../rules/flaws { Flaw }
+import ../rules/notebook { Spot }
+import ../session
+
+// The flaws that have a note behind one hatch.
+pub fn noted_flaws(spot: Spot) -> List<Flaw> {
+  Flaw.all.filter(
+    flaw => flaw.hatch == spot.hatch and session.game.notes.about(spot.robot, flaw) is not none
+  )
+}
+
+pub view Jottings(spot: Spot) {
+  live words = noted_flaws(spot).map(flaw => {
+    verb = if session.game.notes.has(:has(spot.robot, flaw)) { "having" } else { "lacking" }
+    "noted as {verb} {flaw.phrase}"
+  })
+
+  <span class="jottings">
+    <span class="sr-only">"{spot.hatch.name}? In pencil: {@words.join(", ")}"</span>
+    for flaw in noted_flaws(spot) {
+      <Sketch flaw={flaw} is_struck={session.game.notes.has(:lacks(spot.robot, flaw))}/>
+    }
+  </span>
+}
+
+pub view Sketch(flaw: Flaw, is_struck: Bool) {
+  <span class="sketch" class.is-struck={is_struck}><PartIcon flaw={flaw}/></span>
+}
