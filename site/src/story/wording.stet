@@ -4,6 +4,7 @@ import ../rules/family { Robot }
 import ../rules/flaws { Flaw }
 import ../rules/hint { Hint }
 import ../rules/notebook { Notebook }
+import ../rules/notes { Note }
 import ../rules/tree { Objection }
 import ./cast { Character }
 
@@ -48,5 +49,13 @@ pub fn Narrator.alibi(self, suspect: Robot, robot: Robot, alibi: Alibi) -> Text 
       "{@name(robot)} inherited {flaw.phrase}, which {@does_not(suspect, flaw)} have."
     :two_new(one, other) =>
       "{@name(suspect)} lacks two of {@name(robot)}’s flaws: {one.phrase} and {other.phrase}."
+  }
+}
+
+// The truth about a note that was wrong.
+pub fn Narrator.correction(self, wrong: Note) -> Text {
+  match wrong {
+    :has(robot, flaw) => "{@name(robot)} doesn’t have {flaw.phrase}."
+    :lacks(robot, flaw) => "{@name(robot)} has {flaw.phrase}."
   }
 }

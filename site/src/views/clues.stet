@@ -3,6 +3,7 @@ import ../art/parts { PartIcon }
 import ../casebook
 import ../rules/family { Robot, robot_count, robots }
 import ../rules/flaws { Flaw }
+import ../rules/notes { Note }
 import ../session
 
 var traced: Flaw? = none
@@ -24,6 +25,8 @@ pub fn is_seen_with_traced(robot: Robot) -> Bool {
 pub fn is_seen_without_traced(robot: Robot) -> Bool {
   @traced is some(flaw) and session.game.notebook.saw_without(robot, flaw)
 }
+
+pub fn note_on_traced(robot: Robot) -> Note? { session.game.notes.about(robot, try @traced) }
 
 pub view Clues() {
   <section class="clues" aria-label="Flaws found">

@@ -4,13 +4,16 @@ import widgets/dialog
 import ../casebook
 import ../rules/hint { Conclusion }
 import ../session
+import ./corrections { Corrections }
 
 pub view Desk() {
   live loose = session.game.tree.loose_count()
   live tries = session.game.tries_left.with_noun("try", "tries")
+  live is_answer = session.game.remark is not none or not session.game.disproved.is_empty()
 
   <section class="desk" aria-label="Advice">
-    <div class="advice" class.is-answer={session.game.remark is not none} role="status">
+    <div class="advice" class.is-answer={@is_answer} role="status">
+      <Corrections/>
       <Advice/>
     </div>
     <div class="actions">

@@ -73,6 +73,22 @@
 .has-traced :global(.tag) { box-shadow: 0 0 0 3px var(--brass), 0 0 18px var(--brass); }
 .lacks-traced { opacity: 0.35; }
 
+/* A note on the traced flaw neither glows nor fades, since that's how findings look. */
+.hunch {
+  position: absolute;
+  bottom: calc(var(--plank) + 8px);
+  left: 50%;
+  translate: -50% 0;
+  padding: 0 5px;
+  border: 1px dashed;
+  border-radius: 5px;
+  font: italic 700 12px/16px var(--font-sans);
+}
+
+.noted-with-traced .hunch { background: var(--pencil); color: white; }
+.noted-with-traced :global(.tag) { outline: 2px dashed var(--jotter); outline-offset: 2px; }
+.noted-without-traced .hunch { background: var(--jotter); color: var(--pencil); }
+
 /* The first robot has its shelf to itself, which leaves room on either side. */
 .pinned { position: absolute; inset: 11px 12px auto 70px; display: flex; justify-content: space-between; align-items: start; }
 .pinned > :global(:is(.note, .clues)) { z-index: 1; }

@@ -36,6 +36,8 @@ view Cables() {
 }
 
 view Standing(robot: Robot) {
+  live note = clues.note_on_traced(robot)
+
   <button
     class="plain robot"
     class.is-held={carrying.held == robot}
@@ -43,6 +45,8 @@ view Standing(robot: Robot) {
     class.is-target={carrying.could_take_held(robot) and carrying.target == robot}
     class.has-traced={clues.is_seen_with_traced(robot)}
     class.lacks-traced={clues.is_seen_without_traced(robot)}
+    class.noted-with-traced={@note is some(:has(_, _))}
+    class.noted-without-traced={@note is some(:lacks(_, _))}
     id="robot-{robot}"
     aria-label={session.name(robot)}
     aria-describedby="tag-{robot}"
@@ -54,6 +58,11 @@ view Standing(robot: Robot) {
   >
     if session.game.tree.is_loose(robot) { <span class="loose">"?"</span> }
     <Portrait who={session.characters[robot]} generation={session.generation(robot)}/>
+    if @note is some(note) {
+      <span class="hunch">
+        if note is :has(_, _) { "has?" } else { "lacks?" }
+      </span>
+    }
     <span class="name">{session.name(robot)}</span>
     <Tag robot={robot}/>
   </button>

@@ -7,6 +7,7 @@ import ../rules/family { Robot, robot_count }
 import ../rules/flaws { Flaw }
 import ../rules/tree { Objection }
 import ../session
+import ./corrections { Corrections }
 import ./scorecard { Scorecard }
 
 pub view Verdict() {
@@ -67,6 +68,7 @@ view Rejection(objection: Objection, cost_a_try: Bool) {
       "Both hatches stay open, and you have {@tries_left.with_noun("try", "tries")} left."
     }
   </p>
+  <Corrections/>
 }
 
 view Exhibit(robot: Robot, flaw: Flaw) {

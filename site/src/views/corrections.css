@@ -1,0 +1,2 @@
+.corrections { margin: 0; }
+b { color: var(--pencil); }
