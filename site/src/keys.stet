@@ -28,7 +28,7 @@ pub fn press(event: KeyEvent) {
 
 fn try_next_builder() {
   robot = session.chosen
-  elders = session.elders_from_left(robot)
+  elders = session.elders_from_left(robot).filter(elder => not session.is_crossed_out(robot, elder))
   if elders.is_empty() { return }
   current = elders.find_where(elder => session.game.tree.builders[robot] == elder)
   next = if current is some(place) { (place + 1) % elders.size } else { 0 }

@@ -59,6 +59,16 @@ pub fn note(tab: BrowserTab, lines: [Str]) {
   toggle_pencil(tab)
 }
 
+// This finds the button whether or not its suspect is crossed out.
+pub fn suspect(name: Str) -> Text { css("[aria-label^='Built by {name}']") }
+
+pub fn cross_out(tab: BrowserTab, name: Str, suspects: [Str]) {
+  choose(tab, name)
+  toggle_pencil(tab)
+  for elder in suspects { tab.click(suspect(elder)) }
+  toggle_pencil(tab)
+}
+
 pub fn tag(tab: BrowserTab, name: Str) -> List<Text> {
   tab.texts(css("[aria-label={name}] .entry"))
 }

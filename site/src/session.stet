@@ -86,6 +86,10 @@ pub fn name(robot: Robot) -> Text { @characters[robot].title }
 
 pub fn generation(robot: Robot) -> Size { @game.tree.generations[robot] }
 
+pub fn is_crossed_out(robot: Robot, suspect: Robot) -> Bool {
+  @game.notes.has(:cross(robot, suspect))
+}
+
 // The robots on the shelf above this one.
 pub fn elders_from_left(robot: Robot) -> List<Robot> {
   var elders = robots(robot_count).filter(elder => @game.tree.can_link(robot, elder))

@@ -2,6 +2,7 @@
 // case is closed. The limits in package.stet keep views from getting at it another way.
 import json { Json }
 import ./family { Family, Robot }
+import ./flaws { Flaw }
 import ./hint { Conclusion, Hint }
 import ./notebook { Notebook, Spot }
 import ./notes { Note, Notes }
@@ -68,6 +69,18 @@ pub type Game {
   // There are no notes on an open hatch.
   claim every note: Note {
     if @notes.has(note) { not note.is_settled(@notebook) }
+  }
+  // No robot is linked to a suspect that's crossed out for it.
+  claim every robot, link in @tree.builders {
+    if link is some(builder) { not @notes.has(:cross(robot, builder)) }
+  }
+  // Only a suspect is crossed out, and another is always left.
+  claim every robot: Robot {
+    every suspect: Robot {
+      if @notes.has(:cross(robot, suspect)) {
+        @tree.can_link(robot, suspect) and any other: Robot { @notes.suspects(@tree, robot, other) }
+      }
+    }
   }
   // What the game says is true of this family, and of any other that would look the same so far.
   claim every possible: Family {
@@ -198,7 +211,9 @@ pub fn Game.play(edit self, move: Move) {
   if move is not :note(_) | :rub_out(_) { @clear_answer() }
   match move {
     :inspect(spot) => @inspect(spot)
-    :link(robot, builder) => _ = @tree.link(robot, builder)
+    :link(robot, builder) => if @tree.link(robot, builder) {
+      @notes.rub_out(:cross(robot, builder))
+    }
     :unlink(robot) => @tree.unlink(robot)
     :ask_for_hint => {
       @remark = advice(@notebook, @tree, @inspections_left() > 0, @tries_left)
@@ -206,7 +221,7 @@ pub fn Game.play(edit self, move: Move) {
     }
     :present => @present()
     :give_up => @outcome = :abandoned
-    :note(note) => if @notes.can_write(note, @notebook) { @notes.write(note) }
+    :note(note) => @write(note)
     :rub_out(note) => @notes.rub_out(note)
   }
 }
@@ -214,6 +229,16 @@ pub fn Game.play(edit self, move: Move) {
 fn Game.clear_answer(edit self) {
   @remark = none
   @disproved = []
+}
+
+fn Game.write(edit self, note: Note) {
+  if not @notes.can_write(note, @notebook, @tree) { return }
+  if note is :cross(robot, suspect) and @tree.builders[robot] == suspect {
+    @clear_answer()
+    @tree.unlink(robot)
+  }
+
+  @notes.write(note)
 }
 
 pub fn Game.can_inspect(self, spot: Spot) -> Bool {

@@ -91,3 +91,21 @@ test "a verdict rubs out the notes on both hatches that it opens" {
   expect game.notes.written.keys() == [:has(3, :egg)]
   expect game.disproved == [:has(1, :egg), :has(4, :spoon)]
 }
+
+test "a cross leaves the hint, unless it takes a cable out" {
+  hinted = played([:link(3, 1), :ask_for_hint])
+  expect hinted.after([:note(:cross(3, 2)), :rub_out(:cross(3, 2))]) == hinted
+  crossed = hinted.after([:note(:cross(3, 1))])
+  expect crossed.remark is none and crossed.tree.builders[3] is none
+}
+
+test "only a suspect can be crossed out, and never the last" {
+  crossed = played([:note(:cross(3, 1)), :link(3, 2), :ask_for_hint])
+  (robot, suspect) = each((3, 2), (1, 0), (0, 1), (3, 0), (3, 4), (3, 99), (99, 1))
+  expect crossed.after([:note(:cross(robot, suspect))]) == crossed
+}
+
+test "a link rubs out its own cross alone, and a refused link none" {
+  game = played([:note(:cross(3, 1)), :note(:cross(4, 1)), :link(4, 0), :link(3, 1)])
+  expect game.notes.written.keys() == [:cross(4, 1)] and game.tree.builders[3] == 1
+}

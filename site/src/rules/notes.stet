@@ -1,17 +1,21 @@
 // What the player has written in pencil. Nothing here can reach the family.
 import json { Json }
-import ./family { Robot }
+import ./family { Robot, robots }
 import ./flaws { Flaw }
 import ./notebook { Notebook, Spot }
+import ./tree { Tree }
 
-pub type Note = has(Robot, Flaw) | lacks(Robot, Flaw)
+pub type Note =
+  | has(Robot, Flaw)
+  | lacks(Robot, Flaw)
+  | cross(robot: Robot, suspect: Robot)  // The suspect didn't build this robot.
 
 pub Note is Json
 
 // The robot that it's about.
 pub fn Note.robot(self) -> Robot {
   match self {
-    :has(robot, _) | :lacks(robot, _) => robot
+    :has(robot, _) | :lacks(robot, _) | :cross(robot, _) => robot
   }
 }
 
@@ -19,6 +23,7 @@ pub fn Note.robot(self) -> Robot {
 pub fn Note.is_settled(self, notebook: Notebook) -> Bool {
   match self {
     :has(robot, flaw) | :lacks(robot, flaw) => notebook.is_open(Spot { robot, hatch: flaw.hatch })
+    :cross(_, _) => false
   }
 }
 
@@ -26,6 +31,7 @@ fn Note.is_disproved(self, notebook: Notebook) -> Bool {
   match self {
     :has(robot, flaw) => notebook.saw_without(robot, flaw)
     :lacks(robot, flaw) => notebook.saw_with(robot, flaw)
+    :cross(_, _) => false
   }
 }
 
@@ -46,8 +52,17 @@ pub fn Notes.about(self, robot: Robot, flaw: Flaw) -> Note? {
   if @has(:lacks(robot, flaw)) { :lacks(robot, flaw) } else { none }
 }
 
-pub fn Notes.can_write(self, note: Note, notebook: Notebook) -> Bool {
-  note.robot() < notebook.size() and not note.is_settled(notebook)
+// The elder is on the shelf above the robot, and isn't crossed out for it.
+pub fn Notes.suspects(self, tree: Tree, robot: Robot, elder: Robot) -> Bool {
+  tree.can_link(robot, elder) and not @has(:cross(robot, elder))
+}
+
+pub fn Notes.can_write(self, note: Note, notebook: Notebook, tree: Tree) -> Bool {
+  match note {
+    :has(robot, _) | :lacks(robot, _) => robot < notebook.size() and not note.is_settled(notebook)
+    :cross(robot, suspect) => tree.can_link(robot, suspect)
+      and robots(tree.size()).any(other => other != suspect and @suspects(tree, robot, other))
+  }
 }
 
 // A note takes the place of its opposite.
@@ -55,6 +70,7 @@ pub fn Notes.write(edit self, note: Note) {
   match note {
     :has(robot, flaw) => @rub_out(:lacks(robot, flaw))
     :lacks(robot, flaw) => @rub_out(:has(robot, flaw))
+    :cross(_, _) => {}
   }
 
   @written.add(note)

@@ -28,7 +28,7 @@ pub spec fn obeys_rules(was: Game, move: Move, now: Game) -> Bool {
   match move {
     :inspect(spot) => is_inspection(was, spot, now)
     :link(robot, builder) => is_link(was, robot, builder, now)
-    :unlink(robot) => sets_builder(was, robot, none, now)
+    :unlink(robot) => sets_builder(was, robot, none, now) and identical(now.notes, was.notes)
     :ask_for_hint => is_hint(was, now)
     :present => is_verdict(was, now)
     :give_up => identical(now, Game { ..unanswered(was), outcome: :abandoned })
@@ -65,6 +65,7 @@ spec fn settles_notes(was: Game, now: Game) -> Bool {
         now.notebook.is_open(Spot { robot, hatch: flaw.hatch }),
         now.notebook.saw_with(robot, flaw),
       )
+      :cross(_, _) => (false, false)
     }
 
     now.notes.has(note) == (was.notes.has(note) and not is_seen)
@@ -91,18 +92,24 @@ spec fn is_inspection(was: Game, spot: Spot, now: Game) -> Bool {
     })
 }
 
-// A link is taken if it goes up exactly one shelf, whether it's true or not.
+spec fn is_one_shelf_up(game: Game, robot: Robot, elder: Robot) -> Bool {
+  shelves = game.notebook.generations
+  robot < shelves.size and elder < shelves.size and shelves[robot] - shelves[elder] == 1
+}
+
+// A link is taken if it goes up exactly one shelf, whether it's true or not, and rubs out its
+// cross.
 spec fn is_link(was: Game, robot: Robot, builder: Robot, now: Game) -> Bool {
-  shelves = was.notebook.generations
-  if robot < shelves.size and builder < shelves.size and shelves[robot] - shelves[builder] == 1 {
-    sets_builder(was, robot, builder, now)
+  if is_one_shelf_up(was, robot, builder) {
+    sets_builder(was, robot, builder, now) and rubs_out(was, :cross(robot, builder), now)
   } else {
     is_refused(was, now)
   }
 }
 
+// This leaves it to its callers to say what becomes of the notes.
 spec fn sets_builder(was: Game, robot: Robot, builder: Robot?, now: Game) -> Bool {
-  identical(now, Game { ..unanswered(was), tree: now.tree })
+  identical(now, Game { ..unanswered(was), tree: now.tree, notes: now.notes })
     and every other, link in was.tree.builders {
       now.tree.builders[other] == if other == robot { builder } else { link }
     }
@@ -153,19 +160,42 @@ spec fn costs_a_try(was: Game, objection: Objection, now: Game) -> Bool {
 
 spec fn is_note(was: Game, note: Note, now: Game) -> Bool {
   match note {
-    :has(robot, flaw) =>
-      notes_flaw(was, Spot { robot, hatch: flaw.hatch }, note, :lacks(robot, flaw), now)
-    :lacks(robot, flaw) =>
-      notes_flaw(was, Spot { robot, hatch: flaw.hatch }, note, :has(robot, flaw), now)
+    :has(robot, flaw) | :lacks(robot, flaw) => notes_flaw(was, robot, flaw, note, now)
+    :cross(robot, suspect) => crosses_out(was, robot, suspect, now)
   }
 }
 
 // Any flaw can be noted behind a shut hatch, whether that's true or not. Only the notes change.
-spec fn notes_flaw(was: Game, spot: Spot, note: Note, opposite: Note, now: Game) -> Bool {
-  if spot.robot >= was.notebook.size() or was.notebook.is_open(spot) { return identical(now, was) }
-  identical(now, Game { ..was, notes: now.notes }) and every other: Note {
-    now.notes.has(other) == (other == note or (other != opposite and was.notes.has(other)))
+spec fn notes_flaw(was: Game, robot: Robot, flaw: Flaw, note: Note, now: Game) -> Bool {
+  if robot >= was.notebook.size() or was.notebook.is_open(Spot { robot, hatch: flaw.hatch }) {
+    return identical(now, was)
   }
+
+  identical(now, Game { ..was, notes: now.notes }) and every other: Note {
+    is_same_part = other == :has(robot, flaw) or other == :lacks(robot, flaw)
+    now.notes.has(other) == if is_same_part { other == note } else { was.notes.has(other) }
+  }
+}
+
+// Any suspect but the last can be crossed out. That takes its cable out, and never puts one in.
+spec fn crosses_out(was: Game, robot: Robot, suspect: Robot, now: Game) -> Bool {
+  has_rival = any rival: Robot {
+    rival != suspect
+      and is_one_shelf_up(was, robot, rival)
+      and not was.notes.has(:cross(robot, rival))
+  }
+
+  if not is_one_shelf_up(was, robot, suspect) or not has_rival { return identical(now, was) }
+  is_crossed = every other: Note {
+    now.notes.has(other) == (other == :cross(robot, suspect) or was.notes.has(other))
+  }
+
+  is_crossed
+    and if was.tree.builders[robot] == suspect {
+      sets_builder(was, robot, none, now)
+    } else {
+      identical(now, Game { ..was, notes: now.notes })
+    }
 }
 
 spec fn rubs_out(was: Game, note: Note, now: Game) -> Bool {

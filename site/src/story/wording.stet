@@ -57,5 +57,6 @@ pub fn Narrator.correction(self, wrong: Note) -> Text {
   match wrong {
     :has(robot, flaw) => "{@name(robot)} doesn’t have {flaw.phrase}."
     :lacks(robot, flaw) => "{@name(robot)} has {flaw.phrase}."
+    :cross(robot, suspect) => "{@name(suspect)} did build {@name(robot)}."
   }
 }

@@ -5,6 +5,7 @@ p { margin: 0; font-size: 14px; line-height: 1.35; }
 h3 { width: 44px; margin: 0; font-size: 16px; line-height: 1.1; }
 
 button {
+  position: relative;
   flex: 1;
   display: grid;
   justify-items: center;
@@ -16,6 +17,8 @@ button {
   font-weight: 700;
 }
 
+button.is-penciled { border: 2px dashed var(--pencil); background: var(--jotter); touch-action: manipulation; }
+button > :global(.cross) { inset: 6px auto auto calc(50% - 20px); width: 40px; height: 40px; }
 button:hover { border-color: var(--ink); }
 button[aria-pressed="true"] { border-color: var(--ink); background: var(--brass); }
 button :global(.portrait) { height: 46px; }
@@ -26,4 +29,5 @@ button :global(.portrait) { height: 46px; }
   h3 { width: auto; font-size: 14px; }
   button { display: flex; justify-content: center; align-items: center; gap: 2px; padding: 2px 0; }
   button :global(.portrait) { height: 28px; }
+  button > :global(.cross) { inset: 3px auto auto 3px; width: 26px; height: 26px; }
 }

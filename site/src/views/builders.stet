@@ -1,7 +1,10 @@
 // The buttons that say who built the robot on the workbench, for anyone who'd rather not drag.
+import widgets/toasts
 import ../art/robot { Portrait }
 import ../rules/family { Robot }
+import ../rules/notes { Note }
 import ../session
+import ./jottings { Cross }
 
 pub view Builders(robot: Robot) {
   live tree = session.game.tree
@@ -26,14 +29,38 @@ pub view Builders(robot: Robot) {
 
 view Choice(robot: Robot, elder: Robot) {
   live is_chosen = session.game.tree.builders[robot] == elder
+  live is_crossed = session.is_crossed_out(robot, elder)
+
+  fn press() {
+    if session.is_pencil_on { return cross_out_or_restore(robot, elder) }
+    session.play(if @is_chosen { :unlink(robot) } else { :link(robot, elder) })
+  }
 
   <button
     class="plain"
-    aria-label="Built by {session.name(elder)}"
+    class.is-penciled={session.is_pencil_on}
+    aria-label="Built by {session.name(elder)}{if @is_crossed { ", crossed out in pencil" } else { "" }}"
+    aria-description={
+      if session.is_pencil_on { "Crosses this suspect out, or restores it" } else { none }
+    }
     aria-pressed={@is_chosen}
-    on.click={session.play(if @is_chosen { :unlink(robot) } else { :link(robot, elder) })}
+    on.click={press()}
   >
     <Portrait who={session.characters[elder]} generation={session.generation(elder)}/>
     {session.name(elder)}
+    if @is_crossed { <Cross/> }
   </button>
+}
+
+fn cross_out_or_restore(robot: Robot, suspect: Robot) {
+  cross = Note.cross(robot, suspect)
+  if session.game.notes.has(cross) {
+    session.play(:rub_out(cross))
+  } else if session.game.notes.can_write(cross, session.game.notebook, session.game.tree) {
+    session.play(:note(cross))
+  } else {
+    toasts.show(
+      "{session.name(suspect)} is the last suspect for {session.name(robot)}, so can’t be crossed out."
+    )
+  }
 }

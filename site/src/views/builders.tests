@@ -1,5 +1,5 @@
-import test_tabs { css, open_tab, role }
-import ../player { choose, has_cable, inspect, link }
+import test_tabs { BrowserTab, css, open_tab, role }
+import ../player { choose, cross_out, has_cable, inspect, link, suspect, toggle_pencil }
 
 with test_tabs
 
@@ -66,4 +66,59 @@ test "on the screen, the builders are offered in their shelf's order, whichever 
       expect lefts[0] < lefts[1] < lefts[2]
     }
   }
+}
+
+// Who's crossed out, which the buttons and the shelf above have to agree on.
+fn crossed_out(tab: BrowserTab) -> List<Text> {
+  on_shelf = tab.texts(css(".robot:has(.cross) .name"))
+  expect tab.texts(css(".choices button:has(.cross)")) == on_shelf
+  on_shelf
+}
+
+test "any suspect but the last can be crossed out, B skips them, and a drag restores one" {
+  set_time_limit(120s)
+  tab = open_tab("/")
+  link(tab, "Gus", "Lug")
+  toggle_pencil(tab)
+  tab.click(suspect("Lug"))
+  expect crossed_out(tab) == ["Lug"] and tab.count(css(".cable")) == 3
+  expect tab.name_of(suspect("Lug")) == "Built by Lug, crossed out in pencil"
+  for name in ["Ada", "Mabel"] { tab.click(suspect(name)) }
+  expect tab.is_visible("Mabel is the last suspect for Gus, so can’t be crossed out.")
+  expect crossed_out(tab) == ["Lug", "Ada"] and tab.count(css(".cable")) == 3
+  choose(tab, "Fizz")
+  expect crossed_out(tab) == []
+
+  choose(tab, "Gus")
+  for _ in 0..2 {
+    tab.press("b")
+    expect has_cable(tab, "Mabel", "Gus")
+  }
+
+  choose(tab, "Fizz")
+  tab.point_at("Gus", 30.0, 50.0)
+  tab.pointer_down()
+  tab.point_at("Gus", 30.0, 30.0)
+  tab.point_at("Ada", 30.0, 50.0)
+  expect crossed_out(tab) == ["Lug", "Ada"]
+  tab.pointer_up()
+  expect has_cable(tab, "Ada", "Gus") and crossed_out(tab) == ["Lug"]
+}
+
+test "a cross is restored by the pencil, or by linking to its suspect" {
+  tab = open_tab("/")
+  cross_out(tab, "Ivy", ["Jinx", "Gus", "Fizz", "Jinx"])
+  expect crossed_out(tab) == ["Gus", "Fizz"] and tab.count(css(".cable")) == 3
+  tab.click(suspect("Gus"))
+  expect crossed_out(tab) == ["Fizz"] and has_cable(tab, "Gus", "Ivy")
+}
+
+test "when two tabs each cross out one of the last two suspects, one is left" {
+  tab = open_tab("/")
+  cross_out(tab, "Gus", ["Lug"])
+  toggle_pencil(tab)
+  crosses = `{"note":{"cross":[6,1]}},{"note":{"cross":[6,3]}}`
+  tab.store(:local, "casebook", `{"moves":[[1,[` + crosses + `]]]}`, is_heard: false)
+  tab.click(suspect("Mabel"))
+  expect crossed_out(tab) == ["Lug", "Ada"]
 }

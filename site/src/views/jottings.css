@@ -22,3 +22,7 @@
   background: linear-gradient(to bottom right, transparent calc(50% - 1.2px), var(--ink) calc(50% - 0.7px) calc(50% + 0.7px), transparent calc(50% + 1.2px));
   scale: -1 1;
 }
+
+.cross { position: absolute; fill: none; stroke-linecap: round; pointer-events: none; }
+.edge { stroke: var(--jotter); stroke-width: 8; }
+.core { stroke: var(--pencil); stroke-width: 4; }

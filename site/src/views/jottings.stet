@@ -1,4 +1,4 @@
-// Notes on flaws, which are drawn in blue pencil and read out as notes, unlike anything seen.
+// Notes, which are drawn in blue pencil and read out as notes, unlike anything seen.
 import ../art/parts { PartIcon }
 import ../rules/flaws { Flaw }
 import ../rules/notebook { Spot }
@@ -27,4 +27,12 @@ pub view Jottings(spot: Spot) {
 
 pub view Sketch(flaw: Flaw, is_struck: Bool) {
   <span class="sketch" class.is-struck={is_struck}><PartIcon flaw={flaw}/></span>
+}
+
+// It lies over a suspect that's been crossed out.
+pub view Cross() {
+  <svg class="cross" viewBox="0 0 40 40" aria-hidden="true">
+    <path class="edge" d="M5 6 Q22 18 35 35 M35 5 Q17 19 6 35"/>
+    <path class="core" d="M5 6 Q22 18 35 35 M35 5 Q17 19 6 35"/>
+  </svg>
 }

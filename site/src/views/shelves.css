@@ -51,6 +51,7 @@
 .robot:focus-visible { outline: 2px solid var(--brass); }
 
 .robot :global(.portrait) { width: var(--figure-width); height: var(--figure); margin: auto; }
+.robot > :global(.cross) { top: calc(var(--figure) * 0.2); left: 0; width: 100%; }
 
 .loose {
   position: absolute;

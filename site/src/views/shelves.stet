@@ -6,6 +6,7 @@ import ./cable { Cable }
 import ./carrying
 import ./clues { Clues }
 import ./help { Note }
+import ./jottings { Cross }
 import ./tag { Tag }
 
 const shelf_names = ["The original", "Copies", "Copies of copies", "And so on", "Oh dear"]
@@ -37,6 +38,8 @@ view Cables() {
 
 view Standing(robot: Robot) {
   live note = clues.note_on_traced(robot)
+  live subject = carrying.held else session.chosen
+  live is_crossed = session.is_crossed_out(@subject, robot)
 
   <button
     class="plain robot"
@@ -49,7 +52,7 @@ view Standing(robot: Robot) {
     class.noted-without-traced={@note is some(:lacks(_, _))}
     id="robot-{robot}"
     aria-label={session.name(robot)}
-    aria-describedby="tag-{robot}"
+    aria-describedby={if @is_crossed { "cross-{robot} tag-{robot}" } else { "tag-{robot}" }}
     aria-pressed={session.chosen == robot}
     style.left="{session.places[robot]}%"
     style.--row={session.generation(robot) - 1}
@@ -58,6 +61,12 @@ view Standing(robot: Robot) {
   >
     if session.game.tree.is_loose(robot) { <span class="loose">"?"</span> }
     <Portrait who={session.characters[robot]} generation={session.generation(robot)}/>
+    if @is_crossed {
+      <Cross/>
+      <span class="sr-only" id="cross-{robot}">
+        "Crossed out in pencil for {session.name(@subject)}."
+      </span>
+    }
     if @note is some(note) {
       <span class="hunch">
         if note is :has(_, _) { "has?" } else { "lacks?" }
