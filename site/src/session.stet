@@ -5,6 +5,7 @@ import ./rules/flaws { Flaw }
 import ./rules/game { Move }
 import ./rules/layout
 import ./rules/notebook { Spot }
+import ./rules/tree { Objection }
 import ./story/cast
 import ./story/wording { Narrator }
 
@@ -89,6 +90,9 @@ pub fn generation(robot: Robot) -> Size { @game.tree.generations[robot] }
 pub fn is_crossed_out(robot: Robot, suspect: Robot) -> Bool {
   @game.notes.has(:cross(robot, suspect))
 }
+
+// Why a robot's cable is dotted, if it is.
+pub fn doubt(robot: Robot) -> Objection? { @game.notes.doubt(@game.notebook, @game.tree, robot) }
 
 // The robots on the shelf above this one.
 pub fn elders_from_left(robot: Robot) -> List<Robot> {

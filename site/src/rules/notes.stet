@@ -3,7 +3,7 @@ import json { Json }
 import ./family { Robot, robots }
 import ./flaws { Flaw }
 import ./notebook { Notebook, Spot }
-import ./tree { Tree }
+import ./tree { Objection, Tree }
 
 pub type Note =
   | has(Robot, Flaw)
@@ -83,4 +83,31 @@ pub fn Notes.settle(edit self, notebook: Notebook) -> List<Note> {
   wrong = @written.keys().filter(note => note.is_disproved(notebook))
   @written.retain(note => not note.is_settled(notebook))
   wrong
+}
+
+// An objection to a robot's link that rests on the notes, if the findings alone make none.
+pub fn Notes.doubt(self, notebook: Notebook, tree: Tree, robot: Robot) -> Objection? {
+  claim (result is not none)
+    == (not tree.is_contradicted(notebook, robot)
+      and tree.builders[robot] is some(builder)
+      and any flaw: Flaw { @tells_against(notebook, Objection { robot, builder, flaw }) })
+  claim if result is some(objection) {
+    objection.robot == robot
+      and tree.builders[robot] == objection.builder
+      and @tells_against(notebook, objection)
+  }
+
+  builder = try tree.builders[robot]
+  if tree.plain_objection(notebook, robot) is not none { return none }
+  flaw = try Flaw.all.first_where(
+    flaw => (notebook.saw_with(builder, flaw) or @has(:has(builder, flaw)))
+      and (notebook.saw_without(robot, flaw) or @has(:lacks(robot, flaw)))
+  )
+  Objection { robot, builder, flaw }
+}
+
+// The builder has been seen or noted with the flaw, and its copy without it.
+spec fn Notes.tells_against(self, notebook: Notebook, link: Objection) -> Bool {
+  (@written.has(:has(link.builder, link.flaw)) or notebook.saw_with(link.builder, link.flaw))
+    and (@written.has(:lacks(link.robot, link.flaw)) or notebook.saw_without(link.robot, link.flaw))
 }

@@ -32,6 +32,11 @@ pub fn Narrator.objection(self, raised: Objection) -> Text {
     + @contrast(raised.flaw, raised.builder, raised.robot)
 }
 
+pub fn Narrator.doubt(self, raised: Objection) -> Text {
+  (builder, robot) = (@name(raised.builder), @name(raised.robot))
+  "Dotted, going by your notes: {builder} would have {raised.flaw.phrase}, and {robot} wouldn’t."
+}
+
 pub fn Narrator.reason(self, given: Hint) -> Text {
   name = @name(given.spot.robot)
   match given.reason {

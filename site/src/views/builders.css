@@ -1,5 +1,6 @@
 p { margin: 0; font-size: 14px; line-height: 1.35; }
 .slip { margin-top: 6px; color: var(--wrong); font-weight: 600; }
+.doubt { margin-top: -4px; color: var(--pencil); font-style: italic; font-weight: 600; }
 
 .choices { display: flex; align-items: center; gap: 6px; }
 h3 { width: 44px; margin: 0; font-size: 16px; line-height: 1.1; }
@@ -30,4 +31,10 @@ button :global(.portrait) { height: 46px; }
   button { display: flex; justify-content: center; align-items: center; gap: 2px; padding: 2px 0; }
   button :global(.portrait) { height: 28px; }
   button > :global(.cross) { inset: 3px auto auto 3px; width: 26px; height: 26px; }
+}
+
+/* On a phone the workbench grows upward. So this goes on top, where it can't move a button that's
+   about to be pressed again. */
+@media (width < 720px) {
+  .doubt { order: -1; margin: 0 0 2px; }
 }

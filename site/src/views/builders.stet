@@ -25,6 +25,7 @@ pub view Builders(robot: Robot) {
       <p class="slip">{session.narrator.objection(slip)}</p>
     }
   </section>
+  if session.doubt(robot) is some(doubt) { <p class="doubt">{session.narrator.doubt(doubt)}</p> }
 }
 
 view Choice(robot: Robot, elder: Robot) {

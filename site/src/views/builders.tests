@@ -1,5 +1,8 @@
 import test_tabs { BrowserTab, css, open_tab, role }
-import ../player { choose, cross_out, has_cable, inspect, link, suspect, toggle_pencil }
+import ../player {
+  choose, cross_out, has_cable, inspect, link, link_everyone_rightly, note, present, suspect,
+  toggle_pencil,
+}
 
 with test_tabs
 
@@ -121,4 +124,37 @@ test "when two tabs each cross out one of the last two suspects, one is left" {
   tab.store(:local, "casebook", `{"moves":[[1,[` + crosses + `]]]}`, is_heard: false)
   tab.click(suspect("Mabel"))
   expect crossed_out(tab) == ["Lug", "Ada"]
+}
+
+test "a cable that a note is against is dotted, until a finding stripes it" {
+  tab = open_tab("/")
+  inspect(tab, "Gus", "chest")
+  note(tab, ["Edna lacks spoon", "Edna has duck"])
+  link(tab, "Edna", "Gus")
+  expect tab.name_of(css(".is-doubted")) == "Gus built Edna" and tab.count(css(".is-refuted")) == 0
+  expect tab.texts(css(".doubt, .slip"))
+    == ["Dotted, going by your notes: Gus would have a spoon for a gear, and Edna wouldn’t."]
+
+  inspect(tab, "Edna", "chest")
+  expect tab.name_of(css(".is-refuted")) == "Gus built Edna"
+  expect tab.count(css(".is-doubted, .doubt, .sketch")) == 0
+  expect tab.texts(css(".corrections"))
+    == ["A note was wrong. Edna doesn’t have a duck for a pump."]
+}
+
+test "a dotted cable is judged like any other, and the verdict rubs out the notes that it checks" {
+  tab = open_tab("/")
+  note(tab, ["Fizz has wires", "Fizz has candle", "Ivy lacks wires"])
+  link_everyone_rightly(tab)
+  link(tab, "Ivy", "Fizz")
+  expect tab.name_of(css(".is-doubted")) == "Fizz built Ivy"
+  present(tab)
+  expect tab.texts(css(".verdict p")) == [
+    "Fizz can’t have built Ivy: Fizz has crossed wires, and Ivy doesn’t.",
+    "Both hatches stay open, and you have 2 tries left.",
+    "A note was wrong. Fizz doesn’t have a candle for a bulb.",
+  ]
+  tab.click("Back to the shelves")
+  expect tab.is_visible("25 inspections left") and tab.count(css(".sketch, .is-doubted")) == 0
+  expect tab.name_of(css(".is-refuted")) == "Fizz built Ivy"
 }

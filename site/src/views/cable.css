@@ -12,3 +12,6 @@ path { fill: none; stroke-linecap: round; vector-effect: non-scaling-stroke; tra
 .core { stroke: currentColor; stroke-width: 4; }
 .is-refuted .edge { stroke: white; }
 .is-refuted .core { stroke: #e5281b; stroke-width: 7; stroke-dasharray: 9 7; stroke-linecap: butt; }
+.is-doubted path { stroke-dasharray: 0 12; }
+.is-doubted .edge { stroke: var(--pencil); stroke-width: 9; }
+.is-doubted .core { stroke: var(--jotter); stroke-width: 6; }

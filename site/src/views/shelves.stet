@@ -32,7 +32,13 @@ view Cables() {
   for robot, link in session.game.tree.builders key robot {
     builder = link else continue
     slip = session.game.tree.plain_objection(session.game.notebook, robot)
-    <Cable robot={robot} builder={builder} places={session.places} is_refuted={slip is not none}/>
+    <Cable
+      robot={robot}
+      builder={builder}
+      places={session.places}
+      is_refuted={slip is not none}
+      is_doubted={session.doubt(robot) is not none}
+    />
   }
 }
 
