@@ -3,6 +3,7 @@ import ../rules/deduction { Alibi }
 import ../rules/family { Robot }
 import ../rules/flaws { Flaw }
 import ../rules/hint { Hint }
+import ../rules/marking { WrongCable }
 import ../rules/notebook { Notebook }
 import ../rules/notes { Note }
 import ../rules/tree { Objection }
@@ -64,4 +65,10 @@ pub fn Narrator.correction(self, wrong: Note) -> Text {
     :lacks(robot, flaw) => "{@name(robot)} has {flaw.phrase}."
     :cross(robot, suspect) => "{@name(suspect)} did build {@name(robot)}."
   }
+}
+
+pub fn Narrator.wrong_cable(self, cable: WrongCable) -> Text {
+  (supposed, robot) = (@name(cable.objection.builder), @name(cable.objection.robot))
+  "{@name(cable.true_builder)} built {robot}, and {supposed} didn’t: "
+    + "{supposed} has {cable.objection.flaw.phrase}, which {robot} lacks."
 }

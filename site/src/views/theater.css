@@ -20,5 +20,5 @@ p { margin: 0; font-size: 16px; }
   .theater { align-self: start; grid-template: none / 100%; }
   .caption { min-height: 92px; padding-bottom: 0; text-align: center; }
   h2 { font-size: 22px; }
-  .actions { justify-content: center; padding-top: 6px; }
+  .actions { flex-wrap: wrap; justify-content: center; padding: 6px 4px 14px; }
 }

@@ -4,11 +4,13 @@ import ../rules/family { Family, Robot }
 import ../session
 import ../story/playback { Cue, SceneNumber, finale }
 import ./pedigree { Pedigree }
+import ./report { Report }
 import ./stage { Stage }
 
 pub view Theater(history: Family) {
   var cue = Cue {}
   var is_paused = false
+  var is_report_shown = false
   live is_over = @cue.scene == finale
 
   task raise_curtain {
@@ -64,8 +66,10 @@ pub view Theater(history: Family) {
       <button aria-label="Next scene" disabled={@is_over} on.click={go_to(@cue.scene + 1)}>
         <Icon name={icons.skip_forward}/>
       </button>
+      <button on.click={@is_report_shown = true}>"How did I do?"</button>
     </div>
   </section>
+  if @is_report_shown { <Report on.close={@is_report_shown = false}/> }
   <Pedigree history={history} scene={@cue.scene} on.choose={jump_to(value)}/>
 }
 
