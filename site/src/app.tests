@@ -1,8 +1,10 @@
 import json
 import test_tabs { BoundingBox, BrowserTab, css, open_tab }
 import ./player { choose, give_up, inspect, link, open_with_save }
-import ./rules/family { Robot, generate }
+import ./rules/family { Robot, generate, robot_count }
+import ./rules/flaws { Flaw }
 import ./rules/game { Game, Move }
+import ./rules/notebook { Spot }
 
 with test_tabs
 
@@ -16,6 +18,7 @@ test "the rules can be read and put away" {
   tab = open_tab("/")
   tab.click("How to play")
   expect tab.is_visible("A workshop was left alone")
+  expect tab.has_text(css(".help"), "Notes are free, and are never evidence.")
   tab.click("Got it")
   expect not tab.is_visible("A workshop was left alone")
 }
@@ -137,7 +140,9 @@ fn expect_whole_game_in_sight(tab: BrowserTab, width: Int, height: Int) {
   expect tab.bounding_box(css("main")).y == 0.0  // The page hasn't scrolled.
   for box in pieces + covers { expect encloses(window, box) }
   for box in pieces { expect not covers.any(cover => cover.overlaps(box)) }
-  expect encloses(tab.bounding_box(css("aside")), tab.bounding_box(css(".present")))
+  for button in [".present", ".pencil"] {
+    expect encloses(tab.bounding_box(css("aside")), tab.bounding_box(css(button)))
+  }
 }
 
 test "on a common laptop, a striped cable pushes nothing out of sight" {
@@ -205,6 +210,85 @@ test "in any window of at least 1280 by 620, the whole game is in sight, whateve
     // There's room for the advice's heading and two more lines.
     if tab.count(css(".advice p")) == 3 { expect tab.bounding_box(css(".advice")).height >= 72.0 }
   }
+}
+
+// Every head is noted as lacking every flaw, and every other hatch as having them all.
+fn every_note() -> List<Move> {
+  var moves = List<Move>()
+  for robot in 0..robot_count {
+    for flaw in Flaw.all {
+      moves.push(:note(if flaw.hatch == :head { :lacks(robot, flaw) } else { :has(robot, flaw) }))
+    }
+  }
+
+  moves
+}
+
+fn open_after(moves: [Move]) -> BrowserTab { open_with_save(json.fill(`{"moves":[[1,?]]}`, moves)) }
+
+test "with a note on every flaw, the whole game is in sight, and no note spills out of its tag" {
+  set_time_limit(240s)
+  tab = open_after([Move.inspect(Spot { robot: 6, hatch: :chest }), Move.link(6, 2)] + every_note())
+  tab.click("Pencil")
+  for (width, height) in [(1280, 620), (2560, 1300), (360, 700)] {
+    tab.resize(width, height)
+    if width >= 1280 { expect_whole_game_in_sight(tab, width, height) }
+    tags = tab.bounding_boxes(css(".tag"))
+    notes = tab.bounding_boxes(css(".tag .sketch .part-icon"))
+    expect notes.size == 14 * 15 - 5
+    for box in notes {
+      expect box.width >= 12.0 and tags.any(tag => encloses(tag, box))
+    }
+  }
+}
+
+// Ivy has a long greeting, four suspects, a cross, a dotted cable and ten wrong notes to be told
+// of.
+fn moves_to_fullest_notes() -> List<Move> {
+  var moves = List<Move>()
+  for robot, member in generate(1).members {
+    if member.builder is some(builder) { moves.push(:link(robot, builder)) }
+    for flaw in Flaw.all {
+      moves.push(
+        :note(if member.flaws.has(flaw) { :lacks(robot, flaw) } else { :has(robot, flaw) })
+      )
+    }
+  }
+
+  moves + [:note(:cross(8, 4)), :link(13, 9), :present]
+}
+
+test "in any window of at least 1280 by 620, what the notes have to say pushes nothing out of sight" {
+  set_time_limit(240s)
+  tab = open_after(moves_to_fullest_notes())
+  choose(tab, "Ivy")
+  expect tab.has_text(css(".advice"), "10 notes were wrong.")
+  expect tab.count(css(".doubt, .choices .cross")) == 2
+  for (width, height) in laptop_windows {
+    tab.resize(width, height)
+    tab.press("p")
+    expect_whole_game_in_sight(tab, width, height)
+    expect tab.bounding_box(css(".advice")).height >= 72.0
+  }
+}
+
+test "on a small phone, the pencil works by finger, and a dotted cable moves no button" {
+  set_time_limit(120s)
+  tab = open_after([:inspect(Spot { robot: 6, hatch: :chest }), :link(8, 6)])
+  tab.resize(360, 700)
+  for target in [css("#robot-8"), css(".pencil"), player.guess("spoon")] { tab.tap(target) }
+  buttons = tab.bounding_boxes(css(".guess, .pencil, .choices button"))
+  expect buttons.size == 15 + 1 + 4
+  for box in buttons {
+    expect box.width >= 32.0 and box.height >= 32.0 and is_inside(box, 700)
+  }
+
+  tab.tap(player.guess("spoon"))
+  expect tab.name_of(css(".is-doubted")) == "Gus built Ivy"
+  expect tab.bounding_boxes(css(".guess, .pencil, .choices button")) == buttons
+  tab.tap(player.suspect("Gus"))
+  expect tab.texts(css(".robot:has(.cross) .name")) == ["Gus"] and tab.count(css(".cable")) == 3
+  expect tab.is_visible("24 inspections left") and not tab.overflows_horizontally(css("html"))
 }
 
 test "the workbench names each open hatch, on a laptop and on a phone" {

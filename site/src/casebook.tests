@@ -153,6 +153,16 @@ test "a move that can't be read costs only its own case, which says so until it'
   expect tab.stored(:local, "casebook.unread") == bad_move_in_case_2
 }
 
+test "a note that can't be read is treated as such a move" {
+  save = bad_move_in_case_2.replace(`"dance"`, `{"note":{"has":[6,"egg"]}},{"note":{"has":[6]}}`)
+  tab = open_with_save(save)
+  expect tab.is_visible("1 spent, par 19") and notices(tab) == []
+  tab.visit("/?case=2")
+  expect notices(tab) == [case_notice] and tab.count(css(".sketch")) == 0
+  player.note(tab, ["Gus has egg"])
+  expect notices(tab) == [] and tab.stored(:local, "casebook.unread") == save
+}
+
 test "the page says when the whole save can't be read, and not when there isn't one" {
   tab = open_with_save("\{oops")
   expect tab.is_visible("25 inspections left") and notices(tab) == [save_notice]

@@ -44,6 +44,10 @@ view Help(on.close) {
         " A builder can’t have a flaw that its copy lacks. And if two robots on one shelf share a flaw, they both inherited it."
       </li>
       <li>
+        <b>"Take notes."</b>
+        " Turn the Pencil on, and press a flaw to note that a robot has it, or again if it lacks it. Press a “Built by” button to cross a suspect out. Notes are free, and are never evidence. A cable that they’re against turns dotted, and opening a hatch rubs out its notes."
+      </li>
+      <li>
         <b>"Link."</b>
         " Drag a robot onto its builder. With a finger, hold it first. Some robots built several copies, and some built none."
       </li>
