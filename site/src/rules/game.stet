@@ -9,6 +9,7 @@ import ./notes { Note, Notes }
 import ./progress
 import ./tree { Objection, Tree }
 
+part harmless
 part rulebook
 
 pub const tries = 3
@@ -232,6 +233,8 @@ fn Game.clear_answer(edit self) {
 }
 
 fn Game.write(edit self, note: Note) {
+  proved require @outcome == :open
+
   if not @notes.can_write(note, @notebook, @tree) { return }
   if note is :cross(robot, suspect) and @tree.builders[robot] == suspect {
     @clear_answer()
@@ -283,7 +286,8 @@ fn advice(notebook: Notebook, tree: Tree, has_inspections: Bool, tries_left: Int
 }
 
 fn Game.present(edit self) {
-  proved require @outcome == :open and @remark is none
+  proved require @outcome == :open and @remark is none and @disproved.is_empty()
+  claim is_verdict(old self, self)
   spec is_whole = old @tree.loose_count() == 0
   claim if is_whole { (@outcome == :solved) == @tree.is_right(@family) }
 
@@ -296,6 +300,7 @@ fn Game.present(edit self) {
   }
 
   if @tree.loose_count() > 0 { return }
+  prove every robot in 1..@family.size() { @tree.builders[robot] is not none }
 
   // A slip that's in plain sight gives nothing away, so it's pointed out for free.
   if @tree.first_plain_objection(@notebook) is some(slip) {
@@ -314,4 +319,6 @@ fn Game.present(edit self) {
   @remark = :rejection(objection, true)
   @tries_left -= 1
   if @tries_left == 0 { @outcome = :lost }
+  prove settles_notes(old self, self)
+  prove costs_a_try(old self, objection, self)
 }

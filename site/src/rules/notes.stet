@@ -80,6 +80,12 @@ pub fn Notes.rub_out(edit self, note: Note) { @written.swap_remove(note) }
 
 // Rubs out the notes on every open hatch, and returns those that were wrong.
 pub fn Notes.settle(edit self, notebook: Notebook) -> List<Note> {
+  claim never panics
+  claim every note: Note {
+    @has(note) == (old @has(note) and not note.is_settled(notebook))
+      and result.has(note) == (old @has(note) and note.is_disproved(notebook))
+  }
+
   wrong = @written.keys().filter(note => note.is_disproved(notebook))
   @written.retain(note => not note.is_settled(notebook))
   wrong
