@@ -67,9 +67,11 @@ pub type Game {
   // Nobody wins with a wrong tree, or loses with the right one.
   claim if @outcome == :solved { @tree.is_right(@family) }
   claim if @outcome == :lost { not @tree.is_right(@family) }
-  // There are no notes on an open hatch.
+  // Every note is about one of the robots, and none is on an open hatch.
   claim every note: Note {
-    if @notes.has(note) { not note.is_settled(@notebook) }
+    if @notes.has(note) {
+      note.robot() < @family.size() and not note.is_settled(@notebook)
+    }
   }
   // No robot is linked to a suspect that's crossed out for it.
   claim every robot, link in @tree.builders {

@@ -16,28 +16,32 @@ pub data Marking {
 
 // Returns none while the case is open.
 pub fn mark(played: Game) -> Marking? {
+  claim never panics
   claim (result is none) == (played.outcome == :open)
   claim if (result, played.history()) is (some(marking), some(history)) {
     marks_cables(marking, played.tree, history)
   }
 
   claim if (result, played.history()) is (some(marking), some(history)) {
-    marking.note_count == played.notes.written.size and every note: Note {
-      marking.wrong_notes.has(note) == (played.notes.has(note) and not is_true(note, history))
-    }
+    marking.note_count == played.notes.written.size
+      and marking.wrong_notes.size == untrue_count(played.notes.written.keys(), history)
+      and every note: Note {
+        marking.wrong_notes.has(note) == (played.notes.has(note) and not is_true(note, history))
+      }
   }
 
   history = try played.history()
   tree = played.tree
   everyone = robots(tree.size())
+  written = played.notes.written.keys()
   Marking {
     right_count: everyone.count(
       robot => robot != 0 and tree.builders[robot] == history.members[robot].builder
     ),
     missing_count: tree.loose_count(),
     wrong_cables: everyone.filter_map(robot => wrong_cable(tree, history, robot)),
-    note_count: played.notes.written.size,
-    wrong_notes: played.notes.written.keys().filter(note => is_wrong(note, history)),
+    note_count: written.size,
+    wrong_notes: wrong_among(written, history),
   }
 }
 
@@ -48,6 +52,13 @@ fn wrong_cable(tree: Tree, history: Family, robot: Robot) -> WrongCable? {
   if builder == true_builder { return none }
   flaw = history.members[builder].new_flaw
   WrongCable { objection: Objection { robot, builder, flaw }, true_builder }
+}
+
+fn wrong_among(written: [Note], history: Family) -> List<Note> {
+  proved require every note in written { note.robot() < history.size() }
+  claim result.size == untrue_count(written, history)
+
+  written.filter(note => is_wrong(note, history))
 }
 
 fn is_wrong(note: Note, history: Family) -> Bool {
@@ -64,6 +75,10 @@ spec fn is_true(note: Note, history: Family) -> Bool {
     :lacks(robot, flaw) => not history.members[robot].flaws.has(flaw)
     :cross(robot, suspect) => history.members[robot].builder != suspect
   }
+}
+
+spec fn untrue_count(written: [Note], history: Family) -> Int {
+  written.count(note => not is_true(note, history))
 }
 
 spec fn marks_cables(marking: Marking, tree: Tree, history: Family) -> Bool {
