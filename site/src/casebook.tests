@@ -240,6 +240,15 @@ test "a damaged save that's too big to copy is left alone, though what's left of
   expect tab.stored_keys(:local) == ["casebook"] and notices(tab) == [unsaved_notice]
 }
 
+test "so is a text that's too big to copy and can't be read at all" {
+  set_time_limit(120s)
+  save = "oops".repeat(750_000)
+  tab = open_with_save(save)
+  inspect(tab, "Ivy", "head")
+  expect tab.is_visible("1 spent, par 19")
+  expect tab.stored(:local, "casebook")?.size == save.size
+}
+
 test "with no room for a copy, play goes on unsaved, and is all saved once there's room" {
   save = each(bad_move_in_case_2, "\{oops")
   tab = open_with_save(save)
