@@ -1,12 +1,11 @@
 p { margin: 0; font-size: 14px; line-height: 1.35; }
 .slip { margin-top: 6px; color: var(--wrong); font-weight: 600; }
-.doubt { margin-top: -4px; color: var(--pencil); font-style: italic; font-weight: 600; }
+.doubt, .refusal { margin-top: -4px; color: var(--pencil); font-style: italic; font-weight: 600; }
 
 .choices { display: flex; align-items: center; gap: 6px; }
 h3 { width: 44px; margin: 0; font-size: 16px; line-height: 1.1; }
 
 button {
-  position: relative;
   flex: 1;
   display: grid;
   justify-items: center;
@@ -19,10 +18,11 @@ button {
 }
 
 button.is-penciled { border: 2px dashed var(--pencil); background: var(--jotter); touch-action: manipulation; }
-button > :global(.cross) { inset: 6px auto auto calc(50% - 20px); width: 40px; height: 40px; }
 button:hover { border-color: var(--ink); }
 button[aria-pressed="true"] { border-color: var(--ink); background: var(--brass); }
 button :global(.portrait) { height: 46px; }
+.mugshot { position: relative; }
+.mugshot :global(.cross) { inset: 0 -12%; width: 124%; height: 100%; }
 
 @media (width < 720px), (width >= 1180px) and (height < 760px) {
   .builders { min-height: 36px; }
@@ -30,11 +30,10 @@ button :global(.portrait) { height: 46px; }
   h3 { width: auto; font-size: 14px; }
   button { display: flex; justify-content: center; align-items: center; gap: 2px; padding: 2px 0; }
   button :global(.portrait) { height: 28px; }
-  button > :global(.cross) { inset: 3px auto auto 3px; width: 26px; height: 26px; }
 }
 
-/* On a phone the workbench grows upward. So this goes on top, where it can't move a button that's
+/* On a phone the workbench grows upward. So these go on top, where they can't move a button that's
    about to be pressed again. */
 @media (width < 720px) {
-  .doubt { order: -1; margin: 0 0 2px; }
+  .doubt, .refusal { order: -1; margin: 0 0 2px; }
 }

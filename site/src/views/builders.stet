@@ -1,5 +1,4 @@
 // The buttons that say who built the robot on the workbench, for anyone who'd rather not drag.
-import widgets/toasts
 import ../art/robot { Portrait }
 import ../rules/family { Robot }
 import ../rules/notes { Note }
@@ -7,8 +6,15 @@ import ../session
 import ./jottings { Cross }
 
 pub view Builders(robot: Robot) {
+  var is_refused = false
   live tree = session.game.tree
   live name = session.name(robot)
+
+  task forget_refusal {
+    restart on session.game, session.is_pencil_on
+
+    @is_refused = false
+  }
 
   <section class="builders" aria-label="Its builder">
     match session.generation(robot) {
@@ -17,7 +23,9 @@ pub view Builders(robot: Robot) {
       else => {
         <div class="choices">
           <h3>"Built by"</h3>
-          for elder in session.elders_from_left(robot) { <Choice robot={robot} elder={elder}/> }
+          for elder in session.elders_from_left(robot) {
+            <Choice robot={robot} elder={elder} on.refuse={@is_refused = true}/>
+          }
         </div>
       }
     }
@@ -26,15 +34,26 @@ pub view Builders(robot: Robot) {
     }
   </section>
   if session.doubt(robot) is some(doubt) { <p class="doubt">{session.narrator.doubt(doubt)}</p> }
+  if @is_refused {
+    <p class="refusal" role="alert">"The last suspect can’t be crossed out."</p>
+  }
 }
 
-view Choice(robot: Robot, elder: Robot) {
+view Choice(robot: Robot, elder: Robot, on.refuse) {
   live is_chosen = session.game.tree.builders[robot] == elder
   live is_crossed = session.is_crossed_out(robot, elder)
 
   fn press() {
-    if session.is_pencil_on { return cross_out_or_restore(robot, elder) }
-    session.play(if @is_chosen { :unlink(robot) } else { :link(robot, elder) })
+    cross = Note.cross(robot, elder)
+    if not session.is_pencil_on {
+      session.play(if @is_chosen { :unlink(robot) } else { :link(robot, elder) })
+    } else if @is_crossed {
+      session.play(:rub_out(cross))
+    } else if session.game.notes.can_write(cross, session.game.notebook, session.game.tree) {
+      session.play(:note(cross))
+    } else {
+      on.refuse()
+    }
   }
 
   <button
@@ -47,21 +66,10 @@ view Choice(robot: Robot, elder: Robot) {
     aria-pressed={@is_chosen}
     on.click={press()}
   >
-    <Portrait who={session.characters[elder]} generation={session.generation(elder)}/>
+    <span class="mugshot">
+      <Portrait who={session.characters[elder]} generation={session.generation(elder)}/>
+      if @is_crossed { <Cross/> }
+    </span>
     {session.name(elder)}
-    if @is_crossed { <Cross/> }
   </button>
-}
-
-fn cross_out_or_restore(robot: Robot, suspect: Robot) {
-  cross = Note.cross(robot, suspect)
-  if session.game.notes.has(cross) {
-    session.play(:rub_out(cross))
-  } else if session.game.notes.can_write(cross, session.game.notebook, session.game.tree) {
-    session.play(:note(cross))
-  } else {
-    toasts.show(
-      "{session.name(suspect)} is the last suspect for {session.name(robot)}, so can’t be crossed out."
-    )
-  }
 }

@@ -87,7 +87,7 @@ test "any suspect but the last can be crossed out, B skips them, and a drag rest
   expect crossed_out(tab) == ["Lug"] and tab.count(css(".cable")) == 3
   expect tab.name_of(suspect("Lug")) == "Built by Lug, crossed out in pencil"
   for name in ["Ada", "Mabel"] { tab.click(suspect(name)) }
-  expect tab.is_visible("Mabel is the last suspect for Gus, so can’t be crossed out.")
+  expect tab.is_visible("The last suspect can’t be crossed out.")
   expect crossed_out(tab) == ["Lug", "Ada"] and tab.count(css(".cable")) == 3
   choose(tab, "Fizz")
   expect crossed_out(tab) == []
@@ -114,6 +114,16 @@ test "a cross is restored by the pencil, or by linking to its suspect" {
   expect crossed_out(tab) == ["Gus", "Fizz"] and tab.count(css(".cable")) == 3
   tab.click(suspect("Gus"))
   expect crossed_out(tab) == ["Fizz"] and has_cable(tab, "Gus", "Ivy")
+}
+
+test "the refusal to cross out the last suspect goes at the next move" {
+  tab = open_tab("/")
+  cross_out(tab, "Gus", ["Lug", "Ada"])
+  toggle_pencil(tab)
+  tab.click(suspect("Mabel"))
+  expect tab.count(css(".refusal")) == 1
+  tab.click(suspect("Ada"))
+  expect tab.count(css(".refusal")) == 0 and crossed_out(tab) == ["Lug"]
 }
 
 test "when two tabs each cross out one of the last two suspects, one is left" {
