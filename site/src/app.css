@@ -9,6 +9,9 @@ main {
   color: var(--paper);
 }
 
+/* A toast is white, and would otherwise inherit the pale text. */
+.notices { color: var(--ink); }
+
 aside {
   align-self: stretch;
   display: flex;

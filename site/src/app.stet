@@ -26,7 +26,7 @@ view Page() {
       <Workshop key={casebook.number}/>
     }
     <dialog.ConfirmDialog/>
-    <toasts.ToastList/>
+    <toasts.ToastList class="notices"/>
     <tooltips.Tooltips/>
   </main>
 }
