@@ -5,6 +5,7 @@ A workshop was left alone, and now it holds fourteen robots of declining quality
 - **Inspect.** Pick a robot and open its head, chest or belly. Each hatch costs one of a limited number of inspections. A robot's shelf tells you how many flaws it has.
 - **Link.** Drag each robot onto its builder, one shelf up, or use the "Built by" buttons. With a finger, hold the robot first. A cable turns striped if you've seen a flaw in the builder and a sound part in its copy.
 - **Pencil.** The "Pencil" button, or P, turns it on and off. While it's on, nothing spends an inspection. You note which flaws you think a robot has or lacks, and cross out suspects. Notes are free, and are never evidence.
+- **Undo.** The "Undo" button, or U, takes back the last change to a cable or a note, and then the one before. There's no redo.
 - **Present the tree.** You have three tries. There's a star each for being right first time, staying within par, and taking no hints.
 - **Marking.** Once a case closes, "How did I do?" marks the cables and the remaining notes of the attempt that was just played.
 - **Practice.** A case's stars are settled when it first closes, whether it's solved, lost or given up. "Start over" then begins practice, by the same rules and as often as you like. The stars that are shown are always the first attempt's. In a save from before there was practice, each case's moves are its first attempt.
@@ -21,11 +22,20 @@ The pencil's rules are these:
 - A note leaves a hint on the screen, unless it takes a cable out.
 - A note is saved as a move. So it belongs to its attempt, is shared between tabs, and can't change once the case closes.
 
+Undo's rules are these:
+
+- It takes back one move at a time, and the whole of it, such as a cross and the cable that it took out. A press that changed no cable and no note doesn't count.
+- **It never takes back an inspection, a hint, a verdict or giving up,** since what's spent stays spent and what's seen stays seen. It passes over those to the cable or note before them, and does nothing once the case has closed.
+- It also passes over the notes on a hatch that has been opened since, as an open hatch has no notes.
+- It puts the robot concerned on the workbench, and leaves the pencil as it is. With nothing to take back, the button is dimmed, and U does nothing. Holding U down takes back just one move.
+- It leaves a hint on the screen, unless it changes a cable. It doesn't bring back a hint that the move had cleared.
+- It's saved as a move. So it belongs to its attempt, works after a reload and from another tab, and reaches the moves in a save from before there was Undo.
+
 If a saved move or note can't be read, only its case starts afresh, and the page says so whenever that case is opened, until a move is made in it. A case's stars are read from its first attempt's moves. So a bad move in practice costs only that practice, and a bad move in a first attempt brings a new first attempt. If the save as a whole can't be read, every case starts afresh, and the page says that until the next move, though a tab that had already read it carries on. Either way, the old text is copied to the key "casebook.unread" before it's saved over. With no room for that copy, nothing is saved over: play goes on unsaved, the page says so, and the first move that finds room saves those that waited too. That key holds only the latest damaged text.
 
 A browser that's killed can lose the last minute of moves, and if two tabs save within a few milliseconds, one move can be lost. That goes for the move that closed a case too.
 
-In any window of at least 1280 by 620, all fourteen robots with their names and tags, the meter, Pencil, Hint and Present are in sight without scrolling, however many notes there are. Long advice scrolls by itself. At every size, an open hatch on the workbench keeps its name.
+In any window of at least 1280 by 620, all fourteen robots with their names and tags, the meter, Pencil, Undo, Hint and Present are in sight without scrolling, however many notes there are. Long advice scrolls by itself. At every size, an open hatch on the workbench keeps its name.
 
 It's written in Stet, whose pages are experimental. It has only been tried in Chromium.
 
