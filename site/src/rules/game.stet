@@ -7,6 +7,7 @@ import ./hint { Conclusion, Hint }
 import ./notebook { Notebook, Spot }
 import ./notes { Note, Notes }
 import ./progress
+import ./trail { Step }
 import ./tree { Objection, Tree }
 
 part harmless
@@ -27,6 +28,7 @@ pub type Move =
   | give_up
   | note(Note)
   | rub_out(Note)
+  | undo
 
 pub Move is Json
 
@@ -56,6 +58,8 @@ pub type Game {
   pub readonly notes: Notes = Notes(),
   // The notes that were wrong about the hatches that have just opened. They go when a remark would.
   pub readonly disproved: List<Note> = [],
+  // The changes to cables and notes that can still be taken back, with the latest last.
+  pub readonly trail: List<Step> = [],
 }
   // The evidence never lies.
   claim @notebook.is_true_of(@family)
@@ -73,6 +77,7 @@ pub type Game {
       note.robot() < @family.size() and not note.is_settled(@notebook)
     }
   }
+  claim every step in @trail { step.robot < @family.size() }
   // No robot is linked to a suspect that's crossed out for it.
   claim every robot, link in @tree.builders {
     if link is some(builder) { not @notes.has(:cross(robot, builder)) }
@@ -98,7 +103,7 @@ pub fn Game.new(family: Family) -> Game {
   claim identical(result.family, family) and result.outcome == :open and result.remark is none
   claim result.par >= 18 and result.spent == 0
   claim result.tries_left == 3 and not result.has_used_hint
-  claim result.notes.written.is_empty() and result.disproved.is_empty()
+  claim result.notes.written.is_empty() and result.disproved.is_empty() and result.trail.is_empty()
 
   // All that's given away is the shelves, and the links that follow from those alone.
   claim every spot: Spot { not result.notebook.is_open(spot) }
@@ -211,12 +216,11 @@ pub fn Game.play(edit self, move: Move) {
   }
 
   if @outcome != :open { return }
-  if move is not :note(_) | :rub_out(_) { @clear_answer() }
+  if @step_of(move) is some(step) { @trail.push(step) }
+  if move is not :note(_) | :rub_out(_) | :undo { @clear_answer() }
   match move {
     :inspect(spot) => @inspect(spot)
-    :link(robot, builder) => if @tree.link(robot, builder) {
-      @notes.rub_out(:cross(robot, builder))
-    }
+    :link(robot, builder) => @link(robot, builder)
     :unlink(robot) => @tree.unlink(robot)
     :ask_for_hint => {
       @remark = advice(@notebook, @tree, @inspections_left() > 0, @tries_left)
@@ -226,7 +230,60 @@ pub fn Game.play(edit self, move: Move) {
     :give_up => @outcome = :abandoned
     :note(note) => @write(note)
     :rub_out(note) => @notes.rub_out(note)
+    :undo => @undo()
   }
+}
+
+// What a move is about to do to a cable or a note. It's none if there will be nothing to take back.
+fn Game.step_of(self, move: Move) -> Step? {
+  match move {
+    :link(robot, builder)
+        if @tree.can_link(robot, builder) and @tree.builders[robot] != builder => {
+      cross = Note.cross(robot, builder)
+      Step { ..@empty_step(robot), rubbed_out: if @notes.has(cross) { cross } else { none } }
+    }
+    :unlink(robot) if robot < @tree.size() and @tree.builders[robot] is not none =>
+      @empty_step(robot)
+    :note(note) if @notes.can_write(note, @notebook, @tree) and not @notes.has(note) => {
+      opposite = if note is :has(robot, flaw) | :lacks(robot, flaw) {
+        @notes.about(robot, flaw)
+      } else {
+        none
+      }
+
+      Step { ..@empty_step(note.robot()), written: note, rubbed_out: opposite }
+    }
+    :rub_out(note) if @notes.has(note) => Step { ..@empty_step(note.robot()), rubbed_out: note }
+    else => none
+  }
+}
+
+fn Game.empty_step(self, robot: Robot) -> Step {
+  Step { robot, old_builder: @tree.builders[robot] }
+}
+
+// A cable or a note is put back just as the player would do it, so the same rules apply.
+fn Game.undo(edit self) {
+  proved require @outcome == :open
+
+  step = @trail.pop() else return
+  if step.written is some(note) { @notes.rub_out(note) }
+  if @tree.builders[step.robot] != step.old_builder {
+    @clear_answer()
+    if step.old_builder is some(builder) {
+      @link(step.robot, builder)
+    } else {
+      @tree.unlink(step.robot)
+    }
+  }
+
+  if step.rubbed_out is some(note) { @write(note) }
+}
+
+fn Game.link(edit self, robot: Robot, builder: Robot) {
+  proved require @outcome == :open and @remark is none
+
+  if @tree.link(robot, builder) { @notes.rub_out(:cross(robot, builder)) }
 }
 
 fn Game.clear_answer(edit self) {
@@ -264,6 +321,7 @@ fn Game.inspect(edit self, spot: Spot) {
   if not @can_inspect(spot) { return }
   @notebook.open(@family, spot)
   @disproved = @notes.settle(@notebook)
+  @trail.retain(step => not step.is_settled(@notebook))
   @spent += 1
 }
 
@@ -318,6 +376,7 @@ fn Game.present(edit self) {
   @notebook.open(@family, Spot { robot: objection.builder, hatch: objection.flaw.hatch })
   @notebook.open(@family, Spot { robot: objection.robot, hatch: objection.flaw.hatch })
   @disproved = @notes.settle(@notebook)
+  @trail.retain(step => not step.is_settled(@notebook))
   @remark = :rejection(objection, true)
   @tries_left -= 1
   if @tries_left == 0 { @outcome = :lost }

@@ -62,7 +62,8 @@ test "a note takes the place of its opposite, costs nothing and leaves the hint"
   hinted = played([:ask_for_hint])
   noted = hinted.after([:note(:has(3, :egg)), :note(:lacks(3, :egg)), :note(:has(4, :egg))])
   expect noted.notes.written == Set.of([Note.lacks(3, :egg), Note.has(4, :egg)])
-  expect noted.after([:rub_out(:lacks(3, :egg)), :rub_out(:has(4, :egg))]) == hinted
+  blank = noted.after([:rub_out(:lacks(3, :egg)), :rub_out(:has(4, :egg))])
+  expect Game { ..blank, trail: hinted.trail } == hinted
 }
 
 test "there's no noting an open hatch, a robot that isn't there or a closed case" {
@@ -94,7 +95,8 @@ test "a verdict rubs out the notes on both hatches that it opens" {
 
 test "a cross leaves the hint, unless it takes a cable out" {
   hinted = played([:link(3, 1), :ask_for_hint])
-  expect hinted.after([:note(:cross(3, 2)), :rub_out(:cross(3, 2))]) == hinted
+  restored = hinted.after([:note(:cross(3, 2)), :rub_out(:cross(3, 2))])
+  expect Game { ..restored, trail: hinted.trail } == hinted
   crossed = hinted.after([:note(:cross(3, 1))])
   expect crossed.remark is none and crossed.tree.builders[3] is none
 }

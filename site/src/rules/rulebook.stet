@@ -25,6 +25,11 @@ pub spec fn takes_nothing_back(start: Game, end: Game) -> Bool {
 
 pub spec fn obeys_rules(was: Game, move: Move, now: Game) -> Bool {
   if was.outcome != :open { return identical(now, was) }
+  keeps_trail(was, move, now) and has_effect(was, move, Game { ..now, trail: was.trail })
+}
+
+// What a move does to everything but the trail.
+spec fn has_effect(was: Game, move: Move, now: Game) -> Bool {
   match move {
     :inspect(spot) => is_inspection(was, spot, now)
     :link(robot, builder) => is_link(was, robot, builder, now)
@@ -34,6 +39,7 @@ pub spec fn obeys_rules(was: Game, move: Move, now: Game) -> Bool {
     :give_up => identical(now, Game { ..unanswered(was), outcome: :abandoned })
     :note(note) => is_note(was, note, now)
     :rub_out(note) => identical(now, Game { ..was, notes: now.notes }) and rubs_out(was, note, now)
+    :undo => is_undo(was, now)
   }
 }
 
@@ -202,6 +208,53 @@ spec fn rubs_out(was: Game, note: Note, now: Game) -> Bool {
   every other: Note {
     now.notes.has(other) == (other != note and was.notes.has(other))
   }
+}
+
+// A move that changes a cable or a note adds one step, and Undo takes the last away. Otherwise a
+// step only goes when its note's hatch is opened.
+spec fn keeps_trail(was: Game, move: Move, now: Game) -> Bool {
+  match move {
+    :link(_, _) | :unlink(_) | :note(_) | :rub_out(_) => if has_same_cables_and_notes(was, now) {
+      now.trail == was.trail
+    } else {
+      now.trail.last() is some(step) and now.trail == was.trail + [step] and is_step(was, step, now)
+    }
+    :undo => now.trail == was.trail[..max(was.trail.size - 1, 0)]
+    :inspect(_) | :present =>
+      now.trail == was.trail.filter(step => not step.is_settled(now.notebook))
+    :ask_for_hint | :give_up => now.trail == was.trail
+  }
+}
+
+spec fn has_same_cables_and_notes(one: Game, other: Game) -> Bool {
+  one.tree.builders == other.tree.builders
+    and every note: Note { one.notes.has(note) == other.notes.has(note) }
+}
+
+// The step tells all that differs between the two games' cables and notes, which is about its
+// robot.
+spec fn is_step(was: Game, step: Step, now: Game) -> Bool {
+  step.robot < was.tree.size()
+    and step.old_builder == was.tree.builders[step.robot]
+    and changes_only(step.robot, was, now)
+    and every note: Note {
+      (step.written == note) == (now.notes.has(note) and not was.notes.has(note))
+        and (step.rubbed_out == note) == (was.notes.has(note) and not now.notes.has(note))
+    }
+}
+
+spec fn changes_only(robot: Robot, was: Game, now: Game) -> Bool {
+  (every other, link in was.tree.builders { other == robot or now.tree.builders[other] == link })
+    and every note: Note {
+      note.robot() == robot or now.notes.has(note) == was.notes.has(note)
+    }
+}
+
+// Undo changes only the cables and notes, and clears the last answer if it changes a cable.
+spec fn is_undo(was: Game, now: Game) -> Bool {
+  if was.trail.is_empty() { return identical(now, was) }
+  rest = if now.tree.builders == was.tree.builders { was } else { unanswered(was) }
+  identical(now, Game { ..rest, tree: now.tree, notes: now.notes })
 }
 
 // What the player is entitled to believe on hearing each remark.
