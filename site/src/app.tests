@@ -136,11 +136,11 @@ fn expect_whole_game_in_sight(tab: BrowserTab, width: Int, height: Int) {
   window = BoundingBox { x: 0.0, y: 0.0, width: F64(width), height: F64(height) }
   pieces = tab.bounding_boxes(css(".robot :is(.portrait, .name, .tag), .meter, .desk button"))
   covers = tab.bounding_boxes(css(".note, .clues, .unread, .bench, .advice"))
-  expect pieces.size == 14 * 3 + 1 + 3
+  expect pieces.size == 14 * 3 + 1 + 4
   expect tab.bounding_box(css("main")).y == 0.0  // The page hasn't scrolled.
   for box in pieces + covers { expect encloses(window, box) }
   for box in pieces { expect not covers.any(cover => cover.overlaps(box)) }
-  for button in [".present", ".pencil"] {
+  for button in [".present", ".undo", ".pencil"] {
     expect encloses(tab.bounding_box(css("aside")), tab.bounding_box(css(button)))
   }
 }
@@ -289,6 +289,26 @@ test "on a small phone, the pencil works by finger, and a dotted cable moves no 
   tab.tap(player.suspect("Gus"))
   expect tab.texts(css(".robot:has(.cross) .name")) == ["Gus"] and tab.count(css(".cable")) == 3
   expect tab.is_visible("24 inspections left") and not tab.overflows_horizontally(css("html"))
+}
+
+test "on a small phone, Undo works by finger, stays under it, and brings its robot into sight" {
+  set_time_limit(120s)
+  tab = open_after([
+    :link(6, 2), :note(:has(0, :egg)), :note(:has(8, :sock)), :note(:lacks(13, :sock)),
+    :link(13, 8), :link(13, 9), :ask_for_hint,
+  ])
+  tab.resize(360, 700)
+  button = tab.bounding_box("Undo")
+  expect button.width >= 44.0 and button.height >= 42.0 and is_inside(button, 700)
+  for name in ["Hob", "Hob", "Hob", "Ivy", "Dot", "Gus"] {
+    tab.tap("Undo")
+    expect tab.texts(css(".bench h2")) == [name] and encloses(button, tab.bounding_box("Undo"))
+    robot = tab.bounding_box(css(".robot[aria-pressed=true]"))
+    expect is_inside(robot, 700) and not robot.overlaps(tab.bounding_box(css("aside")))
+  }
+
+  expect tab.is_disabled("Undo") and tab.count(css(".cable")) == 3
+  expect tab.count(css(".sketch")) == 0 and not tab.overflows_horizontally(css("html"))
 }
 
 test "the workbench names each open hatch, on a laptop and on a phone" {

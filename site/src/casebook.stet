@@ -43,6 +43,9 @@ task show_number_in_address {
   if number_in_address() is none { router.replace("?case={@number}") }
 }
 
+// A tab that was frozen may have missed a write.
+pub fn catch_up() { @saved.read_again() }
+
 pub fn record(move: Move) { make(:move(@number, move)) }
 
 pub fn start_over() { make(:fresh_start(@number, @untouched)) }
@@ -71,7 +74,7 @@ fn changed(take kept: Save, changes: [Change]) -> Save {
 // Returns false if there's damaged text and no room for its copy. The slot only does this by itself
 // for a text that it can read none of.
 fn keep_damaged_text() -> Bool {
-  @saved.read_again()  // A tab that was frozen may have missed a write.
+  catch_up()
   if not @saved.value.has_unread_case() { return true }
   text = Storage.get(:local, "casebook") else return true
   not save.is_damaged(text) or Storage.set(:local, "casebook.unread", text)

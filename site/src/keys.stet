@@ -4,7 +4,7 @@ import ./rules/flaws { Hatch }
 import ./rules/notebook { Spot }
 import ./session
 
-pub type Shortcut = open(Hatch) | next_builder | pencil
+pub type Shortcut = open(Hatch) | next_builder | pencil | undo
 
 pub const commands = [
   Command { id: Shortcut.open(:head), label: "Open the head", keys: "1" },
@@ -12,6 +12,7 @@ pub const commands = [
   Command { id: Shortcut.open(:belly), label: "Open the belly", keys: "3" },
   Command { id: Shortcut.next_builder, label: "Try the next builder", keys: "b" },
   Command { id: Shortcut.pencil, label: "Turn the pencil on or off", keys: "p" },
+  Command { id: Shortcut.undo, label: "Undo a change to a cable or a note", keys: "u" },
 ]
 
 var listener = shortcuts.Listener()
@@ -23,6 +24,8 @@ pub fn press(event: KeyEvent) {
     :open(hatch) => session.inspect(Spot { robot: session.chosen, hatch })
     :next_builder => try_next_builder()
     :pencil => session.toggle_pencil()
+    // There's no redo, so a key that's held down mustn't run back through everything.
+    :undo => if not event.repeat { session.undo() }
   }
 }
 

@@ -15,6 +15,7 @@ pub live game = casebook.game
 pub live characters = cast.deal(casebook.number)
 pub live narrator = Narrator { cast: @characters, notebook: @game.notebook }
 pub live places = layout.places(@game.tree)
+pub live can_undo = @game.outcome == :open and not @game.trail.is_empty()
 
 // The robot that's on the workbench.
 pub var chosen: Robot = first_copy
@@ -59,6 +60,14 @@ pub fn cycle_note(robot: Robot, flaw: Flaw) {
     some(:has(_, _)) => :note(:lacks(robot, flaw))
     some(note) => :rub_out(note)
   })
+}
+
+pub fn undo() {
+  casebook.catch_up()  // Otherwise this could choose one robot, and change another.
+  if not @can_undo { return }
+  choose(@game.trail[@game.trail.size - 1].robot)
+  play(:undo)
+  Window.scroll_into_view("robot-{@chosen}")
 }
 
 pub fn ask_for_hint() {

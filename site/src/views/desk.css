@@ -6,7 +6,9 @@ b { font: 700 17px/1.3 var(--font-heading); }
 p { margin: 0; }
 
 .actions { display: flex; gap: 8px; }
-.present { flex: 1; }
+.actions > button { flex-direction: column; gap: 0; padding: 2px 8px; line-height: 1.15; }
+.tool { min-width: 52px; font-size: 13px; touch-action: manipulation; }
+.present { flex: 1; white-space: normal; }
 small { color: inherit; font-weight: 400; }
 .give-up { justify-self: center; margin-bottom: -6px; color: #6b5f55; font-size: 13px; }
 
@@ -18,7 +20,6 @@ small { color: inherit; font-weight: 400; }
 @media (width >= 1180px) and (height < 760px) {
   .desk { grid-template-columns: 1fr auto; }
   .advice { grid-column: span 2; padding-block: 6px; }
-  .present { flex-direction: column; gap: 0; padding-block: 2px; line-height: 1.15; }
   .give-up { align-self: center; margin: 0; }
 }
 
@@ -27,6 +28,8 @@ small { color: inherit; font-weight: 400; }
   .advice { grid-column: span 2; padding: 5px 10px; font-size: 13px; }
   .advice:not(.is-answer) { display: none; }
   b { font-size: 15px; }
-  .present { flex-direction: column; gap: 0; padding-block: 2px; line-height: 1.15; }
-  .give-up { margin: 0; }
+  .actions { gap: 6px; }
+  .tool { min-width: 48px; }
+  .actions > button { padding-inline: 4px; }
+  .give-up { margin: 0; white-space: nowrap; }
 }

@@ -17,7 +17,10 @@ pub view Desk() {
       <Advice/>
     </div>
     <div class="actions">
-      <button on.click={show_hint()}><Icon name={icons.lightbulb}/>"Hint"</button>
+      <button class="tool undo" aria-disabled={not session.can_undo} on.click={session.undo()}>
+        <Icon name={icons.undo_2}/>"Undo"
+      </button>
+      <button class="tool" on.click={show_hint()}><Icon name={icons.lightbulb}/>"Hint"</button>
       <button class="primary present" disabled={@loose > 0} on.click={session.present()}>
         "Present the tree "
         <small>
