@@ -170,6 +170,14 @@ test "Undo works on moves that are waiting for room to be saved" {
   expect has_only_dots_cables(tab) and is_dimmed(tab)
 }
 
+test "the rules and the list of keys mention Undo" {
+  tab = open_tab("/")
+  tab.click("How to play")
+  expect tab.has_text(css(".help ul"), "Press Undo, or U, to take back your last change")
+  tab.click("Keys")
+  expect tab.texts(css(".help dl > :last-child")) == ["Undo a change to a cable or a note U"]
+}
+
 test "holding U down takes back one move" {
   tab = open_tab("/")
   for builder in ["Mabel", "Lug"] { link(tab, "Gus", builder) }

@@ -52,6 +52,10 @@ view Help(on.close) {
         " Drag a robot onto its builder. With a finger, hold it first. Some robots built several copies, and some built none."
       </li>
       <li>
+        <b>"Undo."</b>
+        " Press Undo, or U, to take back your last change to a cable or a note, and again to go further back. It can’t take back an inspection, a hint or a try, and there’s no redo."
+      </li>
+      <li>
         <b>"Present."</b>
         " You have {game.tries} tries. There’s a star each for being right first time, spending no more inspections than par, and taking no hints."
       </li>
