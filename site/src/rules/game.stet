@@ -12,6 +12,7 @@ import ./tree { Objection, Tree }
 
 part harmless
 part rulebook
+part undoing
 
 pub const tries = 3
 const spare_inspections = 6
@@ -77,7 +78,6 @@ pub type Game {
       note.robot() < @family.size() and not note.is_settled(@notebook)
     }
   }
-  claim every step in @trail { step.robot < @family.size() }
   // No robot is linked to a suspect that's crossed out for it.
   claim every robot, link in @tree.builders {
     if link is some(builder) { not @notes.has(:cross(robot, builder)) }
@@ -90,6 +90,7 @@ pub type Game {
       }
     }
   }
+  claim every step in @trail { step.fits(@tree) }
   // What the game says is true of this family, and of any other that would look the same so far.
   claim every possible: Family {
     if @notebook.is_true_of(possible) and @remark is some(said) {
@@ -216,7 +217,16 @@ pub fn Game.play(edit self, move: Move) {
   }
 
   if @outcome != :open { return }
-  if @step_of(move) is some(step) { @trail.push(step) }
+  step = @step_of(move)
+  @carry_out(move)
+  proof the_step_is_true(old self, move, self)
+  if step is some(taken) { @trail.push(taken) }
+}
+
+fn Game.carry_out(edit self, move: Move) {
+  proved require @outcome == :open
+  claim has_effect(old self, move, self)
+
   if move is not :note(_) | :rub_out(_) | :undo { @clear_answer() }
   match move {
     :inspect(spot) => @inspect(spot)
@@ -265,6 +275,7 @@ fn Game.empty_step(self, robot: Robot) -> Step {
 // A cable or a note is put back just as the player would do it, so the same rules apply.
 fn Game.undo(edit self) {
   proved require @outcome == :open
+  claim is_undo(old self, self)
 
   step = @trail.pop() else return
   if step.written is some(note) { @notes.rub_out(note) }
@@ -277,7 +288,17 @@ fn Game.undo(edit self) {
     }
   }
 
+  prove step.fits(@tree) and @tree.builders[step.robot] == step.old_builder
+  spec relinked = self
   if step.rubbed_out is some(note) { @write(note) }
+  prove identical(self, Game { ..relinked, notes: @notes })
+  prove changes_only(step.robot, old self, self)
+  prove if step.rubbed_out is some(:cross(robot, suspect)) {
+    has_rival(self, robot, suspect) == has_rival(relinked, robot, suspect)
+  }
+
+  proof every_cross_has_a_rival(relinked)
+  prove restores_notes(old self, step, self)
 }
 
 fn Game.link(edit self, robot: Robot, builder: Robot) {
@@ -293,6 +314,7 @@ fn Game.clear_answer(edit self) {
 
 fn Game.write(edit self, note: Note) {
   proved require @outcome == :open
+  claim is_note(old self, note, self)
 
   if not @notes.can_write(note, @notebook, @tree) { return }
   if note is :cross(robot, suspect) and @tree.builders[robot] == suspect {

@@ -1,14 +1,15 @@
 // What notes can never do. This is only for proofs.
 part of game
 
-// The two games are the same in all but their notes.
+// The two games are the same in all but their notes, and what Undo remembers.
 spec fn differ_only_in_notes(one: Game, other: Game) -> Bool {
-  identical(one, Game { ..other, notes: one.notes, disproved: one.disproved })
+  identical(one, Game { ..other, notes: one.notes, disproved: one.disproved, trail: one.trail })
 }
 
-// Whatever has been noted, any other move has the same answer, cost and outcome.
+// Whatever has been noted, any other move has the same answer, cost and outcome. Undo may be taking
+// back a note, so it has its own proofs, in undoing.stet.
 pub proof fn notes_are_never_evidence(one: Game, other: Game, move: Move) {
-  require differ_only_in_notes(one, other) and move is not :note(_) | :rub_out(_)
+  require differ_only_in_notes(one, other) and move is not :note(_) | :rub_out(_) | :undo
   claim differ_only_in_notes(after_one(one, move), after_one(other, move))
 }
 
@@ -30,7 +31,7 @@ pub proof fn notes_give_nothing_away(
   one_now: Game,
   other_now: Game,
 ) {
-  require one.outcome == :open and other.outcome == :open
+  require one.outcome == :open and other.outcome == :open and move != :undo
   require obeys_rules(one, move, one_now) and obeys_rules(other, move, other_now)
   require identical(one.notebook, other.notebook) and identical(one.tree, other.tree)
   require identical(one.notes, other.notes) and one.disproved == other.disproved

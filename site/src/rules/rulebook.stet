@@ -25,10 +25,14 @@ pub spec fn takes_nothing_back(start: Game, end: Game) -> Bool {
 
 pub spec fn obeys_rules(was: Game, move: Move, now: Game) -> Bool {
   if was.outcome != :open { return identical(now, was) }
-  keeps_trail(was, move, now) and has_effect(was, move, Game { ..now, trail: was.trail })
+  if move is not :link(_, _) | :unlink(_) | :note(_) | :rub_out(_) {
+    return has_effect(was, move, now)
+  }
+
+  has_effect(was, move, Game { ..now, trail: was.trail }) and is_remembered(was, now)
 }
 
-// What a move does to everything but the trail.
+// All that a move does, apart from adding to the trail.
 spec fn has_effect(was: Game, move: Move, now: Game) -> Bool {
   match move {
     :inspect(spot) => is_inspection(was, spot, now)
@@ -87,6 +91,7 @@ spec fn is_inspection(was: Game, spot: Spot, now: Game) -> Bool {
 
   opens_only(was, [spot], now)
     and settles_notes(was, now)
+    and forgets_settled_steps(was, now)
     and now.spent == was.spent + 1
     and identical(now, Game {
       ..was,
@@ -95,6 +100,7 @@ spec fn is_inspection(was: Game, spot: Spot, now: Game) -> Bool {
       remark: none,
       notes: now.notes,
       disproved: now.disproved,
+      trail: now.trail,
     })
 }
 
@@ -152,6 +158,7 @@ spec fn costs_a_try(was: Game, objection: Objection, now: Game) -> Bool {
   exhibits = [Spot { robot: objection.builder, hatch }, Spot { robot: objection.robot, hatch }]
   opens_only(was, exhibits, now)
     and settles_notes(was, now)
+    and forgets_settled_steps(was, now)
     and now.tries_left == was.tries_left - 1
     and identical(now, Game {
       ..was,
@@ -161,6 +168,7 @@ spec fn costs_a_try(was: Game, objection: Objection, now: Game) -> Bool {
       remark: now.remark,
       notes: now.notes,
       disproved: now.disproved,
+      trail: now.trail,
     })
 }
 
@@ -185,13 +193,10 @@ spec fn notes_flaw(was: Game, robot: Robot, flaw: Flaw, note: Note, now: Game) -
 
 // Any suspect but the last can be crossed out. That takes its cable out, and never puts one in.
 spec fn crosses_out(was: Game, robot: Robot, suspect: Robot, now: Game) -> Bool {
-  has_rival = any rival: Robot {
-    rival != suspect
-      and is_one_shelf_up(was, robot, rival)
-      and not was.notes.has(:cross(robot, rival))
+  if not is_one_shelf_up(was, robot, suspect) or not has_rival(was, robot, suspect) {
+    return identical(now, was)
   }
 
-  if not is_one_shelf_up(was, robot, suspect) or not has_rival { return identical(now, was) }
   is_crossed = every other: Note {
     now.notes.has(other) == (other == :cross(robot, suspect) or was.notes.has(other))
   }
@@ -204,26 +209,29 @@ spec fn crosses_out(was: Game, robot: Robot, suspect: Robot, now: Game) -> Bool 
     }
 }
 
+spec fn has_rival(game: Game, robot: Robot, suspect: Robot) -> Bool {
+  any rival: Robot {
+    rival != suspect
+      and is_one_shelf_up(game, robot, rival)
+      and not game.notes.has(:cross(robot, rival))
+  }
+}
+
 spec fn rubs_out(was: Game, note: Note, now: Game) -> Bool {
   every other: Note {
     now.notes.has(other) == (other != note and was.notes.has(other))
   }
 }
 
-// A move that changes a cable or a note adds one step, and Undo takes the last away. Otherwise a
-// step only goes when its note's hatch is opened.
-spec fn keeps_trail(was: Game, move: Move, now: Game) -> Bool {
-  match move {
-    :link(_, _) | :unlink(_) | :note(_) | :rub_out(_) => if has_same_cables_and_notes(was, now) {
-      now.trail == was.trail
-    } else {
-      now.trail.last() is some(step) and now.trail == was.trail + [step] and is_step(was, step, now)
-    }
-    :undo => now.trail == was.trail[..max(was.trail.size - 1, 0)]
-    :inspect(_) | :present =>
-      now.trail == was.trail.filter(step => not step.is_settled(now.notebook))
-    :ask_for_hint | :give_up => now.trail == was.trail
-  }
+// A move adds one step to the trail if it changes a cable or a note, and otherwise none.
+spec fn is_remembered(was: Game, now: Game) -> Bool {
+  if has_same_cables_and_notes(was, now) { return now.trail == was.trail }
+  now.trail.last() is some(step) and now.trail == was.trail + [step] and is_step(was, step, now)
+}
+
+// The steps about open hatches are gone, and no others.
+spec fn forgets_settled_steps(was: Game, now: Game) -> Bool {
+  now.trail == was.trail.filter(step => not step.is_settled(now.notebook))
 }
 
 spec fn has_same_cables_and_notes(one: Game, other: Game) -> Bool {
@@ -235,6 +243,7 @@ spec fn has_same_cables_and_notes(one: Game, other: Game) -> Bool {
 // robot.
 spec fn is_step(was: Game, step: Step, now: Game) -> Bool {
   step.robot < was.tree.size()
+    and now.tree.generations == was.tree.generations
     and step.old_builder == was.tree.builders[step.robot]
     and changes_only(step.robot, was, now)
     and every note: Note {
@@ -250,11 +259,40 @@ spec fn changes_only(robot: Robot, was: Game, now: Game) -> Bool {
     }
 }
 
-// Undo changes only the cables and notes, and clears the last answer if it changes a cable.
+// Undo changes only the cable and notes of its step's robot, and a change of cable clears the last
+// answer. undoing.stet proves that this leaves them as they were before the step.
 spec fn is_undo(was: Game, now: Game) -> Bool {
-  if was.trail.is_empty() { return identical(now, was) }
+  step = was.trail.last() else return identical(now, was)
   rest = if now.tree.builders == was.tree.builders { was } else { unanswered(was) }
-  identical(now, Game { ..rest, tree: now.tree, notes: now.notes })
+  identical(now, Game { ..rest, tree: now.tree, notes: now.notes, trail: now.trail })
+    and now.trail == was.trail[..was.trail.size - 1]
+    and now.tree.generations == was.tree.generations
+    and changes_only(step.robot, was, now)
+    and now.tree.builders[step.robot] == step.old_builder
+    and restores_notes(was, step, now)
+}
+
+// The step's note goes, and the one that it rubbed out comes back, if it could be written by hand.
+// Any other stays, unless it's at odds with what has come back.
+spec fn restores_notes(was: Game, step: Step, now: Game) -> Bool {
+  every note: Note {
+    is_at_odds = match note {
+      :has(robot, flaw) => step.rubbed_out == Note.lacks(robot, flaw)
+      :lacks(robot, flaw) => step.rubbed_out == Note.has(robot, flaw)
+      :cross(robot, suspect) => robot == step.robot and step.old_builder == suspect
+    }
+
+    if step.rubbed_out == note {
+      now.notes.has(note) == match note {
+        :has(robot, flaw) | :lacks(robot, flaw) =>
+          not now.notebook.is_open(Spot { robot, hatch: flaw.hatch })
+        :cross(robot, suspect) =>
+          is_one_shelf_up(now, robot, suspect) and has_rival(now, robot, suspect)
+      }
+    } else {
+      now.notes.has(note) == (was.notes.has(note) and step.written != note and not is_at_odds)
+    }
+  }
 }
 
 // What the player is entitled to believe on hearing each remark.

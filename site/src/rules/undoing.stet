@@ -1,0 +1,123 @@
+// What Undo always does, and what it never can. This is only for proofs.
+part of game
+
+// The cables and notes are the earlier game's, apart from the notes on hatches that are open now.
+spec fn is_back_at(earlier: Game, now: Game) -> Bool {
+  now.tree.builders == earlier.tree.builders and every note: Note {
+    now.notes.has(note) == (earlier.notes.has(note) and not note.is_settled(now.notebook))
+  }
+}
+
+// Changing a cable or a note, and then pressing Undo, leaves every cable and note as it was. The
+// next Undo then has the same moves to take back as before.
+pub proof fn undo_puts_everything_back(was: Game, move: Move) {
+  require move is :link(_, _) | :unlink(_) | :note(_) | :rub_out(_)
+  require not has_same_cables_and_notes(was, after_one(was, move))
+
+  spec undone = after_one(after_one(was, move), :undo)
+  claim has_same_cables_and_notes(undone, was) and undone.trail == was.trail
+
+  undo_goes_further_back(was, move, after_one(was, move))
+}
+
+// So it does however much later that move's turn comes, and whatever has been opened meanwhile.
+pub proof fn undo_goes_further_back(was: Game, move: Move, later: Game) {
+  spec made = after_one(was, move)
+
+  require made.trail.size > was.trail.size and later.trail.last() == made.trail.last()
+  require later.outcome == :open and identical(later.family, was.family) and is_back_at(made, later)
+
+  claim is_back_at(was, after_one(later, :undo))
+
+  a_step_leads_back(was, made.trail[made.trail.size - 1], made, later)
+}
+
+proof fn a_step_leads_back(was: Game, step: Step, made: Game, later: Game) {
+  require is_step(was, step, made) and later.trail.last() == step and later.outcome == :open
+  require later.tree.generations == was.tree.generations and is_back_at(made, later)
+  claim is_back_at(was, after_one(later, :undo))
+
+  spec now = after_one(later, :undo)
+  prove is_undo(later, now)
+  prove now.tree.builders == was.tree.builders
+  prove identical(now.notebook, later.notebook)
+  prove every note: Note {
+    if step.rubbed_out != note {
+      now.notes.has(note) == (was.notes.has(note) and not note.is_settled(later.notebook))
+    }
+  }
+
+  prove if step.rubbed_out is some(:cross(robot, suspect)) {
+    any other: Robot {
+      other != suspect and was.notes.suspects(was.tree, robot, other)
+    }
+  }
+
+  prove if step.rubbed_out is some(note) {
+    now.notes.has(note) == not note.is_settled(later.notebook)
+  }
+}
+
+proof fn every_cross_has_a_rival(game: Game) {
+  claim every robot: Robot {
+    every suspect: Robot {
+      if game.notes.has(:cross(robot, suspect)) {
+        is_one_shelf_up(game, robot, suspect) and has_rival(game, robot, suspect)
+      }
+    }
+  }
+}
+
+proof fn the_step_is_true(was: Game, move: Move, now: Game) {
+  require was.outcome == :open and has_effect(was, move, now)
+  claim if move is :link(_, _) | :unlink(_) | :note(_) | :rub_out(_) {
+    (was.step_of(move) is none) == has_same_cables_and_notes(was, now)
+  } else {
+    was.step_of(move) is none
+  }
+
+  claim if was.step_of(move) is some(step) { is_step(was, step, now) and step.fits(now.tree) }
+}
+
+// Whether Undo is dimmed, and whom it puts on the workbench, tell nothing of the family either.
+pub proof fn the_trail_gives_nothing_away(one: Game, other: Game, move: Move) {
+  require look_alike(one, other)
+
+  spec one_now = after_one(one, move)
+  spec other_now = after_one(other, move)
+
+  require identical(one_now.notebook, other_now.notebook)
+
+  claim one_now.trail == other_now.trail
+
+  prove one.step_of(move) == other.step_of(move)
+  prove one_now.trail == other_now.trail by { cases move }
+}
+
+// Undo is no way to get a free look, a try or a star, or to reopen a case.
+pub proof fn undo_gives_nothing_back(was: Game) {
+  spec now = after_one(was, :undo)
+  claim identical(now.notebook, was.notebook) and now.spent == was.spent
+  claim now.tries_left == was.tries_left and now.has_used_hint == was.has_used_hint
+  claim now.outcome == was.outcome and (now.remark is none or now.remark == was.remark)
+}
+
+// In two workshops that look alike, and were played alike, Undo does the same.
+pub proof fn undo_gives_nothing_away(one: Game, other: Game) {
+  require look_alike(one, other)
+
+  spec one_now = after_one(one, :undo)
+  spec other_now = after_one(other, :undo)
+  claim has_same_cables_and_notes(one_now, other_now) and one_now.trail == other_now.trail
+  claim one_now.disproved == other_now.disproved
+}
+
+spec fn look_alike(one: Game, other: Game) -> Bool {
+  one.outcome == :open
+    and other.outcome == :open
+    and one.trail == other.trail
+    and identical(one.notebook, other.notebook)
+    and identical(one.tree, other.tree)
+    and identical(one.notes, other.notes)
+    and one.disproved == other.disproved
+}
