@@ -57,6 +57,9 @@ fn wrong_cable(tree: Tree, history: Family, robot: Robot) -> WrongCable? {
 fn wrong_among(written: [Note], history: Family) -> List<Note> {
   proved require every note in written { note.robot() < history.size() }
   claim result.size == untrue_count(written, history)
+  claim every note: Note {
+    result.has(note) == (written.has(note) and not is_true(note, history))
+  }
 
   written.filter(note => is_wrong(note, history))
 }
