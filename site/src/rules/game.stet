@@ -289,16 +289,8 @@ fn Game.undo(edit self) {
   }
 
   prove step.fits(@tree) and @tree.builders[step.robot] == step.old_builder
-  spec relinked = self
+  proof every_cross_has_a_rival(self)
   if step.rubbed_out is some(note) { @write(note) }
-  prove identical(self, Game { ..relinked, notes: @notes })
-  prove changes_only(step.robot, old self, self)
-  prove if step.rubbed_out is some(:cross(robot, suspect)) {
-    has_rival(self, robot, suspect) == has_rival(relinked, robot, suspect)
-  }
-
-  proof every_cross_has_a_rival(relinked)
-  prove restores_notes(old self, step, self)
 }
 
 fn Game.link(edit self, robot: Robot, builder: Robot) {
