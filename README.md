@@ -16,7 +16,7 @@ The pencil's rules are these:
 
 - It's off whenever a case is opened or started over, and each tab has its own. While it's on, the keys 1, 2 and 3 do nothing, and B and dragging link as usual.
 - Each shut hatch offers its five flaws, and a press goes from blank to "has", to "lacks", to blank. These notes show on the workbench, on the robot's tag and when that flaw is traced. They don't count as flaws found, so a flaw that has only been noted can't be traced.
-- Opening a hatch, by inspection or verdict, rubs out its notes. The page names the wrong ones, until the next move that would clear a hint.
+- Opening a hatch, by inspection or verdict, rubs out its notes. The page names the wrong ones, until the next move that would clear a hint. Undo doesn't bring them back.
 - A "Built by" button crosses a suspect out, or restores it. Crossing out the current builder removes the cable. The last suspect can't be crossed out, and isn't linked for you. B skips crossed-out suspects, and linking to one any other way rubs out its cross.
 - A cable that isn't striped is dotted if its builder has a flaw that its copy lacks, going by findings and notes together. It's presented and judged like any other.
 - A note leaves a hint on the screen, unless it takes a cable out.
@@ -29,7 +29,7 @@ Undo's rules are these:
 - It also passes over the notes on a hatch that has been opened since, as an open hatch has no notes.
 - It puts the robot concerned on the workbench, and leaves the pencil as it is. With nothing to take back, the button is dimmed, and U does nothing. Holding U down takes back just one move.
 - It leaves a hint on the screen, unless it changes a cable. It doesn't bring back a hint that the move had cleared.
-- It's saved as a move. So it belongs to its attempt, works after a reload and from another tab, and reaches the moves in a save from before there was Undo.
+- It's saved as a move. So it belongs to its attempt, works after a reload and from another tab, and reaches the moves in a save from before there was Undo. An Undo that's waiting for room to be saved, as below, goes after any move that another tab saves meanwhile, and so takes that one back instead.
 
 If a saved move or note can't be read, only its case starts afresh, and the page says so whenever that case is opened, until a move is made in it. A case's stars are read from its first attempt's moves. So a bad move in practice costs only that practice, and a bad move in a first attempt brings a new first attempt. If the save as a whole can't be read, every case starts afresh, and the page says that until the next move, though a tab that had already read it carries on. Either way, the old text is copied to the key "casebook.unread" before it's saved over. With no room for that copy, nothing is saved over: play goes on unsaved, the page says so, and the first move that finds room saves those that waited too. That key holds only the latest damaged text.
 
@@ -70,18 +70,26 @@ It's only tested that its inspections are useful, and that following it solves a
 
 **Notes are never evidence.** It's proved that:
 
-- Two games that differ only in their notes still do after any move that isn't a note. So they have the same hints, verdicts, costs, hatches and cables, from which the stripes and stars come.
+- Two games that differ only in their notes, and in what Undo remembers, still do after any move that isn't a note or Undo. So they have the same hints, verdicts, costs, hatches and cables, from which the stripes and stars come.
 - Writing or rubbing out a note changes nothing but the notes, except that a cross on the current builder does just what unlinking would.
 
 **While a case is open, a note depends on nothing that hasn't been shown.** It's proved that:
 
-- If two workshops have the same shelves, findings, cables and notes, and the same findings after a move, they have the same notes and cables after it, and the same notes are found wrong.
+- If two workshops have the same shelves, findings, cables and notes, and the same findings after a move, they have the same notes and cables after it, and the same notes are found wrong. For Undo, they need the same moves to take back too, and two that have those keep them alike.
 - Any flaw can be noted behind a shut hatch, true or not, and nothing behind an open one. Opening a hatch rubs out its notes and no others, and those that are found wrong are exactly those that it contradicts.
 - A link is doubted exactly when findings alone don't contradict it and findings and notes together do, and the flaw that's named is such a one. Drawing it dotted is only tested.
 
 How notes are drawn is only tested, and is under the same limits as every view, which are given below.
 
 **No robot is ever linked to a suspect that's crossed out for it.** This is proved of every game, whatever moves a save holds. So is that any suspect but the last can be crossed out, that a cross never adds a cable, and that a link rubs out its own cross and no other note. That B skips crosses, and that no inspection is spent with the pencil on, are only tested.
+
+**Changing a cable or a note, and then pressing Undo, leaves every cable and note exactly as it was.** This is proved of every game, and so is that:
+
+- A link or a note is remembered as one move if it changed a cable or a note, and otherwise isn't remembered. Each Undo uses up the latest, changes no robot but that move's, and adds none.
+- When an earlier move's turn comes, and the cables and notes are as it left them, Undo puts them back as they were before it. That's apart from notes on hatches that have been opened since.
+- Undo shuts no hatch, gives back no inspection, try or star, and never closes or reopens a case. With nothing to take back, it does nothing.
+
+**Undo changes no other case,** since it's a move, and that's proved of every move, as below. Which moves are passed over once a hatch has opened is only tested, against a plain model that goes all the way back to the start. So are the button, the key, the robot on the workbench, reloads and tabs.
 
 **The marking is true.** It's proved that there's one exactly when the case is closed, that it counts the right and the missing cables and the notes, and that it lists just the wrong cables and the wrong notes. Each wrong cable comes with the true builder, and a flaw that the supposed builder has and its copy lacks. Its wording is only tested.
 
@@ -115,7 +123,7 @@ Also proved:
 - Each move does just what rules/rulebook.stet says, and a list of moves is played in order, with none left out.
 - A case starts with three tries, no notes, every hatch shut, and only the second shelf linked.
 - An inspection opens one hatch, is spent only if that hatch was shut, and never exceeds the allowance. No more hatches are open than inspections and lost tries have paid for.
-- A link is taken exactly when it goes up one shelf. Making or removing one changes that robot's cable alone, and no other move changes the tree, except a cross on the current builder.
+- A link is taken exactly when it goes up one shelf. Making or removing one changes that robot's cable alone, and no other move changes the tree, except Undo and a cross on the current builder.
 - The notebook is never wrong. A link is found to be contradicted exactly when a flaw has been seen in the builder and a sound part in its copy, which never happens to a true link. Drawing it striped is only tested.
 - No move changes the family or par, shuts a hatch, or gives back an inspection, a try or a star. Each star is earned exactly when the case is solved on its terms.
 - The game gives out the true history, and only once the case is closed. No move changes a closed case.
@@ -126,7 +134,7 @@ All that's on the screen is only tested: the figures, tags, notes, cables, stars
 
 In site/src:
 
-- rules/ is the game, with no vars or views. Start at game.stet. rulebook.stet says what each move has to do, and harmless.stet, soundness.stet and progress.stet hold only proofs. The notebook is what has been seen, and notes.stet is what has been written in pencil.
+- rules/ is the game, with no vars or views. Start at game.stet. rulebook.stet says what each move has to do, and harmless.stet, undoing.stet, soundness.stet and progress.stet hold only proofs. The notebook is what has been seen, notes.stet is what has been written in pencil, and the trail is what Undo can take back.
 - story/ has the cast, their lines and the wording of the hints.
 - art/ draws the robots, the parts and the scenery in SVG.
 - views/ has the pieces of the page, each with its styles.
@@ -138,4 +146,4 @@ Of Stet's parts, it uses the look, icons, dialog, toasts, tooltips, shortcuts, a
 - extra/sortable's lists put rows in order, where a drop here picks a builder.
 - extra/data_table could list the findings, but they're easier to compare on tags beside the robots, so there's no table.
 - extra/zoomable isn't needed, since the tree fits a phone's width, and it would compete for drags.
-- extra/undo has nothing to do, since an inspection can't be unseen and any link or note can be changed directly.
+- extra/undo keeps a whole copy for each step, and puts it back as it was. Here the game is replayed from its moves at every press, so that would copy all the notes for each move, and a copy would bring back the notes on a hatch that has since been opened.
