@@ -46,7 +46,14 @@ It's written in Stet, whose pages are experimental. It has only been tried in Ch
 
 ## The rules that it keeps
 
-The proofs are about the code in site/src/rules. The page gets its game from `generate`, `Game.new` and `Game.after`, and it's proved that those never panic and always end, whatever moves a save holds. The other proofs are about calls that return.
+The proofs are about the game's rules, in site/src/rules. It's proved that making a case and replaying its moves never crash or hang, whatever moves a save holds. The other proofs say what's true of an answer, if one is given.
+
+Every rule below also relies on two things that are only tested:
+
+- **The page.** That's turning a press, a key or a drag into the right move in the right case, and all that's on the screen: figures, tags, notes, striped and dotted cables, stars, scenes, wording, and the layout in twenty sizes of window. It includes that B skips crosses, that no inspection is spent with the pencil on, and that giving up and starting over need a yes. The animations were only checked by eye.
+- **Saving.** That's writing and reading the save, reloading, sharing it between tabs, and keeping a copy of a damaged one. What's proved to stay, such as a spent inspection or a closed case, lasts past a reload only if its move was saved and can be read. With full storage, for example, a case that was given up comes back as a first attempt.
+
+Below, *findings* are what the player has seen: each robot's shelf, and the parts behind the open hatches. A link is *contradicted* if a flaw has been seen in the builder, and a sound part in the same place in its copy.
 
 **A robot's flaws are exactly its builder's, plus one that appears nowhere earlier.** This is proved of every family, and so is that a case has fourteen robots, with one to four on each of five shelves. The first robot was built by the inventor, and has one flaw.
 
@@ -58,52 +65,53 @@ The proofs are about the code in site/src/rules. The page gets its game from `ge
 
 **The hint picks an inspection using only what the player has already seen.** It's proved that:
 
-- The hatch that it picks, and its reason, depend on the notebook alone. Whatever else it says depends only on that, the tree, the tries left and whether any inspections are, all as they were when it was asked for. It costs the star for taking no hints, and changes nothing else.
-- The notebook starts with just the shelves, and a hatch shows nothing about the rest of the family. Par, and so the number of inspections left, does come from the family, but the hint only learns whether they've run out.
+- The hatch that it picks, and its reason, depend on the findings alone. Anything else that it says depends only on those, the player's cables, the tries left, and whether any inspections are left. It costs the star for taking no hints, and nothing else.
+- The findings start with just the shelves, and opening a hatch adds only what's behind it. The number of inspections comes from par, and so from the hidden family, but the hint only learns whether they've run out.
 - A suggested hatch is shut, and there's an inspection left to open it.
 - Each fact in a hint's reason is true. "May have built" means one shelf up, with no contradiction seen.
-- A link that the hint names is a true one that the tree lacks, and every other robot on the builder's shelf gets an alibi, which is true.
+- A link that the hint names is a true one that the tree lacks, and every other robot on the builder's shelf is ruled out for a true reason.
 - It says "Present your tree" only if the tree is right, and would be for any family that fits what's been seen.
-- It asks for a guess only once there are no inspections left, it has no link to name, and no link is contradicted. If it says that a wrong tree brings a fresh clue, then presenting that tree, finished and wrong, shows something new and leaves the case open.
+- It asks for a guess only once there are no inspections left, it has no link to name, and no link is contradicted. Its promise that a wrong tree brings a fresh clue, with the case still open, is proved for a finished tree that's presented just as it stood at the hint.
 
 It's only tested that its inspections are useful, and that following it solves a case for exactly par, or for less where par is 18. Its reasoning isn't complete, so it can ask for an inspection or a guess where a sharper player could work the link out.
 
 **Notes are never evidence.** It's proved that:
 
-- Two games that differ only in their notes, and in what Undo remembers, still do after any move that isn't a note or Undo. So they have the same hints, verdicts, costs, hatches and cables, from which the stripes and stars come.
+- Whatever has been noted, a link, an inspection, a hint or a verdict has the same result and the same cost.
 - Writing or rubbing out a note changes nothing but the notes, except that a cross on the current builder does just what unlinking would.
 
-**While a case is open, a note depends on nothing that hasn't been shown.** It's proved that:
+**While a case is open, notes give nothing away.** It's proved that:
 
-- If two workshops have the same shelves, findings, cables and notes, and the same findings after a move, they have the same notes and cables after it, and the same notes are found wrong. For Undo, they need the same moves to take back too, and two that have those keep them alike.
+- What a move does to the notes and cables, and which notes it calls wrong, depend only on the findings and on the player's own cables and notes. Undo depends on the player's earlier moves too, and on nothing hidden.
 - Any flaw can be noted behind a shut hatch, true or not, and nothing behind an open one. Opening a hatch rubs out its notes and no others, and those that are found wrong are exactly those that it contradicts.
-- A link is doubted exactly when findings alone don't contradict it and findings and notes together do, and the flaw that's named is such a one. Drawing it dotted is only tested.
+- A cable counts as dotted exactly when the findings and notes together are against it, and the findings alone aren't. The flaw that's named is one that shows this.
 
-How notes are drawn is only tested, and is under the same limits as every view, which are given below.
+**No robot is ever linked to a suspect that's crossed out for it.** This is proved of every game, whatever moves a save holds. So is that any suspect but the last can be crossed out, that a cross never adds a cable, and that a link rubs out its own cross and no other note.
 
-**No robot is ever linked to a suspect that's crossed out for it.** This is proved of every game, whatever moves a save holds. So is that any suspect but the last can be crossed out, that a cross never adds a cable, and that a link rubs out its own cross and no other note. That B skips crosses, and that no inspection is spent with the pencil on, are only tested.
+**Changing a cable or a note, and then pressing Undo, leaves every cable and note exactly as it was.** This is proved of every change that's made by linking, unlinking or the pencil. It isn't true of the notes that are rubbed out when a hatch opens: Undo doesn't bring those back, and takes back an earlier move instead. It's also proved that:
 
-**Changing a cable or a note, and then pressing Undo, leaves every cable and note exactly as it was.** This is proved of every game, and so is that:
-
-- A link or a note is remembered as one move if it changed a cable or a note, and otherwise isn't remembered. Each Undo uses up the latest, changes no robot but that move's, and adds none.
-- When an earlier move's turn comes, and the cables and notes are as it left them, Undo puts them back as they were before it. That's apart from notes on hatches that have been opened since.
+- Linking, unlinking or using the pencil counts as one move if it changed a cable or a note, and otherwise doesn't count. Each Undo takes back the latest such move, changes only that move's robot, and can't itself be undone.
+- Going further back works the same way. If the cables and notes are as an earlier move left them, undoing it puts them back as they were before it, apart from notes on hatches that have been opened since.
 - Undo shuts no hatch, gives back no inspection, try or star, and never closes or reopens a case. With nothing to take back, it does nothing.
 
-**Undo changes no other case,** since it's a move, and that's proved of every move, as below. Which moves are passed over once a hatch has opened is only tested, against a plain model that goes all the way back to the start. So are the button, the key, the robot on the workbench, reloads and tabs.
+Which moves Undo passes over once a hatch has opened is only tested.
 
-**The marking is true.** It's proved that there's one exactly when the case is closed, that it counts the right and the missing cables and the notes, and that it lists just the wrong cables and the wrong notes. Each wrong cable comes with the true builder, and a flaw that the supposed builder has and its copy lacks. Its wording is only tested.
+**Undo changes no other case.** It's proved that every move, including Undo, is added to the attempt that's being played in its own case, and changes no other.
+
+**The marking is true.** It's proved that there's one exactly when the case is closed, that it counts the right and the missing cables and the notes, and that it lists just the wrong cables and the wrong notes. Each wrong cable comes with the true builder, and a flaw that the supposed builder has and its copy lacks.
 
 **Once a case has closed, nothing changes its stars.** It's proved that:
 
 - In a first attempt, the stars are those that its moves earn. Once that has closed, no move and no starting over, in this case or another, changes them.
-- A move is added to the attempt that's being played, and changes no other case.
 - Starting over begins an empty practice if the first attempt has closed, and otherwise does nothing. It changes no other case.
 
-Reloading, and sharing the save between tabs, are only tested.
+**An unreadable move in one case never changes another case.** Splitting a damaged save into its cases is only tested. From there, it's proved that:
 
-**An unreadable move in one case never changes another case.** Once a damaged save has been split into its cases, it's proved that each one that can be read keeps its moves and its practice, that each other is marked and starts with no moves, and that it's practice only if it was before and its first attempt can be read. It's also proved that a move clears its own case's mark and no other. Splitting the text, reading the moves and keeping the old text, with or without room for it, are only tested.
+- A case whose moves can all be read keeps them, and its practice.
+- Any other starts afresh, and is flagged as unreadable. If only its practice was damaged, it keeps its first attempt, and stays in practice. Otherwise it gets a new first attempt.
+- A move clears its own case's flag, and no other.
 
-**While a case is open, the page shows nothing of its family but the shelves, par, the open hatches and what hints and verdicts have said.** No proof says what a view draws. Instead, a game's family is a private field, and the compiler enforces these limits in package.stet on every view, including one that's added later:
+**While a case is open, the page shows nothing of its family but the shelves, par, the open hatches and what hints and verdicts have said.** This isn't proved. Instead, a game's family is a private field, and the compiler enforces these limits in package.stet on every view, including one that's added later:
 
 - Only casebook.stet may generate a family, and it gives out just the game in play and the case's stars.
 - Only the generator and the cast may use `random`, so a view can't repeat the generator's draws with it.
@@ -123,18 +131,16 @@ Also proved:
 - Each move does just what rules/rulebook.stet says, and a list of moves is played in order, with none left out.
 - A case starts with three tries, no notes, every hatch shut, and only the second shelf linked.
 - An inspection opens one hatch, is spent only if that hatch was shut, and never exceeds the allowance. No more hatches are open than inspections and lost tries have paid for.
-- A link is taken exactly when it goes up one shelf. Making or removing one changes that robot's cable alone, and no other move changes the tree, except Undo and a cross on the current builder.
-- The notebook is never wrong. A link is found to be contradicted exactly when a flaw has been seen in the builder and a sound part in its copy, which never happens to a true link. Drawing it striped is only tested.
+- A link is allowed exactly when it goes up one shelf. Making or removing one changes that robot's cable alone, and no other move changes the tree, except Undo and a cross on the current builder.
+- The findings are never wrong. A cable counts as striped exactly when it's contradicted, which never happens to a true one.
 - No move changes the family or par, shuts a hatch, or gives back an inspection, a try or a star. Each star is earned exactly when the case is solved on its terms.
 - The game gives out the true history, and only once the case is closed. No move changes a closed case.
-
-All that's on the screen is only tested: the figures, tags, notes, cables, stars, scenes and the wording of hints and verdicts, and also dragging, the keys, saving, the layout in twenty sizes of window, and that giving up and starting over need a yes. The animations were only checked by eye.
 
 ## The code
 
 In site/src:
 
-- rules/ is the game, with no vars or views. Start at game.stet. rulebook.stet says what each move has to do, and harmless.stet, undoing.stet, soundness.stet and progress.stet hold only proofs. The notebook is what has been seen, notes.stet is what has been written in pencil, and the trail is what Undo can take back.
+- rules/ is the game, with no vars or views. Start at game.stet. rulebook.stet says what each move has to do, and harmless.stet, undoing.stet, soundness.stet and progress.stet hold only proofs. The notebook holds the findings, notes.stet is what has been written in pencil, and the trail is what Undo can take back.
 - story/ has the cast, their lines and the wording of the hints.
 - art/ draws the robots, the parts and the scenery in SVG.
 - views/ has the pieces of the page, each with its styles.
