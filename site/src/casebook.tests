@@ -279,3 +279,41 @@ test "moves that are waiting for room are added to those that another tab has sa
   expect one.is_visible("4 spent, par 19") and other.is_visible("4 spent, par 19")
   expect one.stored(:local, "casebook.unread") == bad_move_in_case_2
 }
+
+fn has_warning(tab: BrowserTab) -> Bool { tab.has_text(css("body"), "saved") }
+
+test "moves that waited for room are saved, though another tab has saved another case first" {
+  is_unreadable = each(false, true)
+  one = if is_unreadable { open_with_save("\{oops") } else { open_tab("/") }
+  if not is_unreadable { inspect(one, "Dot", "head") }
+  one.set_storage_full(true)
+  for hatch in ["head", "chest"] { inspect(one, "Lug", hatch) }
+  link(one, "Gus", "Mabel")
+  expect has_warning(one)
+
+  one.set_storage_full(false)
+  other = open_tab("/?case=2")
+  inspect(other, "Gus", "head")
+  for hatch in ["head", "chest", "belly"] { inspect(one, "Gus", hatch) }
+  expect not has_warning(one)
+  for tab in [one, other] { tab.reload() }
+  expect one.is_visible(if is_unreadable { "5 spent, par 19" } else { "6 spent, par 19" })
+  expect has_cable(one, "Mabel", "Gus") and other.is_visible("1 spent, par 18")
+  expect one.stored(:local, "casebook.unread") == if is_unreadable { some("\{oops") } else { none }
+}
+
+test "moves that waited for room are saved, though another tab has saved the same case first" {
+  one = open_tab("/")
+  inspect(one, "Dot", "head")
+  one.set_storage_full(true)
+  inspect(one, "Lug", "head")
+  link(one, "Gus", "Mabel")
+  one.set_storage_full(false)
+  other = open_tab("/?case=1")
+  inspect(other, "Ivy", "head")
+  inspect(one, "Gus", "belly")
+  one.reload()
+  for tab in [one, other] {
+    expect tab.is_visible("4 spent, par 19") and has_cable(tab, "Mabel", "Gus")
+  }
+}
