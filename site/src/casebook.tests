@@ -2,6 +2,7 @@ import test_tabs { BrowserTab, css, open_blank_tab, open_tab }
 import ./player {
   give_up, has_cable, inspect, is_practice, link, link_everyone_rightly, open_with_save, present,
 }
+import ./rules/notebook { Spot }
 import ./rules/samples { save_with }
 
 with test_tabs
@@ -315,5 +316,46 @@ test "moves that waited for room are saved, though another tab has saved the sam
   one.reload()
   for tab in [one, other] {
     expect tab.is_visible("4 spent, par 19") and has_cable(tab, "Mabel", "Gus")
+  }
+}
+
+type Start = no_save | sound_save | damaged_case | unreadable_save
+type Side = left | right
+data Turn { side: Side, has_room: Bool }
+
+// The moves of case 1 that the browser holds.
+fn saved_moves(tab: BrowserTab) -> List<Move> {
+  kept = save.from_text(tab.stored(:local, "casebook") else "") else return []
+  kept.moves(1)
+}
+
+test "whatever the save and whoever plays, a move that finds room saves all that waited in its tab" (
+  start: Start,
+  turns: [Turn; 6],
+) {
+  set_time_limit(240s)
+  first = match start {
+    :no_save => open_tab("/")
+    :sound_save => open_with_save(`{"moves":[[1,[{"link":[6,2]}]]]}`)
+    :damaged_case => open_with_save(bad_move_in_case_2)
+    :unreadable_save => open_with_save("\{oops")
+  }
+
+  tabs = [first, open_tab("/")]
+  var kept = saved_moves(first), waiting = [List<Move>(), List<Move>()]
+  for robot, turn in turns {
+    side = Int(turn.side)
+    for tab in tabs { tab.set_storage_full(not turn.has_room) }
+    tabs[side].press_in(css("#robot-{robot}"), "enter")
+    tabs[side].press("1")
+    waiting[side].push(:inspect(Spot { robot, hatch: :head }))
+    if turn.has_room { kept.append(replace(edit waiting[side], [])) }
+
+    expect saved_moves(first) == kept
+    for at, tab in tabs {
+      spent = (kept + waiting[at]).count(move => move is :inspect(_))
+      expect tab.texts(css(".par")) == ["{spent} spent, par 19"]
+      expect has_warning(tab) == not waiting[at].is_empty()
+    }
   }
 }
