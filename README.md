@@ -31,7 +31,9 @@ Undo's rules are these:
 - It leaves a hint on the screen, unless it changes a cable. It doesn't bring back a hint that the move had cleared.
 - It's saved as a move. So it belongs to its attempt, works after a reload and from another tab, and reaches the moves in a save from before there was Undo. An Undo that's waiting for room to be saved, as below, goes after any move that another tab saves meanwhile, and so takes that one back instead.
 
-If a saved move or note can't be read, only its case starts afresh, and the page says so whenever that case is opened, until a move is made in it. A case's stars are read from its first attempt's moves. So a bad move in practice costs only that practice, and a bad move in a first attempt brings a new first attempt. If the save as a whole can't be read, every case starts afresh, and the page says that until the next move, though a tab that had already read it carries on. Either way, the old text is copied to the key "casebook.unread" before it's saved over. With no room for that copy, nothing is saved over: play goes on unsaved, the page says so, and the first move that finds room saves those that waited too. That key holds only the latest damaged text.
+If a saved move or note can't be read, only its case starts afresh, and the page says so whenever that case is opened, until a move is made in it. A case's stars are read from its first attempt's moves. So a bad move in practice costs only that practice, and a bad move in a first attempt brings a new first attempt. If the save as a whole can't be read, every case starts afresh, and the page says that until the next move, though a tab that had already read it carries on. Either way, the old text is copied to the key "casebook.unread" before it's saved over. With no room for that copy, nothing is saved over. That key holds only the latest damaged text.
+
+While there's no room for a move or for that copy, play goes on unsaved, and the page says so. **When a tab saves a move, it saves every move that was waiting there,** after whatever other tabs have saved, and the warning goes. Until then, it shows its waiting moves on top of theirs, and a reload loses them.
 
 A browser that's killed can lose the last minute of moves, and if two tabs save within a few milliseconds, one move can be lost. That goes for the move that closed a case too.
 

@@ -323,24 +323,27 @@ type Start = no_save | sound_save | damaged_case | unreadable_save
 type Side = left | right
 data Turn { side: Side, has_room: Bool }
 
+fn any_turn() -> Turn { Turn { side: each(Side.all), has_room: each(false, true) } }
+
 // The moves of case 1 that the browser holds.
 fn saved_moves(tab: BrowserTab) -> List<Move> {
   kept = save.from_text(tab.stored(:local, "casebook") else "") else return []
   kept.moves(1)
 }
 
-test "whatever the save and whoever plays, a move that finds room saves all that waited in its tab" (
-  start: Start,
-  turns: [Turn; 6],
-) {
+test "whatever the save and whoever plays, a move that finds room saves all that waited in its tab" {
   set_time_limit(240s)
-  first = match start {
+  first = match each(Start.all) {
     :no_save => open_tab("/")
     :sound_save => open_with_save(`{"moves":[[1,[{"link":[6,2]}]]]}`)
     :damaged_case => open_with_save(bad_move_in_case_2)
     :unreadable_save => open_with_save("\{oops")
   }
 
+  turns = [
+    Turn { side: :left, has_room: false }, any_turn(), any_turn(),
+    Turn { side: :left, has_room: true }, Turn { side: :right, has_room: true },
+  ]
   tabs = [first, open_tab("/")]
   var kept = saved_moves(first), waiting = [List<Move>(), List<Move>()]
   for robot, turn in turns {
@@ -358,4 +361,22 @@ test "whatever the save and whoever plays, a move that finds room saves all that
       expect has_warning(tab) == not waiting[at].is_empty()
     }
   }
+}
+
+test "moves go on waiting while the save is ruined, cleared, or changed unheard" {
+  (text, is_heard, spent) = each<(Text?, Bool, Int)>(
+    (some("\{oops"), true, 3),
+    (none, true, 2),
+    (some(bad_move_in_case_2), false, 3),
+  )
+  tab = open_tab("/")
+  inspect(tab, "Dot", "head")
+  tab.set_storage_full(true)
+  inspect(tab, "Lug", "head")
+  tab.set_storage_full(false)
+  tab.store(:local, "casebook", text, is_heard: is_heard)
+  inspect(tab, "Ivy", "head")
+  expect not has_warning(tab) and tab.stored(:local, "casebook.unread") == text
+  tab.reload()
+  expect tab.is_visible("{spent} spent, par 19") and player.tag(tab, "Lug")[0] == "head ok"
 }

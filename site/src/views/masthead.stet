@@ -15,7 +15,7 @@ pub view Masthead(is_case_closed: Bool) {
       <p class="unread" role="alert">
         "This case’s moves couldn’t be read, so it has started afresh."
       </p>
-    } else if casebook.is_waiting_for_room {
+    } else if casebook.has_no_room_for_copy {
       <p class="unread" role="alert">
         "There’s no room to keep a copy of your damaged save, so your moves aren’t being saved."
       </p>
