@@ -1,5 +1,5 @@
 import json
-import test_tabs { BoundingBox, BrowserTab, css, open_tab }
+import test_tabs { BoundingBox, BrowserTab, css, open_tab, wait }
 import ./player { choose, give_up, inspect, link, open_with_save }
 import ./rules/family { Robot, generate, robot_count }
 import ./rules/flaws { Flaw }
@@ -347,4 +347,46 @@ test "in any window, the masthead has room for a closed practice of a long-numbe
     tab.resize(width, height)
     expect not tab.overflows_horizontally(css("header"))
   }
+}
+
+const wrong_shelf = "Gus has 3 flaws, so its builder has 2. Try the shelf just above it."
+
+test "on a laptop, Hint can be clicked straight after a drop on the wrong shelf" {
+  tab = open_tab("/")
+  tab.resize(1280, 620)
+  tab.drag("Gus", "Dot")
+  expect tab.is_visible(wrong_shelf)
+  tab.point_at("Hint", 26.0, 21.0)  // This fails if something else is there.
+  tab.click("Hint")
+  expect tab.is_visible("Try Lug’s head.")
+}
+
+fn carry(tab: BrowserTab, name: Str, other: Str) {
+  tab.scroll_by(css("aside"), 0.0, tab.bounding_box(name).y - 150.0)
+  tab.finger_down(name, 24.0, 40.0)
+  wait(1s)
+  tab.finger_move(other, 24.0, 40.0)
+  tab.finger_up()
+}
+
+test "on a phone, Hint can be tapped while a message is showing" {
+  set_time_limit(120s)
+  (drop, message) = each<((Str, Str)?, Str)>(
+    (("Gus", "Jinx"), wrong_shelf),
+    (("Dot", "Lug"), "No robot built Dot. That was the inventor."),
+    (none, "Your changes couldn't be saved on this device."),
+  )
+  tab = open_tab("/")
+  tab.resize(360, 700)
+  if drop is some((name, other)) {
+    carry(tab, name, other)
+  } else {
+    tab.set_storage_full(true)
+    inspect(tab, "Gus", "head")
+  }
+
+  expect tab.has_text(css("body"), message)
+  tab.point_at("Hint", 24.0, 21.0)
+  tab.tap("Hint")
+  expect tab.texts(css(".advice b"))[0].starts_with("Try ")
 }
