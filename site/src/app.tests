@@ -390,3 +390,38 @@ test "on a phone, Hint can be tapped while a message is showing" {
   tab.tap("Hint")
   expect tab.texts(css(".advice b"))[0].starts_with("Try ")
 }
+
+// Each layout at its narrowest and its widest, and in windows that are taller than the page.
+const roomy_windows = [
+  (360, 700), (719, 700), (360, 1600), (720, 700), (1179, 700), (768, 1400), (1180, 700),
+  (1280, 620), (2560, 620), (2560, 1300),
+]
+
+// To the top of the page, to its middle and to its end.
+const scrolls = [-2000.0, 300.0, 2000.0]
+
+const save_with_damaged_case = `{"moves":[[2,["dance"]]]}`
+
+test "in any roomy window, every message is in sight, and covers nothing of the workbench" {
+  set_time_limit(240s)
+  tab = open_with_save(
+    each(`{}`, save_with_damaged_case, save_with_fullest_workbench(), save_with_long_advice())
+  )
+  tab.set_storage_full(true)
+  tab.click("Hint")
+  for _ in 0..3 { tab.drag(css("#robot-8"), css("#robot-0")) }
+  for (width, height) in roomy_windows {
+    tab.resize(width, height)
+    window = BoundingBox { x: 0.0, y: 0.0, width: F64(width), height: F64(height) }
+    for distance in scrolls {
+      tab.scroll_by(css(".meter"), 0.0, distance)
+      messages = tab.bounding_boxes(css(".toast, [role=alert]:not(.unread, .toast *)"))
+      covered = tab.bounding_boxes(css("aside"))
+      expect messages.size == 4
+      for at, message in messages {
+        expect encloses(window, message)
+        expect not (covered + messages[..at]).any(other => other.overlaps(message))
+      }
+    }
+  }
+}
