@@ -39,6 +39,8 @@ A browser that's killed can lose the last minute of moves, and if two tabs save 
 
 In any window of at least 1280 by 620, all fourteen robots with their names and tags, the meter, Pencil, Undo, Hint and Present are in sight without scrolling, however many notes there are. Long advice scrolls by itself. At every size, an open hatch on the workbench keeps its name.
 
+In any window of at least 360 by 700 or 1280 by 620, the message for a drop on the wrong shelf and the warning about unsaved moves are in sight, and cover nothing on the workbench or under it. They lie over the wall, and can be dismissed. A warning that's been dismissed stays away until its moves have been saved and others have to wait.
+
 It's written in Stet, whose pages are experimental. It has only been tried in Chromium.
 
     stet run --watch    # serves the page, and needs Node 22.15 or later

@@ -9,10 +9,29 @@ main {
   color: var(--paper);
 }
 
-/* A toast is white, and would otherwise inherit the pale text. */
-.notices { color: var(--ink); }
+/* Toasts go over the wall, clear of the workbench. They're white, so they can't inherit pale text. */
+.notices { --toasts-inset: auto auto 16px 16px; width: min(320px, 100vw - 32px); color: var(--ink); }
+
+/* The storage warning has a Dismiss button of its own. */
+.notices :global(button + .toast-dismiss) { display: none; }
+
+/* On a laptop, they cover the pinned note before any robot. */
+@media (width >= 1180px) {
+  .notices { --toasts-inset: 54px auto auto max(24px, 50vw - 836px); }
+}
+
+/* On a phone, they sit on top of the workbench, however tall it is. */
+@media (width < 720px) and (height >= 540px) {
+  .notices { --toasts-inset: auto 0 calc(anchor(--workbench top, 0px) + 6px); position-anchor: --workbench; margin-inline: auto; }
+}
+
+/* They're drawn over dialogs too, so they make way for one. */
+@media (width < 1180px) {
+  :global(dialog) .notices { --toasts-inset: 0 auto auto 16px; position-anchor: --none; }
+}
 
 aside {
+  anchor-name: --workbench;
   align-self: stretch;
   display: flex;
   flex-direction: column;

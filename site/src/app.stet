@@ -14,6 +14,14 @@ import ./views/shelves { Shelves }
 import ./views/theater { Theater }
 import ./views/verdict { Verdict }
 
+// Unlike a plain toast, one with a button goes when its task is stopped.
+task warn_while_moves_wait {
+  run while casebook.is_waiting_for_room
+
+  warning = "Your changes couldn't be saved on this device."
+  _ = await toasts.show_with_button(warning, "Dismiss", kind: :error, duration: 0s)
+}
+
 view Page() {
   live history = if session.is_verdict_shown { none } else { session.game.history() }
 

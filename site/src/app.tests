@@ -425,3 +425,18 @@ test "in any roomy window, every message is in sight, and covers nothing of the 
     }
   }
 }
+
+test "on a phone, the storage warning makes way for a question, and can be dismissed" {
+  tab = open_tab("/")
+  tab.resize(360, 700)
+  tab.set_storage_full(true)
+  tab.click("Hint")
+  tab.click("Give up")
+  warning = tab.bounding_box(css(".toast"))
+  expect is_inside(warning, 700) and not warning.overlaps(tab.bounding_box(css("dialog")))
+  tab.click("Keep going")
+  expect not tab.bounding_box(css(".toast")).overlaps(tab.bounding_box(css("aside")))
+  tab.click("Dismiss")
+  tab.click(css(".is-hinted"))
+  expect tab.is_visible("1 spent, par 19") and tab.count(css(".toast")) == 0
+}

@@ -6,7 +6,7 @@ import ./rules/family
 import ./rules/game { Game, Move }
 import ./rules/save { CaseNumber, Save }
 
-live saved = storage.slot("casebook", Save(), from_text: save.from_text)
+live saved = storage.slot("casebook", Save(), from_text: save.from_text, shows_notice: false)
 
 type Change = move(CaseNumber, Move) | fresh_start(CaseNumber, Game)
 
@@ -27,6 +27,7 @@ var resumed: CaseNumber = @saved.value.latest
 pub live number: CaseNumber = number_in_address() else @resumed
 pub live is_practice = @current.is_practice(@number)
 pub live is_case_unread = @current.is_unread(@number)
+pub live is_waiting_for_room = not @unsaved.is_empty()
 
 // A tab that had already read the save carries on with what it read, and saves that again.
 pub live is_save_unread = @saved.is_unreadable and @saved.found is none
