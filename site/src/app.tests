@@ -440,3 +440,31 @@ test "on a phone, the storage warning makes way for a question, and can be dismi
   tab.click(css(".is-hinted"))
   expect tab.is_visible("1 spent, par 19") and tab.count(css(".toast")) == 0
 }
+
+fn hatches_and_builders(tab: BrowserTab) -> List<BoundingBox> {
+  tab.bounding_boxes(css(".compartment, .choices button"))
+}
+
+test "on a phone, a link that clears a stripe leaves the next builder under the finger" {
+  tab = open_tab("/")
+  tab.resize(360, 700)
+  for name in ["Lug", "Gus"] { inspect(tab, name, "chest") }
+  link(tab, "Gus", "Lug")
+  before = hatches_and_builders(tab)
+  tab.tap("Built by Mabel")
+  expect hatches_and_builders(tab) == before
+  tab.tap("Built by Ada")
+  expect player.has_cable(tab, "Ada", "Gus") and player.tag(tab, "Gus")[2] == "belly?"
+  expect tab.is_visible("2 spent, par 19")
+}
+
+test "on a phone, a link that clears a hint moves no hatch or builder" {
+  tab = open_tab("/")
+  tab.resize(360, 700)
+  tab.tap("Hint")
+  choose(tab, "Gus")
+  before = hatches_and_builders(tab)
+  expect tab.is_visible("Try Lug’s head.")
+  tab.tap("Built by Mabel")
+  expect not tab.is_visible("Try Lug’s head.") and hatches_and_builders(tab) == before
+}
