@@ -468,3 +468,36 @@ test "on a phone, a link that clears a hint moves no hatch or builder" {
   tab.tap("Built by Mabel")
   expect not tab.is_visible("Try Lug’s head.") and hatches_and_builders(tab) == before
 }
+
+test "in any roomy window, no “Built by” button moves its row or the hatches, whatever comes or goes" {
+  set_time_limit(240s)
+  (width, height) = each(roomy_windows)
+  tab = open_tab("/")
+  tab.resize(width, height)
+
+  // The first has a stripe, a long hint and a damaged case, whose copy won't find room at first.
+  // The second has a dotted cable, ten wrong notes and a notice in the masthead.
+  saves = [
+    save_with_fullest_workbench().replace(`"]]]}`, `"]],[2,["dance"]]]}`),
+    json.fill(`{"moves":[[1,?]],"unread":[1]}`, moves_to_fullest_notes()),
+  ]
+  for distance in [-2000.0, 2000.0] {
+    for save in saves {
+      tab.store(:local, "casebook.unread", none)
+      tab.store(:local, "casebook", save)
+      choose(tab, "Ivy")
+      tab.scroll_by(css(".meter"), 0.0, distance)
+      before = hatches_and_builders(tab)
+      for is_penciled in [false, true] {
+        tab.set_storage_full(not is_penciled)
+        for name in ["Fizz", "Gus", "Clank", "Jinx"] {
+          tab.click(player.suspect(name))
+          expect hatches_and_builders(tab) == before
+        }
+
+        expect tab.count(css(".refusal")) == Int(is_penciled)
+        tab.press("p")
+      }
+    }
+  }
+}
