@@ -41,6 +41,8 @@ In any window of at least 1280 by 620, all fourteen robots with their names and 
 
 In any window of at least 360 by 700 or 1280 by 620, the message for a drop on the wrong shelf and the warning about unsaved moves are in sight, and cover nothing on the workbench or under it. They lie over the wall, and can be dismissed. A warning that's been dismissed stays away until its moves have been saved and others have to wait.
 
+In any window of at least 360 by 700, pressing a "Built by" button leaves that row and the hatches where they were, whatever message or hint comes or goes. On a phone, hints and the messages about a cable are above the hatches for that reason.
+
 It's written in Stet, whose pages are experimental. It has only been tried in Chromium.
 
     stet run --watch    # serves the page, and needs Node 22.15 or later

@@ -16,6 +16,12 @@
 }
 
 html, body { background: var(--night); }
+
+/* Otherwise a message could bring a scrollbar with it, which would shift the buttons. */
+@media (width < 1180px) {
+  html { overflow-y: scroll; }
+}
+
 h1, h2, h3 { font-family: var(--font-heading); }
 
 /* The big buttons are outlined in ink, like the robots. */

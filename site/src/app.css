@@ -51,6 +51,13 @@ aside {
   aside { position: sticky; top: 52px; align-self: start; max-height: calc(100dvh - 64px); overflow-y: auto; }
 }
 
+/* On a tablet, a notice makes the masthead taller. That pushes the wall down, and not the workbench. */
+@media (720px <= width < 1180px) {
+  main:has(> aside) { grid-template-rows: 56px auto 1fr; }
+  main:has(> aside) > :global(header) { grid-row: span 2; }
+  aside { grid-area: 2 / 2 / span 2; top: 56px; max-height: calc(100dvh - 68px); }
+}
+
 /* On a phone, the workbench stays at the bottom while the shelves scroll behind it. */
 @media (width < 720px) {
   main { grid-template-columns: minmax(0, 1fr); gap: 8px; padding: 0 8px; }
@@ -64,6 +71,12 @@ aside {
     border-radius: 16px 16px 0 0;
     box-shadow: 0 -4px 16px #0007;
   }
+}
+
+/* It stays there even if the window is taller than the page, so it only ever grows upward. */
+@media (width < 720px) and (height >= 540px) {
+  main:has(> aside) { grid-template-rows: auto auto 1fr auto; min-height: 100dvh; }
+  aside { display: grid; grid-template-columns: minmax(0, 1fr) auto; align-items: center; column-gap: 10px; }
 }
 
 /* In a low window, that would hide the shelves. So it goes beside them, or else scrolls with them. */

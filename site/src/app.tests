@@ -492,7 +492,11 @@ test "in any roomy window, no “Built by” button moves its row or the hatches
         tab.set_storage_full(not is_penciled)
         for name in ["Fizz", "Gus", "Clank", "Jinx"] {
           tab.click(player.suspect(name))
-          expect hatches_and_builders(tab) == before
+
+          // A page scrolls by whole pixels, so at its end it can be out by a fraction of one.
+          for at, box in hatches_and_builders(tab) {
+            expect encloses(before[at], box) and encloses(box, before[at])
+          }
         }
 
         expect tab.count(css(".refusal")) == Int(is_penciled)

@@ -89,14 +89,14 @@ li.is-flawed :global(.part-icon) { opacity: 1; scale: 1; animation: boing 0.6s 0
   65% { rotate: 9deg; }
 }
 
-@media (width >= 1180px) and (height < 760px) {
+@media (width >= 1180px) and (height < 760px), (width >= 720px) and (700px <= height < 760px) {
   .patient { grid-template-columns: 52px auto 1fr auto; }
   .patient :global(.portrait) { height: 68px; }
   h2 { margin: 0; }
 }
 
 @media (width < 720px) {
-  .bench { gap: 6px; }
+  .bench { grid-column: span 2; gap: 6px; }
   .patient { display: flex; align-items: center; }
   .found { flex: 1; }
   .patient :global(.portrait), .greeting { display: none; }

@@ -1,5 +1,5 @@
 p { margin: 0; font-size: 14px; line-height: 1.35; }
-.slip { margin-top: 6px; color: var(--wrong); font-weight: 600; }
+.slip { margin-top: -4px; color: var(--wrong); font-weight: 600; }
 .doubt, .refusal { margin-top: -4px; color: var(--pencil); font-style: italic; font-weight: 600; }
 
 .choices { display: flex; align-items: center; gap: 6px; }
@@ -24,7 +24,7 @@ button :global(.portrait) { height: 46px; }
 .mugshot { position: relative; }
 .mugshot :global(.cross) { inset: 0 -12%; width: 124%; height: 100%; }
 
-@media (width < 720px), (width >= 1180px) and (height < 760px) {
+@media (width < 720px), (width >= 1180px) and (height < 760px), (width >= 720px) and (700px <= height < 760px) {
   .builders { min-height: 36px; }
   p { font-size: 13px; }
   h3 { width: auto; font-size: 14px; }
@@ -35,5 +35,5 @@ button :global(.portrait) { height: 46px; }
 /* On a phone the workbench grows upward. So these go on top, where they can't move a button that's
    about to be pressed again. */
 @media (width < 720px) {
-  .doubt, .refusal { order: -1; margin: 0 0 2px; }
+  .slip, .doubt, .refusal { order: -1; margin: 0 0 2px; }
 }

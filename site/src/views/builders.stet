@@ -29,10 +29,10 @@ pub view Builders(robot: Robot) {
         </div>
       }
     }
-    if @tree.plain_objection(session.game.notebook, robot) is some(slip) {
-      <p class="slip">{session.narrator.objection(slip)}</p>
-    }
   </section>
+  if @tree.plain_objection(session.game.notebook, robot) is some(slip) {
+    <p class="slip">{session.narrator.objection(slip)}</p>
+  }
   if session.doubt(robot) is some(doubt) { <p class="doubt">{session.narrator.doubt(doubt)}</p> }
   if @is_refused {
     <p class="refusal" role="alert">"The last suspect can’t be crossed out."</p>
