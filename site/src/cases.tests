@@ -73,6 +73,30 @@ test "a sample of cases keep their pars, and their answers to a player who only 
   expect answers.value == 3563188346
 }
 
+test "the first 200 cases keep the hatches and links that their hints name" {
+  set_time_limit(120s)
+  var named = Fingerprint {}
+  for number in 1..=200 {
+    var played = Game(generate(number))
+    loop {
+      played.play(:ask_for_hint)
+      match played.remark {
+        some(:suggestion(hint)) => {
+          for part in [hint.spot.robot, Int(hint.spot.hatch)] { named.add(part) }
+          played.play(:inspect(hint.spot))
+        }
+        some(:conclusion(found)) => {
+          for part in [found.robot, found.builder] { named.add(part) }
+          played.play(:link(found.robot, found.builder))
+        }
+        else => break
+      }
+    }
+  }
+
+  expect named.value == 1428732923
+}
+
 // Moves a robot's cable on to the next robot on the shelf above.
 fn guess_builder(edit played: Game, robot: Size) {
   elders = robots(robot_count).filter(elder => played.tree.can_link(robot, elder))

@@ -98,3 +98,44 @@ test "the hint offers a fresh clue for a wrong tree, except on the last try" {
   expect advice(tab)
     == ["Time for your best guess.", "There are no inspections left, and this is your last try."]
 }
+
+// Follows the hints to the end of a case, and returns all that each one about a link said.
+fn follow_hints(tab: BrowserTab) -> List<List<Text>> {
+  var said = List<List<Text>>()
+  loop {
+    tab.click("Hint")
+    lines = advice(tab)
+    match lines[0].words().list()[..] {
+      ["Try", ..] => tab.click(css(".is-hinted"))
+      ["Only", builder, ..] => {
+        said.push(lines)
+        tab.click(player.suspect(builder))
+      }
+      else => return said
+    }
+  }
+}
+
+test "in case 6, Clank is ruled out by the hanger, and not by what follows from ruling him out" {
+  set_time_limit(120s)
+  tab = open_tab("/?case=6")
+  said = follow_hints(tab)
+  expect tab.texts(css(".par"))[0].starts_with("18 spent")
+  for name in ["Dot", "Mabel", "Ivy"] {
+    lines = said.first_where(it => it[0] == "Only Jinx can have built {name}.") else panic("{name}")
+    expect lines.has("{name} inherited a hanger for an aerial, which Clank can’t have.")
+    expect not lines.any(line => line.contains("teapot"))
+  }
+}
+
+test "in case 1, Ada is ruled out by the pickle alone, and Mabel by what's on the tags" {
+  set_time_limit(120s)
+  tab = open_tab("/")
+  expect follow_hints(tab).has([
+    "Only Lug can have built Clank.",
+    "Mabel has an egg for a gauge, and Clank doesn’t.",
+    "Clank inherited a pickle for a fuse, which Ada can’t have.",
+  ])
+  present(tab)
+  expect tab.texts(css(".verdict p")) == ["You traced it in 19 inspections, and par is 19."]
+}
