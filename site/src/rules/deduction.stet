@@ -264,6 +264,10 @@ pub fn Knowledge.must_lack(self, robot: Robot, flaw: Flaw) -> Bool {
 
 pub fn Knowledge.alibi(self, suspect: Robot, robot: Robot) -> Alibi? {
   require suspect < @size() and robot < @size()
+
+  // No alibi goes in a circle. Suspects are only ever struck off, so while this one is still
+  // listed, nothing that's known can have come from ruling it out.
+  proved require @suspects(robot).has(suspect)
   claim (result is not none) == is_cleared(self, suspect, robot)
   claim every family: Family {
     if holds(self, family) and result is some(found) { found.is_true_of(suspect, robot, family) }
