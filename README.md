@@ -76,10 +76,11 @@ Below, *findings* are what the player has seen: each robot's shelf, and the part
 - A suggested hatch is shut, and there's an inspection left to open it.
 - Each fact in a hint's reason is true. "May have built" means one shelf up, with no contradiction seen.
 - A link that the hint names is a true one that the tree lacks, and every other robot on the builder's shelf is ruled out for a true reason.
+- No reason against a suspect depends on that suspect's being ruled out. Each comes from a deduction that starts at the findings, and never strikes that suspect off for that robot. It may rely on another suspect's being ruled out.
 - It says "Present your tree" only if the tree is right, and would be for any family that fits what's been seen.
 - It asks for a guess only once there are no inspections left, it has no link to name, and no link is contradicted. Its promise that a wrong tree brings a fresh clue, with the case still open, is proved for a finished tree that's presented just as it stood at the hint.
 
-It's only tested that its inspections are useful, and that following it solves a case for exactly par, or for less where par is 18. Its reasoning isn't complete, so it can ask for an inspection or a guess where a sharper player could work the link out.
+It's only tested that a reason that can be read straight off the tags comes first, that its inspections are useful, and that following it solves a case for exactly par, or for less where par is 18. Its reasoning isn't complete, so it can ask for an inspection or a guess where a sharper player could work the link out.
 
 **Notes are never evidence.** It's proved that:
 
@@ -130,7 +131,7 @@ test/peeks.sh plants eight such peeks and expects each to be refused, and a test
 - A view that remembers the history of a closed case and shows it during practice, or that makes a real move without being asked.
 - A view that shows what can be worked out from the open hatches, which would be a free hint.
 
-**A case's number always gives the same puzzle,** which saves and shared links rely on. This is only tested, against recorded values: the family and names of all 999,999 cases, the par and some verdicts of 200, and one save.
+**A case's number always gives the same puzzle,** which saves and shared links rely on. This is only tested, against recorded values: the family and names of all 999,999 cases, the par and some verdicts of 200, the hatches and links that the hints name in 200, and one save.
 
 Also proved:
 
@@ -146,7 +147,7 @@ Also proved:
 
 In site/src:
 
-- rules/ is the game, with no vars or views. Start at game.stet. rulebook.stet says what each move has to do, and harmless.stet, undoing.stet, soundness.stet and progress.stet hold only proofs. The notebook holds the findings, notes.stet is what has been written in pencil, and the trail is what Undo can take back.
+- rules/ is the game, with no vars or views. Start at game.stet. rulebook.stet says what each move has to do, and harmless.stet, undoing.stet, soundness.stet, sparing.stet and progress.stet hold only proofs. The notebook holds the findings, notes.stet is what has been written in pencil, and the trail is what Undo can take back.
 - story/ has the cast, their lines and the wording of the hints.
 - art/ draws the robots, the parts and the scenery in SVG.
 - views/ has the pieces of the page, each with its styles.

@@ -8,6 +8,8 @@ import ./soundness {
   accounts_for_all, covers, describes, holds, is_cleared, lists_each_once, refines,
 }
 
+part sparing
+
 // What's known of one robot. Its suspects are the robots that may yet have built it.
 pub data Dossier {
   generation: Size,
@@ -38,13 +40,22 @@ pub spec fn Alibi.is_true_of(self, suspect: Robot, robot: Robot, family: Family)
   }
 }
 
-pub fn deduce(notebook: Notebook) -> Knowledge {
+// A suspect that isn't to be ruled out for a robot, whatever turns up against it.
+pub data Spared { suspect: Robot, robot: Robot }
+
+pub fn deduce(notebook: Notebook, spared: Spared? = none) -> Knowledge {
   claim never panics
   claim terminates
   claim result.size() == notebook.size()
   claim every robot, dossier in result.dossiers {
-    every suspect in dossier.suspects { notebook.may_have_built(suspect, robot) }
+    every suspect in dossier.suspects {
+      spared == Spared { suspect, robot } or notebook.may_have_built(suspect, robot)
+    }
   }
+
+  // Sparing a suspect keeps it listed, and changes nothing else until it has an alibi.
+  claim is_kept(spared, first_impressions(notebook), result)
+  claim has_alibi(spared, result) or result == first_impressions(notebook).settled()
 
   claim every dossier in result.dossiers { lists_each_once(dossier) }
   claim accounts_for_all(result)
@@ -63,9 +74,12 @@ pub fn deduce(notebook: Notebook) -> Knowledge {
     invariant every robot, dossier in known.dossiers { covers(dossier, notebook, robot) }
     invariant every dossier in known.dossiers { is_tidy(dossier) }
     invariant accounts_for_all(known)
+    invariant is_kept(spared, first_impressions(notebook), known)
+    invariant has_alibi(spared, known) or known.settled() == first_impressions(notebook).settled()
     decreases known.dossiers.sum(doubt)
 
-    revised = known.revised()
+    revised = known.revised(spared)
+    proof sparing_waits_for_an_alibi(known, spared)
     proof progress.a_change_is_progress(revised.dossiers, known.dossiers)
     prove every robot in 0..known.size() {
       every elder in 0..known.size() {
@@ -85,7 +99,12 @@ pub fn first_impressions(notebook: Notebook) -> Knowledge {
   claim result.size() == notebook.size()
   claim every robot, dossier in result.dossiers { covers(dossier, notebook, robot) }
   claim every dossier in result.dossiers { is_tidy(dossier) }
-  claim accounts_for_all(result)
+  claim every dossier in result.dossiers {
+    every elder, generation in notebook.generations {
+      if generation + 1 == dossier.generation { dossier.suspects.has(elder) }
+    }
+  }
+
   claim every family: Family {
     if notebook.is_true_of(family) { holds(result, family) }
   }
@@ -116,8 +135,9 @@ fn first_dossier(notebook: Notebook, robot: Robot) -> Dossier {
 }
 
 // Takes every step that can be taken from what's known so far.
-fn Knowledge.revised(self) -> Knowledge {
+fn Knowledge.revised(self, spared: Spared?) -> Knowledge {
   claim result.size() == @size()
+  claim is_kept(spared, self, result)
   claim every robot, dossier in result.dossiers { refines(dossier, @dossiers[robot]) }
   claim every robot, dossier in result.dossiers {
     every elder in @suspects(robot) {
@@ -135,7 +155,8 @@ fn Knowledge.revised(self) -> Knowledge {
 
   claim every robot, dossier in result.dossiers {
     every suspect in dossier.suspects {
-      every flaw in @dossiers[suspect].present { not @dossiers[robot].absent.has(flaw) }
+      spared == Spared { suspect, robot }
+        or every flaw in @dossiers[suspect].present { not @dossiers[robot].absent.has(flaw) }
     }
   }
 
@@ -143,14 +164,14 @@ fn Knowledge.revised(self) -> Knowledge {
     if holds(self, family) { holds(result, family) }
   }
 
-  Knowledge { dossiers: List.filled_by(@size(), robot => @revised_dossier(robot)) }
+  Knowledge { dossiers: List.filled_by(@size(), robot => @revised_dossier(robot, spared)) }
 }
 
-fn Knowledge.revised_dossier(self, robot: Robot) -> Dossier {
+fn Knowledge.revised_dossier(self, robot: Robot, spared: Spared?) -> Dossier {
   require robot < @size()
   claim refines(result, @dossiers[robot])
-  claim every elder in @suspects(robot) {
-    result.suspects.has(elder) or is_cleared(self, elder, robot)
+  claim every suspect in @suspects(robot) {
+    result.suspects.has(suspect) == stays(self, spared, suspect, robot)
   }
 
   claim is_tidy(result)
@@ -173,8 +194,19 @@ fn Knowledge.revised_dossier(self, robot: Robot) -> Dossier {
     generation: @generation(robot),
     present: flaws_where(flaw => @must_have(robot, flaw)),
     absent: flaws_where(flaw => @must_lack(robot, flaw)),
-    suspects: @suspects(robot).filter(suspect => @alibi(suspect, robot) is none),
+    suspects: @remaining_suspects(robot, spared),
   }
+}
+
+fn Knowledge.remaining_suspects(self, robot: Robot, spared: Spared?) -> List<Robot> {
+  require robot < @size()
+  claim result == @suspects(robot).filter(suspect => stays(self, spared, suspect, robot))
+  claim every suspect in @suspects(robot) {
+    result.has(suspect) == stays(self, spared, suspect, robot)
+  }
+
+  @suspects(robot)
+    .filter(suspect => spared == Spared { suspect, robot } or @alibi(suspect, robot) is none)
 }
 
 fn flaws_where(is_wanted: fn(Flaw) -> Bool) -> List<Flaw> {

@@ -3,6 +3,10 @@ import ./flaws { Hatch }
 import ./notebook { Spot }
 import ./samples { notes }
 
+fn alibi(opened: [(Robot, Hatch)], suspect: Robot, robot: Robot) -> Alibi? {
+  deduce(notes(opened), spared: Spared { suspect, robot }).alibi(suspect, robot)
+}
+
 test "at first, everyone in the generation before is a suspect" {
   known = deduce(notes([]))
   expect known.suspects(0).is_empty() and known.suspects(1) == [0] and known.suspects(4) == [1, 2]
@@ -10,13 +14,13 @@ test "at first, everyone in the generation before is a suspect" {
 
 test "a suspect is cleared by a flaw that the robot lacks" {
   known = deduce(notes([(1, :chest), (4, :chest)]))
-  expect known.alibi(1, 4) == :not_passed_on(:spoon)
+  expect alibi([(1, :chest), (4, :chest)], 1, 4) == :not_passed_on(:spoon)
   expect known.builder(4) == 2 and known.builder(3) is none
 }
 
 test "a suspect is cleared by lacking two of the robot's flaws, but not by lacking one" {
-  expect deduce(notes([(2, :chest), (3, :chest)])).alibi(2, 3) == :two_new(:spoon, :duck)
-  expect deduce(notes([(1, :head), (4, :head)])).alibi(1, 4) is none
+  expect alibi([(2, :chest), (3, :chest)], 2, 3) == :two_new(:spoon, :duck)
+  expect alibi([(1, :head), (4, :head)], 1, 4) is none
 }
 
 test "a suspect is cleared by lacking a flaw that's older than the robot" {
@@ -24,8 +28,14 @@ test "a suspect is cleared by lacking a flaw that's older than the robot" {
   expect known.builder(4) is none
 
   // Once the first robot's one flaw is found, the sock has to be robot 2's own.
-  known_later = deduce(notes([(2, :belly), (4, :belly), (0, :head)]))
-  expect known_later.alibi(1, 4) == :not_new(:sock)
+  expect alibi([(2, :belly), (4, :belly), (0, :head)], 1, 4) == :not_new(:sock)
+}
+
+test "nothing is concluded from ruling out a suspect that's spared" {
+  notebook = notes([(1, :chest), (4, :chest), (2, :belly), (0, :head)])
+  expect deduce(notebook).has(4, :sock)
+  known = deduce(notebook, spared: Spared { suspect: 1, robot: 4 })
+  expect known.suspects(4) == [1, 2] and not known.has(4, :sock)
 }
 
 test "the first robot's flaw is in everyone, and leaves it no room for another" {

@@ -1,7 +1,7 @@
 // Picks the next hatch to open. It's given the notebook and never the family, so it can use only
 // what the player has already seen.
-import ./deduction { Alibi, Knowledge, deduce }
-import ./family { Family, Robot, robots }
+import ./deduction { Alibi, Knowledge, Spared, deduce }
+import ./family { Family, Robot }
 import ./flaws { Flaw, Hatch }
 import ./notebook { Notebook, Spot }
 import ./soundness
@@ -115,18 +115,18 @@ pub fn conclude(notebook: Notebook, tree: Tree) -> Conclusion? {
   none
 }
 
-// An alibi that can be read straight off the tags is easier to follow, so it comes first.
 fn alibis(notebook: Notebook, known: Knowledge, robot: Robot) -> List<(Robot, Alibi)> {
-  require robot < known.size() and known.size() == notebook.size()
+  require robot < known.size()
+  proved require known == deduce(notebook)
   claim every elder in 0..known.size() {
-    if known.generation(elder) + 1 == known.generation(robot)
-        and soundness.is_cleared(known, elder, robot) {
+    if notebook.generations[elder] + 1 == notebook.generations[robot]
+        and not known.suspects(robot).has(elder) {
       any (suspect, _) in result { suspect == elder }
     }
   }
 
   claim every family: Family {
-    if notebook.is_true_of(family) and soundness.holds(known, family) {
+    if notebook.is_true_of(family) {
       every (suspect, alibi) in result {
         suspect < family.size()
           and family.generation(suspect) + 1 == family.generation(robot)
@@ -136,11 +136,12 @@ fn alibis(notebook: Notebook, known: Knowledge, robot: Robot) -> List<(Robot, Al
   }
 
   seen = deduction.first_impressions(notebook)
-  elders =
-    robots(known.size()).filter(elder => known.generation(elder) + 1 == known.generation(robot))
-  elders.filter_map(elder => {
-    if seen.alibi(elder, robot) is some(plain) { return some((elder, plain)) }
-    known.alibi(elder, robot).map(deduced => (elder, deduced))
+  cleared = seen.suspects(robot).filter(suspect => not known.suspects(robot).has(suspect))
+  cleared.map(suspect => {
+    // An alibi that can be read straight off the tags is easier to follow, so it comes first.
+    if seen.alibi(suspect, robot) is some(plain) { return (suspect, plain) }
+    unbiased = deduce(notebook, spared: Spared { suspect, robot })
+    (suspect, unbiased.alibi(suspect, robot) else panic("whatever cleared it still does"))
   })
 }
 

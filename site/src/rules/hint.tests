@@ -55,10 +55,8 @@ test "from any start, the hints lead to the whole tree and never ask for what's 
 }
 
 test "an alibi that was seen is given before one that was only worked out" {
-  notebook = notes([
-    (0, :head), (3, :chest), (3, :head), (3, :belly), (2, :chest), (4, :belly), (4, :head),
-    (2, :head),
-  ])
-  expect deduce(notebook).alibi(2, 3) == :not_passed_on(:sock)
+  notebook = notes([(0, :head), (2, :chest), (2, :belly), (3, :chest)])
+  expect deduce(notebook, spared: Spared { suspect: 2, robot: 3 }).alibi(2, 3)
+    == :not_passed_on(:sock)
   expect alibis(notebook, deduce(notebook), 3) == [(2, :two_new(:spoon, :duck))]
 }
