@@ -160,11 +160,36 @@ async function checkGus(theme) {
   await expectClear(`${theme}, with the pencil`, ".guess .is-struck");
 }
 
+// Gus has a cable, a cross, an open hatch and a note on each other flaw, and Ada has the opposite
+// notes. The windows are tall enough that nothing is hidden.
+async function checkEverything(theme, width, height) {
+  const flaws = "wires candle cookie button hanger spoon potato duck pickle egg".split(" ");
+  const notes = flaws.flatMap((flaw, at) => [{ has: [at % 2 ? 6 : 3, flaw] }, { lacks: [at % 2 ? 3 : 6, flaw] }]);
+  const opened = [[6, "belly"], [1, "head"], [1, "chest"]];
+  await openCase(theme, width, height, [
+    ...opened.map(([robot, hatch]) => ({ inspect: { robot, hatch } })),
+    ...[...notes, { cross: [6, 1] }].map((note) => ({ note })),
+    { link: [6, 2] },
+    "ask_for_hint",
+  ]);
+  const presses = ["[aria-label=Lug]", "[aria-label=Gus]", ".pencil", "[aria-label^='Trace a pickle']", "[aria-label=Ada]"];
+  for (const selector of presses) {
+    await press(selector);
+    await expectClear(`${theme}, ${width} wide, after ${selector}`, "main *");
+  }
+
+  // The robots that the history hasn't reached yet are meant to be faint.
+  for (const selector of [".give-up", "dialog .primary", ".pedigree button"]) await press(selector);
+  await expectClear(`${theme}, ${width} wide, in the theater`, "main :not(.is-unbuilt *)");
+}
+
 try {
   const { targetId } = await send("Target.createTarget", { url: "about:blank" });
   ({ sessionId } = await send("Target.attachToTarget", { targetId, flatten: true }));
   for (const theme of ["light", "dark"]) {
     await checkGus(theme);
+    await checkEverything(theme, 1280, 800);
+    await checkEverything(theme, 360, 1700);
   }
 } finally {
   browser.kill();
