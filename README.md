@@ -43,6 +43,8 @@ In any window of at least 360 by 700 or 1280 by 620, the message for a drop on t
 
 In any window of at least 360 by 700, pressing a "Built by" button leaves that row and the hatches where they were, whatever message or hint comes or goes. On a phone, hints and the messages about a cable are above the hatches for that reason.
 
+With forced colors, in a light theme or a dark one, a "lacks" note has its stroke wherever it's drawn, and the text on the chosen robot and on a pressed button is readable.
+
 It's written in Stet, whose pages are experimental. It has only been tried in Chromium.
 
     stet run --watch    # serves the page, and needs Node 22.15 or later
@@ -56,8 +58,8 @@ The proofs are about the game's rules, in site/src/rules. It's proved that makin
 
 Every rule below also relies on two things that are only tested:
 
-- **The page.** That's turning a press, a key or a drag into the right move in the right case, and all that's on the screen: figures, tags, notes, striped and dotted cables, stars, scenes, wording, and the layout in twenty sizes of window. It includes that B skips crosses, that no inspection is spent with the pencil on, and that giving up and starting over need a yes. The animations were only checked by eye.
-- **Saving.** That's writing and reading the save, reloading, sharing it between tabs, and keeping a copy of a damaged one. What's proved to stay, such as a spent inspection or a closed case, lasts past a reload only if its move was saved and can be read. With full storage, for example, a case that was given up comes back as a first attempt.
+- **The page.** That's turning a press, a key or a drag into the right move in the right case, and all that's on the screen: figures, tags, notes, striped and dotted cables, stars, scenes, wording, the layout in over twenty sizes of window, and forced colors, which test/contrast.mjs emulates. It includes that B skips crosses, that no inspection is spent with the pencil on, and that giving up and starting over need a yes. The animations were only checked by eye.
+- **Saving.** That's writing and reading the save, reloading, sharing it between tabs, saving the moves that waited for room, and keeping a copy of a damaged one. What's proved to stay, such as a spent inspection or a closed case, lasts past a reload only if its move was saved and can be read. With full storage, for example, a case that was given up comes back as a first attempt.
 
 Below, *findings* are what the player has seen: each robot's shelf, and the parts behind the open hatches. A link is *contradicted* if a flaw has been seen in the builder, and a sound part in the same place in its copy.
 

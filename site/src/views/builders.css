@@ -19,7 +19,7 @@ button {
 
 button.is-penciled { border: 2px dashed var(--pencil); background: var(--jotter); touch-action: manipulation; }
 button:hover { border-color: var(--ink); }
-button[aria-pressed="true"] { border-color: var(--ink); background: var(--brass); }
+button[aria-pressed="true"] { border-color: var(--ink); background: var(--brass); color: var(--ink); }
 button :global(.portrait) { height: 46px; }
 .mugshot { position: relative; }
 .mugshot :global(.cross) { inset: 0 -12%; width: 124%; height: 100%; }

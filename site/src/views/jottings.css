@@ -26,3 +26,9 @@
 .cross { position: absolute; fill: none; stroke-linecap: round; pointer-events: none; }
 .edge { stroke: var(--jotter); stroke-width: 8; }
 .core { stroke: var(--pencil); stroke-width: 4; }
+
+/* Forced colors would drop the stroke, which is a gradient. So a note keeps its own paper and ink. */
+@media (forced-colors: active) {
+  .jottings, .sketch { forced-color-adjust: none; }
+  .sketch { border-radius: 3px; background: var(--jotter); }
+}

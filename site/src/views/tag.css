@@ -29,3 +29,8 @@
 
   .entry { padding-block: 0; }
 }
+
+/* A pressed button keeps its own colors, but the dark wall behind the chosen robot's tag doesn't. */
+@media (forced-colors: active) {
+  .shut { background: Canvas; color: CanvasText; }
+}
