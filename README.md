@@ -162,3 +162,4 @@ Of Stet's parts, it uses the look, icons, dialog, toasts, tooltips, shortcuts, a
 - extra/data_table could list the findings, but they're easier to compare on tags beside the robots, so there's no table.
 - extra/zoomable isn't needed, since the tree fits a phone's width, and it would compete for drags.
 - extra/undo keeps a whole copy for each step, and puts it back as it was. Here the game is replayed from its moves at every press, so that would copy all the notes for each move, and a copy would bring back the notes on a hatch that has since been opened.
+- notices could draw the storage slot's own warning, but that would lie apart from the toasts, and the two could overlap. So the warning is a toast.
