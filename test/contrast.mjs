@@ -8,8 +8,7 @@ import http from "node:http";
 import os from "node:os";
 import path from "node:path";
 
-const { CHROME_PATH, PORT, SITE, SKIP_FILE } = process.env;
-const address = `http://127.0.0.1:${PORT}`;
+const { CHROME_PATH, SITE, SKIP_FILE } = process.env;
 const pixelRatio = 3;
 
 const chromium = [CHROME_PATH, "chromium", "chromium-browser", "google-chrome"].find(
@@ -28,7 +27,8 @@ const server = http.createServer((request, response) => {
     response.end(body);
   });
 });
-await once(server.listen(PORT, "127.0.0.1"), "listening");
+await once(server.listen(0, "127.0.0.1"), "listening");
+const address = `http://127.0.0.1:${server.address().port}`;
 
 // Chromium's own sandbox doesn't work for root.
 const profile = fs.mkdtempSync(path.join(os.tmpdir(), "contrast-"));
