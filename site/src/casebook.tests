@@ -380,3 +380,47 @@ test "moves go on waiting while the save is ruined, cleared, or changed unheard"
   tab.reload()
   expect tab.is_visible("{spent} spent, par 19") and player.tag(tab, "Lug")[0] == "head ok"
 }
+
+const warning = "Your changes couldn't be saved on this device."
+
+test "a warning that's been dismissed stays away until its moves are saved and others have to wait" {
+  tab = open_tab("/")
+  tab.set_storage_full(true)
+  inspect(tab, "Dot", "head")
+  expect tab.is_visible(warning)
+  tab.click("Dismiss")
+  inspect(tab, "Dot", "chest")
+  expect not has_warning(tab)
+  tab.set_storage_full(false)
+  inspect(tab, "Dot", "belly")
+  tab.set_storage_full(true)
+  inspect(tab, "Lug", "head")
+  expect tab.is_visible(warning) and tab.is_visible("4 spent, par 19")
+  tab.reload()
+  expect tab.is_visible("3 spent, par 19") and not has_warning(tab)
+}
+
+test "a damaged case's notice gives way to the one about room, which goes with the warning" {
+  save = `{"latest":2,"moves":[[2,["dance"]]]}`
+  tab = open_with_save(save)
+  expect notices(tab) == [case_notice]
+  tab.set_storage_full(true)
+  tab.press("1")
+  expect notices(tab) == [unsaved_notice] and tab.is_visible(warning)
+  tab.set_storage_full(false)
+  tab.press("2")
+  expect notices(tab) == [] and not has_warning(tab) and tab.is_visible("2 spent, par 18")
+  expect tab.stored(:local, "casebook.unread") == save
+}
+
+test "there's no case before the first or after the last, and such an address opens the latest" {
+  tab = open_tab("/")
+  expect tab.is_visible("Next case") and not tab.is_visible("Previous case")
+  tab.visit("/?case=999999")
+  expect tab.is_visible("Previous case") and not tab.is_visible("Next case")
+  tab.click("Previous case")
+  tab.press("1")
+  tab.visit("/?case=1000000")
+  expect tab.address() == "/?case=999998"
+  expect tab.is_visible("Case 999998") and tab.is_visible("1 spent, par 21")
+}

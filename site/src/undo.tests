@@ -135,6 +135,26 @@ test "Undo gives back neither a try nor a star, and U does nothing behind a verd
   expect tab.texts(css(".verdict .is-earned")) == ["Within par"]
 }
 
+test "Undo passes over the notes that a verdict rubbed out, whose message stays until a cable moves" {
+  tab = open_tab("/")
+  link_everyone_rightly(tab)
+  link(tab, "Ivy", "Fizz")
+  note(tab, ["Ivy has wires", "Ivy has egg", "Fizz has candle"])
+  present(tab)
+  message =
+    "2 notes were wrong. Fizz doesn’t have a candle for a bulb. Ivy doesn’t have crossed wires."
+  expect tab.texts(css(".verdict .corrections")) == [message]
+  tab.click("Back to the shelves")
+  expect tab.count(css(".tag .sketch")) == 1
+
+  tab.press("u")
+  expect tab.count(css(".sketch")) == 0 and has_cable(tab, "Fizz", "Ivy")
+  expect tab.texts(css(".corrections")) == [message]
+  tab.press("u")
+  expect has_cable(tab, "Gus", "Ivy") and tab.count(css(".corrections")) == 0
+  expect tab.texts(css(".present small")) == ["2 tries left"]
+}
+
 test "a closed case can't be reopened, and practice takes back only its own moves" {
   tab = open_tab("/")
   link(tab, "Gus", "Mabel")

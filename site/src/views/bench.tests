@@ -36,3 +36,13 @@ test "no hatch opens once the inspections have run out" {
   expect tab.is_visible("0 inspections left")
   expect tag(tab, "Fizz") == ["head: crossed wires", "chest?", "belly?"]
 }
+
+test "with no inspections left, each door says so, and its key does nothing" {
+  tab = open_tab("/")
+  squander_inspections(tab)
+  choose(tab, "Gus")
+  expect tab.texts(css(".door span")) == List.filled(3, "No inspections left")
+  tab.press("1")
+  expect tag(tab, "Gus")[0] == "head?"
+  expect tab.texts(css(".meter p")) == ["0 inspections left", "25 spent, par 19"]
+}

@@ -1,5 +1,5 @@
 import test_tabs { css, open_tab }
-import ../player { inspect, note, tag }
+import ../player { give_up, inspect, note, start_over, tag }
 
 with test_tabs
 
@@ -38,4 +38,21 @@ test "a traced flaw shows its notes apart from its findings, and they're kept an
 
   tab.click("Next case")
   expect tab.count(css(".sketch")) == 0
+}
+
+test "a trace is forgotten when the case is left, or started over" {
+  tab = open_tab("/")
+  inspect(tab, "Gus", "chest")
+  tab.click("Trace an egg for a gauge")
+  expect tab.texts(css(".has-traced .name")) == ["Gus"]
+  tab.click("Next case")
+  tab.back()
+  expect tab.count(css(".has-traced")) == 0 and tab.texts(css(".bench h2")) == ["Lug"]
+
+  tab.click("Trace an egg for a gauge")
+  expect tab.texts(css(".has-traced .name")) == ["Gus"]
+  give_up(tab)
+  start_over(tab)
+  inspect(tab, "Gus", "chest")
+  expect tab.count(css(".clues button")) == 2 and tab.count(css(".has-traced")) == 0
 }

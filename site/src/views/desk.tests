@@ -139,3 +139,34 @@ test "in case 1, Ada is ruled out by the pickle alone, and Mabel by what's on th
   present(tab)
   expect tab.texts(css(".verdict p")) == ["You traced it in 19 inspections, and par is 19."]
 }
+
+test "in case 12, the hints give each kind of alibi, in the order that the suspects were built" {
+  set_time_limit(120s)
+  tab = open_tab("/?case=12")
+  said = follow_hints(tab)
+  expect tab.is_visible("24 spent, par 24")
+  expect said[0] == [
+    "Only Hob can have built Boris.",
+    "Jinx lacks two of Boris’s flaws: a daisy for a fan and a carrot for a bolt.",
+  ]
+  expect said.has([
+    "Only Boris can have built Fizz.",
+    "Dot has a duck for a pump, and Fizz doesn’t.",
+    "Fizz inherited a carrot for a bolt, which Ada doesn’t have.",
+    "Ivy has a teapot for a boiler, and Fizz doesn’t.",
+  ])
+}
+
+test "the workbench and the advice say what's given, and what's left to do" {
+  tab = open_tab("/")
+  expect tab.is_visible("Only Dot can have built Lug, so that cable is already in.")
+  expect advice(tab)[0].starts_with("Start by opening a hatch.")
+  choose(tab, "Dot")
+  expect tab.is_visible("The inventor built Dot, and then went out for five minutes.")
+  link_everyone_rightly(tab)
+  expect advice(tab) == ["Every robot has a builder. Present the tree when you’re sure of it."]
+  inspect(tab, "Hob", "head")
+  tab.click("Built by Nub")
+  expect advice(tab)[0].starts_with("1 robot needs a builder.")
+  expect tab.texts(css(".present small")) == ["1 still to link"]
+}
