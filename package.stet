@@ -11,6 +11,10 @@ limits site
 
   // Nor can it try a move on a copy of the game or of the save, to see what would happen.
   only site/src/casebook, site/src/rules/save may use site/src/rules/game.stet except site/src/rules/game.Game.allowance, site/src/rules/game.Game.can_inspect, site/src/rules/game.Game.history, site/src/rules/game.Game.inspections_left
-  only site/src/casebook may use site/src/rules/save.stet
+  only site/src/casebook may use site/src/rules/save.Save.is_practice, site/src/rules/save.Save.is_unread, site/src/rules/save.Save.moves, site/src/rules/save.Save.stars
+  only site/src/saving may use site/src/rules/save.stet except site/src/rules/save.Save.is_practice, site/src/rules/save.Save.is_unread, site/src/rules/save.Save.moves, site/src/rules/save.Save.stars
+
+  // Nor can it play in a case that isn't open.
+  only site/src/casebook may use site/src/saving.make
 
 ui site/

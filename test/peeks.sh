@@ -22,10 +22,10 @@ expect_refused() {
   mv "site/src/$1.original" "site/src/$1"
 }
 
-answer='family.generate(casebook.number).members[robot].builder'
+answer='family.generate(address.case_number).members[robot].builder'
 
 # Generating the family again, in a view or in a helper that views use.
-expect_refused views/builders.stet "1a import ../casebook
+expect_refused views/builders.stet "1a import ../address
   /aria-pressed/i\\    style.order={if $answer == elder { 0 } else { 1 }}" generate
 expect_refused views/tag.stet \
   's/class="tag"/& data-peek={[1].map(family.generate)[0].members[robot].builder}/' generate
@@ -43,5 +43,9 @@ expect_refused views/bench.stet \
   '$a pub fn peek(spot: Spot) -> List<Flaw>? { var tried = copy session.game; tried.play(:inspect(spot)); tried.notebook.findings(spot) }' play
 expect_refused views/desk.stet '1a import ../rules/save { Save }
   $a pub fn peek(tried: Save) -> Bool { tried.stars(1, session.game).is_empty() }' stars
+
+# Going through the module that stores the save.
+expect_refused saving.stet '$a pub fn peek(open: Game) -> Bool { @current.stars(1, open).is_empty() }' stars
+expect_refused views/save_notice.stet '$a pub fn peek() { saving.make(:move(2, :give_up)) }' make
 
 exit $status

@@ -1,7 +1,7 @@
 import widgets/dialog
 import widgets/toasts
 import widgets/tooltips
-import ./casebook
+import ./address
 import ./keys
 import ./session
 import ./views/bench { Bench }
@@ -14,14 +14,6 @@ import ./views/shelves { Shelves }
 import ./views/theater { Theater }
 import ./views/verdict { Verdict }
 
-// Unlike a plain toast, one with a button goes when its task is stopped.
-task warn_while_moves_wait {
-  run while casebook.is_waiting_for_room
-
-  warning = "Your changes couldn't be saved on this device."
-  _ = await toasts.show_with_button(warning, "Dismiss", kind: :error, duration: 0s)
-}
-
 view Page() {
   live history = if session.is_verdict_shown { none } else { session.game.history() }
 
@@ -29,9 +21,9 @@ view Page() {
     <Masthead is_case_closed={@history is not none}/>
     if @history is some(history) {
       <Scorecard/>
-      <Theater history={history} key={casebook.number}/>
+      <Theater history={history} key={address.case_number}/>
     } else {
-      <Workshop key={casebook.number}/>
+      <Workshop key={address.case_number}/>
     }
     <dialog.ConfirmDialog/>
     <toasts.ToastList class="notices"/>

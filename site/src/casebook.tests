@@ -4,6 +4,7 @@ import ./player {
 }
 import ./rules/notebook { Spot }
 import ./rules/samples { save_with }
+import ./rules/save
 
 with test_tabs
 

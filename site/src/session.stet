@@ -1,4 +1,5 @@
 // The case that's being played.
+import ./address
 import ./casebook
 import ./rules/family { Robot, robot_count, robots }
 import ./rules/flaws { Flaw }
@@ -6,13 +7,14 @@ import ./rules/game { Move }
 import ./rules/layout
 import ./rules/notebook { Spot }
 import ./rules/tree { Objection }
+import ./saving
 import ./story/cast
 import ./story/wording { Narrator }
 
 const first_copy: Robot = 1
 
 pub live game = casebook.game
-pub live characters = cast.deal(casebook.number)
+pub live characters = cast.deal(address.case_number)
 pub live narrator = Narrator { cast: @characters, notebook: @game.notebook }
 pub live places = layout.places(@game.tree)
 pub live can_undo = @game.outcome == :open and not @game.trail.is_empty()
@@ -29,7 +31,7 @@ pub live is_verdict_shown =
   @has_just_presented and (@game.outcome == :solved or @game.remark is some(:rejection(_, _)))
 
 task open_case {
-  restart on casebook.number
+  restart on address.case_number
 
   @has_just_presented = false
   @chosen = first_copy
@@ -38,7 +40,7 @@ task open_case {
 
 // The outcome changes when a case is started over.
 task put_pencil_down {
-  restart on casebook.number, @game.outcome
+  restart on address.case_number, @game.outcome
 
   @is_pencil_on = false
 }
@@ -63,7 +65,7 @@ pub fn cycle_note(robot: Robot, flaw: Flaw) {
 }
 
 pub fn undo() {
-  casebook.catch_up()  // Otherwise this could choose one robot, and change another.
+  saving.catch_up()  // Otherwise this could choose one robot, and change another.
   if not @can_undo { return }
   choose(@game.trail[@game.trail.size - 1].robot)
   play(:undo)

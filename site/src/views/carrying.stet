@@ -4,7 +4,7 @@ import page
 import extra/sortable/dragging
 import widgets/toasts
 import ../art/robot { Portrait }
-import ../casebook
+import ../address
 import ../rules/family { Robot, robot_count, robots }
 import ../session
 
@@ -94,7 +94,7 @@ task cancel_on_escape {
 }
 
 task cancel_when_the_case_changes {
-  restart on casebook.number
+  restart on address.case_number
 
   @drag.stop()
   let_go()

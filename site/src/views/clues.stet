@@ -1,6 +1,6 @@
 // The flaws that have been found so far. Picking one traces it through the whole workshop.
 import ../art/parts { PartIcon }
-import ../casebook
+import ../address
 import ../rules/family { Robot, robot_count, robots }
 import ../rules/flaws { Flaw }
 import ../rules/notes { Note }
@@ -13,7 +13,7 @@ live found = Flaw.all.filter(
 )
 
 task forget_when_the_case_changes {
-  restart on casebook.number, session.game.outcome
+  restart on address.case_number, session.game.outcome
 
   @traced = none
 }

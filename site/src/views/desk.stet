@@ -1,6 +1,7 @@
 // Under the workbench: advice on what to do next, and the buttons that act on the whole case.
 import icons { Icon }
 import widgets/dialog
+import ../address
 import ../casebook
 import ../rules/hint { Conclusion }
 import ../session
@@ -39,7 +40,7 @@ fn show_hint() {
 
 // Back can change the case while the question is open.
 fn give_up() {
-  asked_about = casebook.number
+  asked_about = address.case_number
   cost = if casebook.is_practice { "your stars won’t change" } else { "earn no stars" }
   is_sure = await dialog.confirm(
     "Give up on this case?",
@@ -47,7 +48,7 @@ fn give_up() {
     accept: "Show me",
     decline: "Keep going",
   )
-  if is_sure and casebook.number == asked_about { session.play(:give_up) }
+  if is_sure and address.case_number == asked_about { session.play(:give_up) }
 }
 
 view Advice() {

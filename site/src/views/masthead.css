@@ -4,9 +4,6 @@ h1 { margin: 0; font-size: 28px; white-space: nowrap; }
 /* The second "Copies" is a slightly worse copy of the first. */
 h1 span { display: inline-block; rotate: 4deg; translate: 0 2px; color: var(--brass); text-shadow: 3px 2px #ffd16640; }
 
-/* On a laptop, this stays in the title's row, so that it can't push the shelves out of sight. */
-.unread { flex: 1; margin: 0; padding: 4px 10px; border-radius: 8px; background: var(--wrong); color: white; font-size: 13px; line-height: 1.3; text-align: center; }
-
 nav { display: flex; flex-wrap: wrap; justify-content: end; align-items: center; gap: 10px; }
 b { font: 700 18px var(--font-heading); }
 .practice { padding: 1px 8px; border-radius: 6px; background: var(--manila); color: var(--ink); font-size: 13px; font-weight: 700; }
@@ -25,10 +22,6 @@ a {
 }
 
 a:hover, .is-inviting { background: var(--brass); color: var(--ink); }
-
-@media (width < 1180px) {
-  .unread { flex-basis: 100%; order: 1; margin-bottom: 8px; }
-}
 
 @media (width < 720px) {
   header { gap: 6px; min-height: 0; padding: 8px 0 4px; }
