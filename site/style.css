@@ -1,4 +1,5 @@
 @import "stet/look";
+@import "./layouts.css";
 
 @palette { color: #b8432b; gray: warm }
 
@@ -18,7 +19,7 @@
 html, body { background: var(--night); }
 
 /* Otherwise a message could bring a scrollbar with it, which would shift the buttons. */
-@media (width < 1180px) {
+@variant narrow {
   html { overflow-y: scroll; }
 }
 
@@ -56,8 +57,8 @@ dialog { border: 3px solid var(--ink); border-radius: 18px; background: var(--pa
   user-select: none;
 }
 
-/* A wide wall shrinks further, so that all five shelves fit a window that's 620 pixels high. */
-@media (width >= 1180px) {
+/* A laptop's wall shrinks further, so that all five shelves fit the lowest laptop. */
+@variant laptop {
   .pegboard { --pitch: clamp(108px, min((100dvh - 76px) / 5, 12.2vw), 200px); }
 }
 
@@ -76,14 +77,4 @@ dialog { border: 3px solid var(--ink); border-radius: 18px; background: var(--pa
 
 @media (prefers-reduced-motion: reduce) {
   *, ::before { animation: none !important; transition: none !important; }
-}
-
-/* A robot that's scrolled to needs room for the tag that hangs below it. */
-@media (width < 1180px) {
-  .robot { scroll-margin: 10px 0 70px; }
-}
-
-/* On a phone, it has to clear the meter and the workbench too. */
-@media (width < 720px) {
-  .robot { scroll-margin: 70px 0 min(412px, 100dvh - 154px); }
 }

@@ -7,7 +7,7 @@ copy=$(mktemp -d)
 trap 'rm -rf "$copy"' EXIT
 mkdir "$copy/site"
 cp -R package.stet saved "$copy"
-cp -R site/src site/public site/index.html site/style.css "$copy/site"
+cp -R site/src site/public site/index.html site/*.css "$copy/site"
 cd "$copy"
 status=0
 

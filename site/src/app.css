@@ -1,11 +1,12 @@
+/* Where the wall, the workbench and the toasts go, in each of the layouts in ../layouts.css. */
 main {
   display: grid;
   grid-template-columns: minmax(0, 1fr) clamp(340px, 30vw, 460px);
   align-items: center;
   gap: 0 14px;
-  max-width: 1720px;
+  max-width: var(--page-width);
   margin: auto;
-  padding: 0 16px 12px;
+  padding: 0 16px var(--page-foot);
   color: var(--paper);
 }
 
@@ -15,18 +16,19 @@ main {
 /* The storage warning has a Dismiss button of its own. */
 .notices :global(button + .toast-dismiss) { display: none; }
 
-/* On a laptop, they cover the pinned note before any robot. */
-@media (width >= 1180px) {
-  .notices { --toasts-inset: 54px auto auto max(24px, 50vw - 836px); }
+/* On a laptop, they cover the pinned note before any robot. The page is centered, and they start
+   24px in from its left edge. */
+@variant laptop {
+  .notices { --toasts-inset: calc(var(--masthead-height) - 2px) auto auto calc(max(0px, (100vw - var(--page-width)) / 2) + 24px); }
 }
 
 /* On a phone, they sit on top of the workbench, however tall it is. */
-@media (width < 720px) and (height >= 540px) {
+@variant upright-phone {
   .notices { --toasts-inset: auto 0 calc(anchor(--workbench top, 0px) + 6px); position-anchor: --workbench; margin-inline: auto; }
 }
 
 /* They're drawn over dialogs too, so they make way for one. */
-@media (width < 1180px) {
+@variant narrow {
   :global(dialog) .notices { --toasts-inset: 0 auto auto 16px; position-anchor: --none; }
 }
 
@@ -43,23 +45,23 @@ aside {
 }
 
 /* Where the workbench would outgrow the window, the advice scrolls by itself. */
-@media (width >= 1180px) {
-  aside { max-height: max(100dvh - 68px, 552px); }
+@variant laptop {
+  aside { max-height: calc(max(100dvh, var(--lowest-laptop)) - var(--above-and-below)); }
 }
 
-@media (width < 1180px) {
+@variant narrow {
   aside { position: sticky; top: 52px; align-self: start; max-height: calc(100dvh - 64px); overflow-y: auto; }
 }
 
 /* On a tablet, a notice makes the masthead taller. That pushes the wall down, and not the workbench. */
-@media (720px <= width < 1180px) {
-  main:has(> aside) { grid-template-rows: 56px auto 1fr; }
+@variant tablet {
+  main:has(> aside) { grid-template-rows: var(--masthead-height) auto 1fr; }
   main:has(> aside) > :global(header) { grid-row: span 2; }
-  aside { grid-area: 2 / 2 / span 2; top: 56px; max-height: calc(100dvh - 68px); }
+  aside { grid-area: 2 / 2 / span 2; top: var(--masthead-height); max-height: calc(100dvh - var(--above-and-below)); }
 }
 
 /* On a phone, the workbench stays at the bottom while the shelves scroll behind it. */
-@media (width < 720px) {
+@variant phone {
   main { grid-template-columns: minmax(0, 1fr); gap: 8px; padding: 0 8px; }
 
   aside {
@@ -74,17 +76,26 @@ aside {
 }
 
 /* It stays there even if the window is taller than the page, so it only ever grows upward. */
-@media (width < 720px) and (height >= 540px) {
+@variant upright-phone {
   main:has(> aside) { grid-template-rows: auto auto 1fr auto; min-height: 100dvh; }
   aside { display: grid; grid-template-columns: minmax(0, 1fr) auto; align-items: center; column-gap: 10px; }
 }
 
-/* In a low window, that would hide the shelves. So it goes beside them, or else scrolls with them. */
-@media (540px <= width < 720px) and (height < 540px) {
+/* So what comes and goes is put above the hatches. The advice has to leave its desk to get there. */
+@variant phone {
+  aside :global(.builder-message) { order: -1; }
+}
+
+@variant upright-phone {
+  aside > :global(.desk) { display: contents; }
+  aside :global(.advice) { order: -1; }
+}
+
+@variant sideways-phone {
   main { grid-template-columns: repeat(2, minmax(0, 1fr)); padding-bottom: 8px; }
   aside { inset: 52px 0 auto; margin: 0; border-radius: 14px; box-shadow: none; }
 }
 
-@media (width < 540px) and (height < 440px) {
+@variant tiny-window {
   aside { position: static; max-height: none; }
 }

@@ -89,13 +89,13 @@ li.is-flawed :global(.part-icon) { opacity: 1; scale: 1; animation: boing 0.6s 0
   65% { rotate: 9deg; }
 }
 
-@media (width >= 1180px) and (height < 760px), (width >= 720px) and (700px <= height < 760px) {
+@variant compact-workbench {
   .patient { grid-template-columns: 52px auto 1fr auto; }
   .patient :global(.portrait) { height: 68px; }
   h2 { margin: 0; }
 }
 
-@media (width < 720px) {
+@variant phone {
   .bench { grid-column: span 2; gap: 6px; }
   .patient { display: flex; align-items: center; }
   .found { flex: 1; }

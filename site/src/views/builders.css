@@ -1,6 +1,7 @@
 p { margin: 0; font-size: 14px; line-height: 1.35; }
-.slip { margin-top: -4px; color: var(--wrong); font-weight: 600; }
-.doubt, .refusal { margin-top: -4px; color: var(--pencil); font-style: italic; font-weight: 600; }
+.builder-message { margin-top: -4px; font-weight: 600; }
+.slip { color: var(--wrong); }
+.doubt, .refusal { color: var(--pencil); font-style: italic; }
 
 .choices { display: flex; align-items: center; gap: 6px; }
 h3 { width: 44px; margin: 0; font-size: 16px; line-height: 1.1; }
@@ -24,7 +25,7 @@ button :global(.portrait) { height: 46px; }
 .mugshot { position: relative; }
 .mugshot :global(.cross) { inset: 0 -12%; width: 124%; height: 100%; }
 
-@media (width < 720px), (width >= 1180px) and (height < 760px), (width >= 720px) and (700px <= height < 760px) {
+@variant phone-or-compact {
   .builders { min-height: 36px; }
   p { font-size: 13px; }
   h3 { width: auto; font-size: 14px; }
@@ -32,8 +33,6 @@ button :global(.portrait) { height: 46px; }
   button :global(.portrait) { height: 28px; }
 }
 
-/* On a phone the workbench grows upward. So these go on top, where they can't move a button that's
-   about to be pressed again. */
-@media (width < 720px) {
-  .slip, .doubt, .refusal { order: -1; margin: 0 0 2px; }
+@variant phone {
+  .builder-message { margin: 0 0 2px; }
 }

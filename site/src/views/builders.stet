@@ -30,12 +30,16 @@ pub view Builders(robot: Robot) {
       }
     }
   </section>
+
+  // These are outside the section, so that a phone can put them above the hatches (app.css).
   if @tree.plain_objection(session.game.notebook, robot) is some(slip) {
-    <p class="slip">{session.narrator.objection(slip)}</p>
+    <p class="builder-message slip">{session.narrator.objection(slip)}</p>
   }
-  if session.doubt(robot) is some(doubt) { <p class="doubt">{session.narrator.doubt(doubt)}</p> }
+  if session.doubt(robot) is some(doubt) {
+    <p class="builder-message doubt">{session.narrator.doubt(doubt)}</p>
+  }
   if @is_refused {
-    <p class="refusal" role="alert">"The last suspect can’t be crossed out."</p>
+    <p class="builder-message refusal" role="alert">"The last suspect can’t be crossed out."</p>
   }
 }
 

@@ -9,11 +9,11 @@ button:hover, [aria-pressed="true"] { background: var(--brass); }
 [aria-pressed="true"] { box-shadow: 0 0 0 2px var(--ink), 0 0 0 4px var(--brass); }
 button:focus-visible { outline: 2px solid white; }
 
-@media (width >= 1180px) and (height < 760px) {
+@variant low-laptop {
   div { grid-template-columns: repeat(7, minmax(0, 27px)); }
 }
 
-@media (width < 1180px) {
+@variant narrow {
   .clues { width: 100%; }
   div { grid-template-columns: repeat(auto-fill, 32px); min-height: 32px; }
   i { display: none; }

@@ -3,6 +3,6 @@ b { color: var(--pencil); }
 .corrections + :global(p) { margin-top: 4px; }
 
 /* A phone has no room for the usual advice as well. */
-@media (width < 720px) {
+@variant phone {
   .corrections + :global(p) { display: none; }
 }

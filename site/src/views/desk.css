@@ -13,18 +13,18 @@ small { color: inherit; font-weight: 400; }
 .give-up { justify-self: center; margin-bottom: -6px; color: #6b5f55; font-size: 13px; }
 
 /* If the whole workbench scrolled, it would jump when long advice went. */
-@media (width >= 1180px), (width >= 720px) and (height >= 700px) {
+@variant scrolling-advice {
   .desk { grid-template-rows: minmax(0, auto); min-height: 0; }
   .advice { overflow-y: auto; }
 }
 
-@media (width >= 1180px) and (height < 760px), (width >= 720px) and (700px <= height < 760px) {
+@variant compact-workbench {
   .desk { grid-template-columns: 1fr auto; }
   .advice { grid-column: span 2; padding-block: 6px; }
   .give-up { align-self: center; margin: 0; }
 }
 
-@media (width < 720px) {
+@variant phone {
   .desk { grid-template-columns: 1fr auto; align-items: center; gap: 6px 10px; }
   .advice { grid-column: span 2; padding: 5px 10px; font-size: 13px; }
   .advice:not(.is-answer) { display: none; }
@@ -33,10 +33,4 @@ small { color: inherit; font-weight: 400; }
   .tool { min-width: 48px; }
   .actions > button { padding-inline: 4px; }
   .give-up { margin: 0; white-space: nowrap; }
-}
-
-/* Where the workbench grows upward, the advice goes on top of it, so as not to move the hatches. */
-@media (width < 720px) and (height >= 540px) {
-  .desk { display: contents; }
-  .advice { order: -1; }
 }

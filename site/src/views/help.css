@@ -24,6 +24,6 @@ ul { display: grid; gap: 6px; margin: 0 0 14px; padding: 0; list-style: none; }
 .example :global(.portrait) { height: 84px; }
 .example :global(.part-icon) { width: 28px; }
 
-@media (width < 1180px) {
+@variant narrow {
   .note { width: 100%; font-size: 14px; rotate: -0.5deg; }
 }

@@ -1,4 +1,4 @@
-header { display: flex; flex-wrap: wrap; justify-content: space-between; align-items: center; gap: 0 12px; min-height: 56px; }
+header { display: flex; flex-wrap: wrap; justify-content: space-between; align-items: center; gap: 0 12px; min-height: var(--masthead-height); }
 h1 { margin: 0; font-size: 28px; white-space: nowrap; }
 
 /* The second "Copies" is a slightly worse copy of the first. */
@@ -23,7 +23,7 @@ a {
 
 a:hover, .is-inviting { background: var(--brass); color: var(--ink); }
 
-@media (width < 720px) {
+@variant phone {
   header { gap: 6px; min-height: 0; padding: 8px 0 4px; }
   h1 { font-size: 23px; }
   nav { gap: 8px; margin-left: auto; }

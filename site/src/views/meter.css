@@ -8,6 +8,6 @@ i { flex: 1; height: 9px; border-radius: 3px; background: var(--brass); transiti
 .is-spare { background: #ee7b62; }
 .is-spent { background: #ffffff22; }
 
-@media (width < 1180px) {
+@variant narrow {
   .meter { position: sticky; top: 0; z-index: 3; margin: -8px; padding: 4px 8px 8px; background: var(--night); }
 }

@@ -50,7 +50,7 @@ b { place-self: center; font: 700 12px/1 var(--font-heading); text-transform: ca
 .guess.is-noted { border: 1px dashed var(--pencil); background: white; font-style: italic; font-weight: 700; }
 
 /* The hatch's name takes the sixth cell, which leaves the buttons as big as they can be. */
-@media (width < 720px) {
+@variant phone {
   .pencil { min-height: 32px; margin: -4px 0 -3px; padding: 0 12px; }
   .jotter { grid-template: repeat(2, minmax(0, 1fr)) / repeat(3, minmax(0, 1fr)); gap: 0; padding: 0; }
   b { font-size: 10px; }

@@ -95,11 +95,28 @@
 .pinned > :global(:is(.note, .clues)) { z-index: 1; }
 
 /* On a narrow wall, each tag hangs below its robot. */
-@media (width < 1180px) {
+@variant narrow {
   .wall.pegboard { --figure: 68px; --tag-height: 60px; --cable-top: 146px; --pitch: 178px; }
   .pinned { position: static; flex-direction: column; gap: 12px; padding: 12px 12px 20px; }
   .family { inset-inline: 4px; }
   .shelf p { position: absolute; bottom: calc(100% + var(--figure) + 8px); left: 0; margin: 0; }
   .shelf b { padding: 0 4px; font-size: 10px; }
   .shelf span { display: none; }
+}
+
+/* A robot that's scrolled to needs room for the tag that hangs below it. */
+@variant narrow {
+  .robot { scroll-margin: 10px 0 var(--room-for-tag); }
+}
+
+/* On a phone, it has to clear the meter and the workbench too. In a window that's too low for all
+   that, it comes just under the meter. */
+@variant phone {
+  .robot {
+    scroll-margin-top: var(--room-for-meter);
+    scroll-margin-bottom: min(
+      var(--room-for-tag) + var(--room-for-workbench),
+      100dvh - var(--room-for-meter) - var(--figure) - var(--plank)
+    );
+  }
 }

@@ -9,7 +9,7 @@
   overflow: hidden;
 }
 
-@media (width < 1180px) {
+@variant narrow {
   .stage { width: 100%; aspect-ratio: 4 / 3; }
 }
 

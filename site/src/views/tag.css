@@ -19,7 +19,7 @@
 .flawed { background: var(--paper); }
 .flawed :global(.part-icon) { flex: 0 1 auto; min-width: 0; height: 100%; }
 
-@media (width < 1180px) {
+@variant narrow {
   .tag {
     inset: calc(100% + 2px) auto auto 50%;
     width: min(22cqw, 96px);

@@ -16,7 +16,7 @@ p { margin: 0; font-size: 16px; }
 .actions { display: flex; gap: 8px; padding: 14px 20px; }
 .toggle { width: 84px; }
 
-@media (width < 1180px) {
+@variant narrow {
   .theater { align-self: start; grid-template: none / 100%; }
   .caption { min-height: 92px; padding-bottom: 0; text-align: center; }
   h2 { font-size: 22px; }
