@@ -1,10 +1,12 @@
 import json
 import test_tabs { BoundingBox, BrowserTab, css, open_tab, wait }
-import ./player { choose, give_up, inspect, link, open_with_save }
-import ./rules/family { Robot, generate, robot_count }
-import ./rules/flaws { Flaw }
+import ./player { choose, give_up, guess, has_cable, inspect, link, start_over, suspect, tag }
 import ./rules/game { Game, Move }
 import ./rules/notebook { Spot }
+import ./saves {
+  every_note, moves_to_fullest_notes, moves_to_fullest_workbench, open_after, open_with_save,
+  save_of, save_with_long_advice,
+}
 
 with test_tabs
 
@@ -151,39 +153,6 @@ test "on a common laptop, a striped cable pushes nothing out of sight" {
   expect_whole_game_in_sight(open_with_hob_striped(width, height), width, height)
 }
 
-// Ivy has a long greeting, four builders to choose from, a striped cable and a hint of three
-// alibis.
-fn save_with_fullest_workbench() -> Text {
-  inspections = List.filled_by(25, count => {
-    hatch = ["head", "chest", "belly"][count % 3]
-    `{"inspect":{"robot":` + "{1 + count / 3}" + `,"hatch":"` + hatch + `"}}`
-  })
-
-  links = `{"link":[4,1]},{"link":[5,1]},{"link":[6,2]},{"link":[7,2]},{"link":[8,5]}`
-  `{"moves":[[1,[` + "{inspections.join(",")},{links}" + `,"ask_for_hint"]]]}`
-}
-
-// This is the longest that the hints get in the first fifty cases.
-fn save_with_long_advice() -> Text {
-  json.fill(`{"latest":50,"moves":[[50,?]]}`, moves_to_conclusion(50, 10))
-}
-
-// Follows the hints until one names this robot's builder.
-fn moves_to_conclusion(number: Int, robot: Robot) -> List<Move> {
-  var played = Game(generate(number)), moves = List<Move>()
-  loop {
-    played.play(:ask_for_hint)
-    move: Move = match played.remark {
-      some(:suggestion(hint)) => :inspect(hint.spot)
-      some(:conclusion(found)) if found.robot != robot => :link(found.robot, found.builder)
-      else => return moves + [:ask_for_hint]
-    }
-
-    played.play(move)
-    moves.push(move)
-  }
-}
-
 const laptop_windows = [
   (1280, 620), (1366, 650), (1280, 699), (1536, 730), (1280, 759), (1280, 760), (1920, 800),
   (2560, 620), (1280, 1400), (2560, 1300),
@@ -192,13 +161,13 @@ const laptop_windows = [
 test "in any window of at least 1280 by 620, the whole game is in sight, whatever it has to say" {
   set_time_limit(240s)
   (save, words) = each(
-    (save_with_fullest_workbench(), "Only Gus can have built Ivy."),
+    (save_of(moves_to_fullest_workbench()), "Only Gus can have built Ivy."),
     (save_with_long_advice(), "lacks two of"),
     (
       `{"latest":999999,"moves":[[999999,["give_up"]]],"practices":[[999999,[0]]]}`,
       "couldn’t be read",
     ),
-    (`{"latest":12,"moves":[[12,["ask_for_hint"]]]}`, "Try "),
+    (save_of([:ask_for_hint], number: 12), "Try "),
     ("\{oops", "couldn’t be read"),
   )
   tab = open_with_save(save)
@@ -211,20 +180,6 @@ test "in any window of at least 1280 by 620, the whole game is in sight, whateve
     if tab.count(css(".advice p")) == 3 { expect tab.bounding_box(css(".advice")).height >= 72.0 }
   }
 }
-
-// Every head is noted as lacking every flaw, and every other hatch as having them all.
-fn every_note() -> List<Move> {
-  var moves = List<Move>()
-  for robot in 0..robot_count {
-    for flaw in Flaw.all {
-      moves.push(:note(if flaw.hatch == :head { :lacks(robot, flaw) } else { :has(robot, flaw) }))
-    }
-  }
-
-  moves
-}
-
-fn open_after(moves: [Move]) -> BrowserTab { open_with_save(json.fill(`{"moves":[[1,?]]}`, moves)) }
 
 test "with a note on every flaw, the whole game is in sight, and no note spills out of its tag" {
   set_time_limit(240s)
@@ -240,22 +195,6 @@ test "with a note on every flaw, the whole game is in sight, and no note spills 
       expect box.width >= 12.0 and tags.any(tag => encloses(tag, box))
     }
   }
-}
-
-// Ivy has a long greeting, four suspects, a cross, a dotted cable and ten wrong notes to be told
-// of.
-fn moves_to_fullest_notes() -> List<Move> {
-  var moves = List<Move>()
-  for robot, member in generate(1).members {
-    if member.builder is some(builder) { moves.push(:link(robot, builder)) }
-    for flaw in Flaw.all {
-      moves.push(
-        :note(if member.flaws.has(flaw) { :lacks(robot, flaw) } else { :has(robot, flaw) })
-      )
-    }
-  }
-
-  moves + [:note(:cross(8, 4)), :link(13, 9), :present]
 }
 
 test "in any window of at least 1280 by 620, what the notes have to say pushes nothing out of sight" {
@@ -276,17 +215,17 @@ test "on a small phone, the pencil works by finger, and a dotted cable moves no 
   set_time_limit(120s)
   tab = open_after([:inspect(Spot { robot: 6, hatch: :chest }), :link(8, 6)])
   tab.resize(360, 700)
-  for target in [css("#robot-8"), css(".pencil"), player.guess("spoon")] { tab.tap(target) }
+  for target in [css("#robot-8"), css(".pencil"), guess("spoon")] { tab.tap(target) }
   buttons = tab.bounding_boxes(css(".guess, .pencil, .choices button"))
   expect buttons.size == 15 + 1 + 4
   for box in buttons {
     expect box.width >= 32.0 and box.height >= 32.0 and is_inside(box, 700)
   }
 
-  tab.tap(player.guess("spoon"))
+  tab.tap(guess("spoon"))
   expect tab.name_of(css(".is-doubted")) == "Gus built Ivy"
   expect tab.bounding_boxes(css(".guess, .pencil, .choices button")) == buttons
-  tab.tap(player.suspect("Gus"))
+  tab.tap(suspect("Gus"))
   expect tab.texts(css(".robot:has(.cross) .name")) == ["Gus"] and tab.count(css(".cable")) == 3
   expect tab.is_visible("24 inspections left") and not tab.overflows_horizontally(css("html"))
 }
@@ -340,8 +279,9 @@ test "in any window, an open hatch's name is in sight beside its parts, and cove
 
 test "in any window, the masthead has room for a closed practice of a long-numbered case" {
   set_time_limit(120s)
-  attempts = `[[999998,["give_up"]]]`
-  tab = open_with_save(`{"latest":999998,"moves":` + attempts + `,"practices":` + attempts + `}`)
+  tab = open_with_save(save_of([:give_up], number: 999_998))
+  start_over(tab)
+  give_up(tab)
   expect tab.texts(css("nav :is(b, .practice)")) == ["Case 999998", "Practice"]
   for (width, height) in windows {
     tab.resize(width, height)
@@ -405,7 +345,12 @@ const save_with_damaged_case = `{"moves":[[2,["dance"]]]}`
 test "in any roomy window, every message is in sight, and covers nothing of the workbench" {
   set_time_limit(240s)
   tab = open_with_save(
-    each(`{}`, save_with_damaged_case, save_with_fullest_workbench(), save_with_long_advice())
+    each(
+      `{}`,
+      save_with_damaged_case,
+      save_of(moves_to_fullest_workbench()),
+      save_with_long_advice(),
+    )
   )
   tab.set_storage_full(true)
   tab.click("Hint")
@@ -454,7 +399,7 @@ test "on a phone, a link that clears a stripe leaves the next builder under the 
   tab.tap("Built by Mabel")
   expect hatches_and_builders(tab) == before
   tab.tap("Built by Ada")
-  expect player.has_cable(tab, "Ada", "Gus") and player.tag(tab, "Gus")[2] == "belly?"
+  expect has_cable(tab, "Ada", "Gus") and tag(tab, "Gus")[2] == "belly?"
   expect tab.is_visible("2 spent, par 19")
 }
 
@@ -478,7 +423,7 @@ test "in any roomy window, no “Built by” button moves its row or the hatches
   // The first has a stripe, a long hint and a damaged case, whose copy won't find room at first.
   // The second has a dotted cable, ten wrong notes and a notice in the masthead.
   saves = [
-    save_with_fullest_workbench().replace(`"]]]}`, `"]],[2,["dance"]]]}`),
+    json.fill(`{"moves":[[1,?],[2,["dance"]]]}`, moves_to_fullest_workbench()),
     json.fill(`{"moves":[[1,?]],"unread":[1]}`, moves_to_fullest_notes()),
   ]
   for distance in [-2000.0, 2000.0] {
@@ -491,7 +436,7 @@ test "in any roomy window, no “Built by” button moves its row or the hatches
       for is_penciled in [false, true] {
         tab.set_storage_full(not is_penciled)
         for name in ["Fizz", "Gus", "Clank", "Jinx"] {
-          tab.click(player.suspect(name))
+          tab.click(suspect(name))
 
           // A page scrolls by whole pixels, so at its end it can be out by a fraction of one.
           for at, box in hatches_and_builders(tab) {

@@ -5,6 +5,7 @@ import test_tabs { css, open_blank_tab, open_tab }
 import ./player { give_up, has_cable }
 import ./rules/family { generate, robot_count, robots }
 import ./rules/game { Game }
+import ./rules/samples { moves_by_hints }
 import ./rules/save { last_number }
 import ./story/cast
 
@@ -77,20 +78,14 @@ test "the first 200 cases keep the hatches and links that their hints name" {
   set_time_limit(120s)
   var named = Fingerprint {}
   for number in 1..=200 {
-    var played = Game(generate(number))
-    loop {
-      played.play(:ask_for_hint)
-      match played.remark {
-        some(:suggestion(hint)) => {
-          for part in [hint.spot.robot, Int(hint.spot.hatch)] { named.add(part) }
-          played.play(:inspect(hint.spot))
-        }
-        some(:conclusion(found)) => {
-          for part in [found.robot, found.builder] { named.add(part) }
-          played.play(:link(found.robot, found.builder))
-        }
-        else => break
+    for move in moves_by_hints(Game(generate(number))) {
+      parts: List<Int> = match move {
+        :inspect(spot) => [spot.robot, Int(spot.hatch)]
+        :link(robot, builder) => [robot, builder]
+        else => panic("a hint names only hatches and links")
       }
+
+      for part in parts { named.add(part) }
     }
   }
 

@@ -1,4 +1,5 @@
-// What a player does, for the page tests. They all play case 1, in which each robot added this:
+// What a player does, for the page tests. Most play case 1, and so do the helpers here that name a
+// robot. In that case, each robot added this:
 //
 //     Dot: banana (belly)
 //       Lug: pickle (chest)
@@ -14,7 +15,7 @@
 //             Boris: button (head)
 //         Fizz: wires (head)
 //       Ada: duck (chest)
-import test_tabs { BrowserTab, css, open_blank_tab, role }
+import test_tabs { BrowserTab, css, role }
 
 // On a page with this many shapes, a selector is found much sooner than a name.
 fn labeled(label: Str) -> Text { css("[aria-label='{label}']") }
@@ -69,6 +70,13 @@ pub fn cross_out(tab: BrowserTab, name: Str, suspects: [Str]) {
   toggle_pencil(tab)
 }
 
+// Who's crossed out, which the buttons and the shelf above have to agree on.
+pub fn crossed_out(tab: BrowserTab) -> List<Text> {
+  on_shelf = tab.texts(css(".robot:has(.cross) .name"))
+  expect tab.texts(css(".choices button:has(.cross)")) == on_shelf
+  on_shelf
+}
+
 pub fn tag(tab: BrowserTab, name: Str) -> List<Text> {
   tab.texts(css("[aria-label={name}] .entry"))
 }
@@ -99,16 +107,24 @@ pub fn solve(tab: BrowserTab) {
   present(tab)
 }
 
+// Presents the tree with Ivy under the wrong builder, and goes back to the shelves.
+pub fn guess_wrongly(tab: BrowserTab, builder: Str) {
+  link(tab, "Ivy", builder)
+  present(tab)
+  tab.click("Back to the shelves")
+}
+
+// Like `solve`, this leaves the last verdict on the screen.
+pub fn lose(tab: BrowserTab) {
+  link_everyone_rightly(tab)
+  for builder in ["Jinx", "Fizz"] { guess_wrongly(tab, builder) }
+  link(tab, "Ivy", "Clank")
+  present(tab)
+}
+
 pub fn start_over(tab: BrowserTab) {
   tab.click("Start over")
   tab.click("Shut the hatches")
 }
 
 pub fn is_practice(tab: BrowserTab) -> Bool { tab.has_text(css("nav"), "Practice") }
-
-pub fn open_with_save(save: Str, browser: Str = "tab") -> BrowserTab {
-  tab = open_blank_tab(browser: browser)
-  tab.store(:local, "casebook", save)
-  tab.visit("/")
-  tab
-}

@@ -1,8 +1,9 @@
 import test_tabs { BrowserTab, css, open_tab }
 import ./player {
-  choose, cross_out, give_up, guess, has_cable, inspect, link, link_everyone_rightly, note,
-  open_with_save, present, start_over, suspect, toggle_pencil,
+  choose, cross_out, crossed_out, give_up, guess, has_cable, inspect, link, link_everyone_rightly,
+  note, present, start_over, suspect, toggle_pencil,
 }
+import ./saves { open_with_save, save_of }
 
 with test_tabs
 
@@ -11,8 +12,6 @@ fn undo(tab: BrowserTab) { tab.click(css(".undo")) }
 fn is_dimmed(tab: BrowserTab) -> Bool { tab.is_disabled("Undo") }
 
 fn on_workbench(tab: BrowserTab) -> Text { tab.texts(css(".bench h2"))[0] }
-
-fn crossed_out(tab: BrowserTab) -> List<Text> { tab.texts(css(".choices button:has(.cross)")) }
 
 fn has_only_dots_cables(tab: BrowserTab) -> Bool {
   tab.count(css(".cable")) == 3 and ["Lug", "Mabel", "Ada"].all(name => has_cable(tab, "Dot", name))
@@ -136,6 +135,7 @@ test "Undo gives back neither a try nor a star, and U does nothing behind a verd
 }
 
 test "Undo passes over the notes that a verdict rubbed out, whose message stays until a cable moves" {
+  set_time_limit(120s)
   tab = open_tab("/")
   link_everyone_rightly(tab)
   link(tab, "Ivy", "Fizz")
@@ -172,7 +172,7 @@ test "a closed case can't be reopened, and practice takes back only its own move
 test "a tab that missed another's move takes that one back, and shows its robot" {
   tab = open_tab("/")
   link(tab, "Gus", "Mabel")
-  tab.store(:local, "casebook", `{"moves":[[1,[{"link":[6,2]},{"link":[4,1]}]]]}`, is_heard: false)
+  tab.store(:local, "casebook", save_of([:link(6, 2), :link(4, 1)]), is_heard: false)
   undo(tab)
   expect on_workbench(tab) == "Jinx" and has_cable(tab, "Mabel", "Gus")
   expect tab.count(css(".cable")) == 4

@@ -1,8 +1,6 @@
 import ./family { generate }
 import ./flaws { Hatch }
-import ./samples { small_family }
-
-fn played(moves: [Move]) -> Game { Game(small_family()).after(moves) }
+import ./samples { moves_by_hints, played, small_family }
 
 test "a hatch is only paid for once, and one that isn't there costs nothing" {
   chest = Spot { robot: 1, hatch: :chest }
@@ -41,19 +39,8 @@ test "two workshops that look alike so far get the same hint" (opened: List<(u8,
 }
 
 test "doing as the hints say solves any case at the first try, within par" (seed: Int) {
-  var game = Game(generate(seed))
-  while game.outcome == :open {
-    game.play(:ask_for_hint)
-    move: Move = match game.remark {
-      some(:suggestion(next)) => :inspect(next.spot)
-      some(:conclusion(found)) => :link(found.robot, found.builder)
-      some(:ready) => :present
-      else => panic("the hints ran dry")
-    }
-
-    game.play(move)
-  }
-
+  start = Game(generate(seed))
+  game = start.after(moves_by_hints(start) + [:present])
   expect game.outcome == :solved and game.tries_left == 3 and game.spent <= game.par
   expect game.par == max(game.spent, 18)
 }

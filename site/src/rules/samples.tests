@@ -1,5 +1,6 @@
 import ./family { Family, Robot }
 import ./flaws { Hatch }
+import ./game { Game, Move }
 import ./notebook { Notebook, Spot }
 
 // A family that's small enough to reason about by hand.
@@ -21,6 +22,25 @@ pub fn notes(opened: [(Robot, Hatch)]) -> Notebook {
   var notebook = Notebook(small_family())
   for (robot, hatch) in opened { notebook.open(small_family(), Spot { robot, hatch }) }
   notebook
+}
+
+pub fn played(moves: [Move]) -> Game { Game(small_family()).after(moves) }
+
+// The inspections and links that the hints name, until they say to present the tree.
+pub fn moves_by_hints(start: Game) -> List<Move> {
+  var now = start, moves = List<Move>()
+  loop {
+    now.play(:ask_for_hint)
+    move: Move = match now.remark {
+      some(:suggestion(hint)) => :inspect(hint.spot)
+      some(:conclusion(found)) => :link(found.robot, found.builder)
+      some(:ready) => return moves
+      else => panic("the hints ran dry")
+    }
+
+    now.play(move)
+    moves.push(move)
+  }
 }
 
 // Case 1 is under way, case 2 is being practiced, and case 12 is closed. Each @ marks a place for a

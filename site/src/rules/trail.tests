@@ -2,9 +2,7 @@ import ./family { Family }
 import ./flaws { Flaw }
 import ./game { Game, Move }
 import ./notebook { Spot }
-import ./samples { small_family }
-
-fn played(moves: [Move]) -> Game { Game(small_family()).after(moves) }
+import ./samples { played }
 
 const look_in_3 = Move.inspect(Spot { robot: 3, hatch: :chest })
 

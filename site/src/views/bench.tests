@@ -38,6 +38,7 @@ test "no hatch opens once the inspections have run out" {
 }
 
 test "with no inspections left, each door says so, and its key does nothing" {
+  set_time_limit(120s)
   tab = open_tab("/")
   squander_inspections(tab)
   choose(tab, "Gus")

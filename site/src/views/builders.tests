@@ -1,8 +1,9 @@
 import test_tabs { BrowserTab, css, open_tab, role }
 import ../player {
-  choose, cross_out, has_cable, inspect, link, link_everyone_rightly, note, present, suspect,
-  toggle_pencil,
+  choose, cross_out, crossed_out, has_cable, inspect, link, link_everyone_rightly, note, present,
+  suspect, toggle_pencil,
 }
+import ../saves { save_of }
 
 with test_tabs
 
@@ -71,13 +72,6 @@ test "on the screen, the builders are offered in their shelf's order, whichever 
   }
 }
 
-// Who's crossed out, which the buttons and the shelf above have to agree on.
-fn crossed_out(tab: BrowserTab) -> List<Text> {
-  on_shelf = tab.texts(css(".robot:has(.cross) .name"))
-  expect tab.texts(css(".choices button:has(.cross)")) == on_shelf
-  on_shelf
-}
-
 test "any suspect but the last can be crossed out, B skips them, and a drag restores one" {
   set_time_limit(120s)
   tab = open_tab("/")
@@ -130,8 +124,8 @@ test "when two tabs each cross out one of the last two suspects, one is left" {
   tab = open_tab("/")
   cross_out(tab, "Gus", ["Lug"])
   toggle_pencil(tab)
-  crosses = `{"note":{"cross":[6,1]}},{"note":{"cross":[6,3]}}`
-  tab.store(:local, "casebook", `{"moves":[[1,[` + crosses + `]]]}`, is_heard: false)
+  save = save_of([:note(:cross(6, 1)), :note(:cross(6, 3))])
+  tab.store(:local, "casebook", save, is_heard: false)
   tab.click(suspect("Mabel"))
   expect crossed_out(tab) == ["Lug", "Ada"]
 }

@@ -1,5 +1,5 @@
 import test_tabs { css, open_tab }
-import ../player { inspect, link, note }
+import ../player { inspect, link, lose, note }
 
 with test_tabs
 
@@ -19,14 +19,8 @@ test "an inspection names each wrong note behind its hatch, and is quiet about r
 test "the verdict that loses a case still names the wrong notes" {
   set_time_limit(120s)
   tab = open_tab("/")
-  player.link_everyone_rightly(tab)
   note(tab, ["Clank lacks potato"])
-  for builder in ["Jinx", "Fizz", "Clank"] {
-    if builder != "Jinx" { tab.click("Back to the shelves") }
-    link(tab, "Ivy", builder)
-    player.present(tab)
-  }
-
+  lose(tab)
   expect tab.is_visible("That was your last try.")
   expect tab.texts(css(".verdict .corrections"))
     == ["A note was wrong. Clank has a potato for a battery."]

@@ -1,6 +1,7 @@
 import test_tabs { BrowserTab, css, open_tab }
 import ../player {
-  choose, has_cable, inspect, link, link_everyone_rightly, present, squander_inspections,
+  choose, guess_wrongly, has_cable, inspect, link, link_everyone_rightly, present,
+  squander_inspections, suspect,
 }
 
 with test_tabs
@@ -67,12 +68,6 @@ fn open_with_only_guesses_left() -> BrowserTab {
   tab
 }
 
-fn guess_wrongly(tab: BrowserTab, builder: Str) {
-  link(tab, "Ivy", builder)
-  present(tab)
-  tab.click("Back to the shelves")
-}
-
 test "the hint points out a striped cable before it asks for a guess" {
   set_time_limit(120s)
   tab = open_with_only_guesses_left()
@@ -109,7 +104,7 @@ fn follow_hints(tab: BrowserTab) -> List<List<Text>> {
       ["Try", ..] => tab.click(css(".is-hinted"))
       ["Only", builder, ..] => {
         said.push(lines)
-        tab.click(player.suspect(builder))
+        tab.click(suspect(builder))
       }
       else => return said
     }
@@ -158,6 +153,7 @@ test "in case 12, the hints give each kind of alibi, in the order that the suspe
 }
 
 test "the workbench and the advice say what's given, and what's left to do" {
+  set_time_limit(120s)
   tab = open_tab("/")
   expect tab.is_visible("Only Dot can have built Lug, so that cable is already in.")
   expect advice(tab)[0].starts_with("Start by opening a hatch.")

@@ -1,8 +1,9 @@
 import test_tabs { BrowserTab, css, open_tab }
 import ../player {
-  cross_out, give_up, inspect, link, link_everyone_rightly, note, open_with_save, present,
+  choose, cross_out, give_up, has_cable, inspect, link, link_everyone_rightly, note, present,
   start_over,
 }
+import ../saves { open_after, open_with_save }
 
 with test_tabs
 
@@ -42,18 +43,19 @@ test "giving up is marked too, and practice is marked by itself" {
   ]
 
   start_over(tab)
-  player.choose(tab, "Ivy")
+  choose(tab, "Ivy")
   expect tab.count(css(".sketch, .cross")) == 0 and not tab.is_visible("How did I do?")
   give_up(tab)
   expect read_marking(tab) == ["3 of 13 cables right, 10 missing", "No notes to mark"]
 }
 
 test "a lost case has each wrong cable marked, and only the notes that were left" {
-  notes = `{"note":{"lacks":[5,"potato"]}},{"note":{"lacks":[13,"duck"]}},`
-  links = `{"link":[4,1]},{"link":[5,1]},{"link":[6,2]},{"link":[7,2]},{"link":[9,5]},`
-    + `{"link":[10,5]},{"link":[11,8]},{"link":[12,9]},{"link":[13,9]},`
-  tries = `{"link":[8,4]},"present",{"link":[8,7]},"present",{"link":[8,5]},"present"`
-  tab = open_with_save(`{"moves":[[1,[` + notes + links + tries + `]]]}`)
+  tab = open_after([
+    :note(:lacks(5, :potato)), :note(:lacks(13, :duck)),
+    :link(4, 1), :link(5, 1), :link(6, 2), :link(7, 2), :link(9, 5), :link(10, 5), :link(11, 8),
+    :link(12, 9), :link(13, 9),
+    :link(8, 4), :present, :link(8, 7), :present, :link(8, 5), :present,
+  ])
   expect read_marking(tab) == [
     "11 of 13 cables right, 0 missing",
     "Gus built Ivy, and Clank didn’t: Clank has a potato for a battery, which Ivy lacks.",
@@ -66,7 +68,7 @@ test "a save from before the pencil opens as it was left, and its closed case is
   tab = open_with_save(
     `{"latest":1,"moves":[[1,[{"inspect":{"robot":6,"hatch":"chest"}},{"link":[6,2]}]],[12,["give_up"]]]}`
   )
-  expect tab.is_visible("1 spent, par 19") and player.has_cable(tab, "Mabel", "Gus")
+  expect tab.is_visible("1 spent, par 19") and has_cable(tab, "Mabel", "Gus")
   expect tab.count(css(".sketch, .cross")) == 0
   tab.visit("/?case=12")
   expect read_marking(tab) == ["2 of 13 cables right, 11 missing", "No notes to mark"]

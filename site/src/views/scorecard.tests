@@ -1,8 +1,9 @@
 import test_tabs { BrowserTab, css, open_tab }
 import ../player {
-  give_up, has_cable, is_practice, link, link_everyone_rightly, open_with_save, present, solve,
+  give_up, guess_wrongly, has_cable, is_practice, link, link_everyone_rightly, lose, present, solve,
   start_over,
 }
+import ../saves { open_with_save }
 
 with test_tabs
 
@@ -131,26 +132,23 @@ fn stars_for(ending: Ending) -> List<Text> {
 }
 
 fn close_case(tab: BrowserTab, ending: Ending) {
-  if ending == :given_up { return give_up(tab) }
-  if ending == :hinted { tab.click("Hint") }
-  link_everyone_rightly(tab)
-  builders_of_ivy: List<Text> = match ending {
-    :second_try => ["Fizz", "Gus"]
-    :lost => ["Jinx", "Fizz", "Clank"]
-    else => []
+  match ending {
+    :perfect => solve(tab)
+    :hinted => {
+      tab.click("Hint")
+      solve(tab)
+    }
+    :second_try => {
+      link_everyone_rightly(tab)
+      guess_wrongly(tab, "Fizz")
+      link(tab, "Ivy", "Gus")
+      present(tab)
+    }
+    :lost => lose(tab)
+    :given_up => return give_up(tab)
   }
 
-  for tried, builder in builders_of_ivy {
-    if tried > 0 { hear_verdict(tab) }
-    link(tab, "Ivy", builder)
-  }
-
-  hear_verdict(tab)
-}
-
-fn hear_verdict(tab: BrowserTab) {
-  present(tab)
-  tab.click(css(".verdict button"))
+  tab.click("Watch the sorry history")
 }
 
 test "however a case first closes, those are its stars, whatever is played later in any tab" {

@@ -1,5 +1,5 @@
 import test_tabs { css, open_tab }
-import ../player { inspect, link, link_everyone_rightly, present }
+import ../player { inspect, link, link_everyone_rightly, lose, present }
 
 with test_tabs
 
@@ -45,15 +45,7 @@ test "a wrong tree is answered with a flaw, which is shown and stays on the tags
 
 test "the third wrong tree is answered too, and ends the case" {
   tab = open_tab("/")
-  link_everyone_rightly(tab)
-  for builder in ["Jinx", "Fizz"] {
-    link(tab, "Ivy", builder)
-    present(tab)
-    tab.click("Back to the shelves")
-  }
-
-  link(tab, "Ivy", "Clank")
-  present(tab)
+  lose(tab)
   expect tab.texts(css(".verdict p")) == [
     "Clank can’t have built Ivy: Clank has a potato for a battery, and Ivy doesn’t.",
     "That was your last try.",
