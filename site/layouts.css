@@ -52,7 +52,7 @@
 /* These have to change together:
 
    - A width or a height that parts two layouts above is written on both sides of it.
-   - README.md promises sizes of window, and the tests try each layout at its edges.
+   - README.md promises sizes of window, and src/layouts/windows.tests tries each layout at its edges.
    - The compact workbench and the five shelves (--pitch, in style.css) each have to fit the lowest
      laptop, under the masthead.
    - If a phone's workbench, the meter or a tag grows, so must its room below. */
