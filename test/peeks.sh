@@ -30,7 +30,7 @@ expect_refused views/builders.stet "1a import ../address
 expect_refused views/tag.stet \
   's/class="tag"/& data-peek={[1].map(family.generate)[0].members[robot].builder}/' generate
 expect_refused session.stet "s/@places\[a\] < @places\[b\]/$answer == a and a != b/" generate
-expect_refused rules/layout.stet 's/+ 0.5/+ F64(family.generate(1).members[robot].builder else 0)/' generate
+expect_refused rules/placement.stet 's/+ 0.5/+ F64(family.generate(1).members[robot].builder else 0)/' generate
 
 # Drawing the generator's random numbers.
 expect_refused art/robot.stet '1i import random
@@ -40,7 +40,7 @@ expect_refused art/robot.stet '1i import random
 expect_refused views/tag.stet \
   's/class="tag"/& data-peek={session.game.after([:give_up]).history()?.members[robot].builder}/' after
 expect_refused views/bench.stet \
-  '$a pub fn peek(spot: Spot) -> List<Flaw>? { var tried = copy session.game; tried.play(:inspect(spot)); tried.notebook.findings(spot) }' play
+  '$a pub fn peek(spot: Spot) -> List<Flaw>? { var tried = copy session.game; tried.play(:inspect(spot)); tried.findings.behind(spot) }' play
 expect_refused views/desk.stet '1a import ../rules/save { Save }
   $a pub fn peek(tried: Save) -> Bool { tried.stars(1, session.game).is_empty() }' stars
 

@@ -1,7 +1,7 @@
 // The keys that work in the workshop, which save tabbing between the shelves and the workbench.
 import widgets/shortcuts { Command }
+import ./rules/findings { Spot }
 import ./rules/flaws { Hatch }
-import ./rules/notebook { Spot }
 import ./session
 
 pub type Shortcut = open(Hatch) | next_builder | pencil | undo

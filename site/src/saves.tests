@@ -3,9 +3,9 @@
 import json
 import test_tabs { BrowserTab, open_blank_tab }
 import ./rules/family { generate, robot_count }
+import ./rules/findings { Spot }
 import ./rules/flaws { Flaw, Hatch }
 import ./rules/game { Game, Move }
-import ./rules/notebook { Spot }
 import ./rules/samples { moves_by_hints }
 
 pub fn open_with_save(save: Str, browser: Str = "tab") -> BrowserTab {

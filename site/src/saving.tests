@@ -1,6 +1,6 @@
 import test_tabs { BrowserTab, css, open_tab }
 import ./player { give_up, has_cable, inspect, is_practice, link, note, start_over, tag }
-import ./rules/notebook { Spot }
+import ./rules/findings { Spot }
 import ./rules/samples { save_with }
 import ./saves { open_after, open_with_save }
 

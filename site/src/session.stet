@@ -2,10 +2,10 @@
 import ./address
 import ./casebook
 import ./rules/family { Robot, robot_count, robots }
+import ./rules/findings { Spot }
 import ./rules/flaws { Flaw }
 import ./rules/game { Move }
-import ./rules/layout
-import ./rules/notebook { Spot }
+import ./rules/placement
 import ./rules/tree { Objection }
 import ./saving
 import ./story/cast
@@ -15,8 +15,8 @@ const first_copy: Robot = 1
 
 pub live game = casebook.game
 pub live characters = cast.deal(address.case_number)
-pub live narrator = Narrator { cast: @characters, notebook: @game.notebook }
-pub live places = layout.places(@game.tree)
+pub live narrator = Narrator { cast: @characters, findings: @game.findings }
+pub live places = placement.places(@game.tree)
 pub live can_undo = @game.outcome == :open and not @game.trail.is_empty()
 
 // The robot that's on the workbench.
@@ -103,7 +103,7 @@ pub fn is_crossed_out(robot: Robot, suspect: Robot) -> Bool {
 }
 
 // Why a robot's cable is dotted, if it is.
-pub fn doubt(robot: Robot) -> Objection? { @game.notes.doubt(@game.notebook, @game.tree, robot) }
+pub fn doubt(robot: Robot) -> Objection? { @game.notes.doubt(@game.findings, @game.tree, robot) }
 
 // The robots on the shelf above this one.
 pub fn elders_from_left(robot: Robot) -> List<Robot> {

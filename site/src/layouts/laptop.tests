@@ -1,8 +1,8 @@
 // On a laptop, the whole game is in sight without scrolling.
 import test_tabs { BrowserTab, css, open_tab }
 import ../player { choose }
+import ../rules/findings { Spot }
 import ../rules/game { Move }
-import ../rules/notebook { Spot }
 import ../saves {
   every_note, moves_to_fullest_notes, moves_to_fullest_workbench, open_after, open_with_save,
   save_of, save_with_long_advice,

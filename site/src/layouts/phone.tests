@@ -1,7 +1,7 @@
 // The game fits a phone, either way up, and works by finger.
 import test_tabs { css, open_tab }
 import ../player { choose, give_up, guess, suspect }
-import ../rules/notebook { Spot }
+import ../rules/findings { Spot }
 import ../saves { open_after }
 import ./windows { encloses, window }
 

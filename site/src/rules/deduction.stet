@@ -1,9 +1,9 @@
-// What follows from the notebook, by steps that a person could take. soundness.stet proves that
+// What follows from the findings, by steps that a person could take. soundness.stet proves that
 // none of them ever reaches a false conclusion. They can miss a true one.
 import ./family { Family, Robot, robots }
+import ./findings { Findings }
 import ./flaws { Flaw }
-import ./notebook { Notebook }
-import ./progress { doubt, is_no_setback, is_tidy }
+import ./progress { is_no_setback, is_tidy, open_questions }
 import ./soundness {
   accounts_for_all, covers, describes, holds, is_cleared, lists_each_once, refines,
 }
@@ -43,40 +43,40 @@ pub spec fn Alibi.is_true_of(self, suspect: Robot, robot: Robot, family: Family)
 // A suspect that isn't to be ruled out for a robot, whatever turns up against it.
 pub data Spared { suspect: Robot, robot: Robot }
 
-pub fn deduce(notebook: Notebook, spared: Spared? = none) -> Knowledge {
+pub fn deduce(findings: Findings, spared: Spared? = none) -> Knowledge {
   claim never panics
   claim terminates
-  claim result.size() == notebook.size()
+  claim result.size() == findings.size()
   claim every robot, dossier in result.dossiers {
     every suspect in dossier.suspects {
-      spared == Spared { suspect, robot } or notebook.may_have_built(suspect, robot)
+      spared == Spared { suspect, robot } or findings.may_have_built(suspect, robot)
     }
   }
 
   // Sparing a suspect keeps it listed, and changes nothing else until it has an alibi.
-  claim is_kept(spared, first_impressions(notebook), result)
-  claim has_alibi(spared, result) or result == first_impressions(notebook).settled()
+  claim is_kept(spared, first_impressions(findings), result)
+  claim has_alibi(spared, result) or result == first_impressions(findings).settled()
 
   claim every dossier in result.dossiers { lists_each_once(dossier) }
   claim accounts_for_all(result)
 
   claim every family: Family {
-    if notebook.is_true_of(family) { holds(result, family) }
+    if findings.is_true_of(family) { holds(result, family) }
   }
 
-  var known = first_impressions(notebook)
+  var known = first_impressions(findings)
   loop {
-    // Whichever family the notebook came from, all that's been concluded is true of it.
+    // Whichever family the findings came from, all that's been concluded is true of it.
     invariant every family: Family {
-      if notebook.is_true_of(family) { holds(known, family) }
+      if findings.is_true_of(family) { holds(known, family) }
     }
 
-    invariant every robot, dossier in known.dossiers { covers(dossier, notebook, robot) }
+    invariant every robot, dossier in known.dossiers { covers(dossier, findings, robot) }
     invariant every dossier in known.dossiers { is_tidy(dossier) }
     invariant accounts_for_all(known)
-    invariant is_kept(spared, first_impressions(notebook), known)
-    invariant has_alibi(spared, known) or known.settled() == first_impressions(notebook).settled()
-    decreases known.dossiers.sum(doubt)
+    invariant is_kept(spared, first_impressions(findings), known)
+    invariant has_alibi(spared, known) or known.settled() == first_impressions(findings).settled()
+    decreases known.dossiers.sum(open_questions)
 
     revised = known.revised(spared)
     proof sparing_waits_for_an_alibi(known, spared)
@@ -95,42 +95,42 @@ pub fn deduce(notebook: Notebook, spared: Spared? = none) -> Knowledge {
 }
 
 // What was seen, with nothing yet made of it.
-pub fn first_impressions(notebook: Notebook) -> Knowledge {
-  claim result.size() == notebook.size()
-  claim every robot, dossier in result.dossiers { covers(dossier, notebook, robot) }
+pub fn first_impressions(findings: Findings) -> Knowledge {
+  claim result.size() == findings.size()
+  claim every robot, dossier in result.dossiers { covers(dossier, findings, robot) }
   claim every dossier in result.dossiers { is_tidy(dossier) }
   claim every dossier in result.dossiers {
-    every elder, generation in notebook.generations {
+    every elder, generation in findings.generations {
       if generation + 1 == dossier.generation { dossier.suspects.has(elder) }
     }
   }
 
   claim every family: Family {
-    if notebook.is_true_of(family) { holds(result, family) }
+    if findings.is_true_of(family) { holds(result, family) }
   }
 
-  Knowledge { dossiers: List.filled_by(notebook.size(), robot => first_dossier(notebook, robot)) }
+  Knowledge { dossiers: List.filled_by(findings.size(), robot => first_dossier(findings, robot)) }
 }
 
-fn first_dossier(notebook: Notebook, robot: Robot) -> Dossier {
-  require robot < notebook.size()
-  claim covers(result, notebook, robot)
-  claim every elder, generation in notebook.generations {
+fn first_dossier(findings: Findings, robot: Robot) -> Dossier {
+  require robot < findings.size()
+  claim covers(result, findings, robot)
+  claim every elder, generation in findings.generations {
     if generation + 1 == result.generation { result.suspects.has(elder) }
   }
 
   claim is_tidy(result)
   claim every family: Family {
-    if notebook.is_true_of(family) { describes(result, family, robot) }
+    if findings.is_true_of(family) { describes(result, family, robot) }
   }
 
-  generation = notebook.generations[robot]
+  generation = findings.generations[robot]
   Dossier {
     generation,
-    present: flaws_where(flaw => notebook.saw_with(robot, flaw)),
-    absent: flaws_where(flaw => notebook.saw_without(robot, flaw)),
-    suspects: robots(notebook.size())
-      .filter(elder => notebook.generations[elder] + 1 == generation),
+    present: flaws_where(flaw => findings.saw_with(robot, flaw)),
+    absent: flaws_where(flaw => findings.saw_without(robot, flaw)),
+    suspects: robots(findings.size())
+      .filter(elder => findings.generations[elder] + 1 == generation),
   }
 }
 

@@ -1,19 +1,19 @@
 import ./family { generate }
+import ./findings { Spot }
 import ./flaws { Hatch }
-import ./notebook { Spot }
-import ./samples { notes }
+import ./samples { findings_behind }
 
 fn alibi(opened: [(Robot, Hatch)], suspect: Robot, robot: Robot) -> Alibi? {
-  deduce(notes(opened), spared: Spared { suspect, robot }).alibi(suspect, robot)
+  deduce(findings_behind(opened), spared: Spared { suspect, robot }).alibi(suspect, robot)
 }
 
 test "at first, everyone in the generation before is a suspect" {
-  known = deduce(notes([]))
+  known = deduce(findings_behind([]))
   expect known.suspects(0).is_empty() and known.suspects(1) == [0] and known.suspects(4) == [1, 2]
 }
 
 test "a suspect is cleared by a flaw that the robot lacks" {
-  known = deduce(notes([(1, :chest), (4, :chest)]))
+  known = deduce(findings_behind([(1, :chest), (4, :chest)]))
   expect alibi([(1, :chest), (4, :chest)], 1, 4) == :not_passed_on(:spoon)
   expect known.builder(4) == 2 and known.builder(3) is none
 }
@@ -24,7 +24,7 @@ test "a suspect is cleared by lacking two of the robot's flaws, but not by lacki
 }
 
 test "a suspect is cleared by lacking a flaw that's older than the robot" {
-  known = deduce(notes([(2, :belly), (4, :belly)]))
+  known = deduce(findings_behind([(2, :belly), (4, :belly)]))
   expect known.builder(4) is none
 
   // Once the first robot's one flaw is found, the sock has to be robot 2's own.
@@ -32,24 +32,24 @@ test "a suspect is cleared by lacking a flaw that's older than the robot" {
 }
 
 test "nothing is concluded from ruling out a suspect that's spared" {
-  notebook = notes([(1, :chest), (4, :chest), (2, :belly), (0, :head)])
-  expect deduce(notebook).has(4, :sock)
-  known = deduce(notebook, spared: Spared { suspect: 1, robot: 4 })
+  findings = findings_behind([(1, :chest), (4, :chest), (2, :belly), (0, :head)])
+  expect deduce(findings).has(4, :sock)
+  known = deduce(findings, spared: Spared { suspect: 1, robot: 4 })
   expect known.suspects(4) == [1, 2] and not known.has(4, :sock)
 }
 
 test "the first robot's flaw is in everyone, and leaves it no room for another" {
-  known = deduce(notes([(0, :head)]))
+  known = deduce(findings_behind([(0, :head)]))
   expect known.has(4, :wires) and known.lacks(0, :sock) and not known.lacks(1, :sock)
 }
 
 test "with every hatch open, every builder is found" (seed: Int) {
   family = generate(seed)
-  var notebook = Notebook(family)
+  var findings = Findings(family)
   for robot in 0..family.size() {
-    for hatch in Hatch.all { notebook.open(family, Spot { robot, hatch }) }
+    for hatch in Hatch.all { findings.open(family, Spot { robot, hatch }) }
   }
 
-  known = deduce(notebook)
+  known = deduce(findings)
   for robot, member in family.members { expect known.builder(robot) == member.builder }
 }

@@ -2,9 +2,9 @@
 // case is closed. The limits in package.stet keep views from getting at it another way.
 import json { Json }
 import ./family { Family, Robot }
+import ./findings { Findings, Spot }
 import ./flaws { Flaw }
 import ./hint { Conclusion, Hint }
-import ./notebook { Notebook, Spot }
 import ./notes { Note, Notes }
 import ./progress
 import ./trail { Step }
@@ -48,7 +48,7 @@ pub type Remark =
 
 pub type Game {
   family: Family,
-  pub readonly notebook: Notebook,
+  pub readonly findings: Findings,
   pub readonly tree: Tree,
   pub readonly par: Size,
   pub readonly spent: Int = 0,
@@ -63,11 +63,11 @@ pub type Game {
   pub readonly trail: List<Step> = [],
 }
   // The evidence never lies.
-  claim @notebook.is_true_of(@family)
+  claim @findings.is_true_of(@family)
   claim @tree.generations == @family.generations()
   claim 0 <= @spent <= @par + spare_inspections
   // Every open hatch was paid for, with an inspection or with half of a try.
-  claim @notebook.open_count() <= @spent + 2 * (3 - @tries_left)
+  claim @findings.open_count() <= @spent + 2 * (3 - @tries_left)
   claim 0 <= @tries_left <= 3 and (@outcome == :lost) == (@tries_left == 0)
   // Nobody wins with a wrong tree, or loses with the right one.
   claim if @outcome == :solved { @tree.is_right(@family) }
@@ -75,7 +75,7 @@ pub type Game {
   // Every note is about one of the robots, and none is on an open hatch.
   claim every note: Note {
     if @notes.has(note) {
-      note.robot() < @family.size() and not note.is_settled(@notebook)
+      note.robot() < @family.size() and not note.is_settled(@findings)
     }
   }
   // No robot is linked to a suspect that's crossed out for it.
@@ -93,8 +93,8 @@ pub type Game {
   claim every step in @trail { step.fits(@tree) }
   // What the game says is true of this family, and of any other that would look the same so far.
   claim every possible: Family {
-    if @notebook.is_true_of(possible) and @remark is some(said) {
-      said.is_true_of(@notebook, @tree, @spent < @par + 6, @tries_left, possible)
+    if @findings.is_true_of(possible) and @remark is some(said) {
+      said.is_true_of(@findings, @tree, @spent < @par + 6, @tries_left, possible)
     }
   }
 
@@ -107,26 +107,26 @@ pub fn Game.new(family: Family) -> Game {
   claim result.notes.written.is_empty() and result.disproved.is_empty() and result.trail.is_empty()
 
   // All that's given away is the shelves, and the links that follow from those alone.
-  claim every spot: Spot { not result.notebook.is_open(spot) }
+  claim every spot: Spot { not result.findings.is_open(spot) }
   claim every robot, link in result.tree.builders {
     link == if family.generation(robot) == 2 { some(0) } else { none }
   }
 
   par = max(inspections_by_hints(family), lowest_par)
-  Game { family, notebook: Notebook(family), tree: Tree(family.generations()), par }
+  Game { family, findings: Findings(family), tree: Tree(family.generations()), par }
 }
 
 fn inspections_by_hints(family: Family) -> Size {
   claim never panics
 
-  var notebook = Notebook(family), count = 0
-  while hint.pick(notebook) is some(next) {
-    invariant count == notebook.open_count() and notebook.size() == family.size()
-    decreases notebook.shut_count(family.size())
+  var findings = Findings(family), count = 0
+  while hint.pick(findings) is some(next) {
+    invariant count == findings.open_count() and findings.size() == family.size()
+    decreases findings.shut_count(family.size())
 
-    spec earlier = notebook
-    notebook.open(family, next.spot)
-    proof progress.opening_leaves_fewer_shut(notebook, earlier, next.spot, family.size())
+    spec earlier = findings
+    findings.open(family, next.spot)
+    proof progress.opening_leaves_fewer_shut(findings, earlier, next.spot, family.size())
     count += 1
   }
 
@@ -209,11 +209,11 @@ pub fn Game.play(edit self, move: Move) {
   claim identical(@family, old @family)
   claim if old @outcome != :open { identical(self, old self) }
   claim move is :inspect(_) or @spent == old @spent
-  claim move is :inspect(_) | :present or identical(@notebook, old @notebook)
+  claim move is :inspect(_) | :present or identical(@findings, old @findings)
 
   // A hint depends on nothing but what was already on the screen.
   claim if old @outcome == :open and move == :ask_for_hint {
-    @remark == advice(old @notebook, old @tree, old @inspections_left() > 0, old @tries_left)
+    @remark == advice(old @findings, old @tree, old @inspections_left() > 0, old @tries_left)
   }
 
   if @outcome != :open { return }
@@ -233,7 +233,7 @@ fn Game.carry_out(edit self, move: Move) {
     :link(robot, builder) => @link(robot, builder)
     :unlink(robot) => @tree.unlink(robot)
     :ask_for_hint => {
-      @remark = advice(@notebook, @tree, @inspections_left() > 0, @tries_left)
+      @remark = advice(@findings, @tree, @inspections_left() > 0, @tries_left)
       @has_used_hint = true
     }
     :present => @present()
@@ -254,7 +254,7 @@ fn Game.step_of(self, move: Move) -> Step? {
     }
     :unlink(robot) if robot < @tree.size() and @tree.builders[robot] is not none =>
       @empty_step(robot)
-    :note(note) if @notes.can_write(note, @notebook, @tree) and not @notes.has(note) => {
+    :note(note) if @notes.can_write(note, @findings, @tree) and not @notes.has(note) => {
       opposite = if note is :has(robot, flaw) | :lacks(robot, flaw) {
         @notes.about(robot, flaw)
       } else {
@@ -308,7 +308,7 @@ fn Game.write(edit self, note: Note) {
   proved require @outcome == :open
   claim is_note(old self, note, self)
 
-  if not @notes.can_write(note, @notebook, @tree) { return }
+  if not @notes.can_write(note, @findings, @tree) { return }
   if note is :cross(robot, suspect) and @tree.builders[robot] == suspect {
     @clear_answer()
     @tree.unlink(robot)
@@ -318,7 +318,7 @@ fn Game.write(edit self, note: Note) {
 }
 
 pub fn Game.can_inspect(self, spot: Spot) -> Bool {
-  spot.robot < @notebook.size() and not @notebook.is_open(spot) and @inspections_left() > 0
+  spot.robot < @findings.size() and not @findings.is_open(spot) and @inspections_left() > 0
 }
 
 fn Game.inspect(edit self, spot: Spot) {
@@ -326,36 +326,36 @@ fn Game.inspect(edit self, spot: Spot) {
 
   // An inspection opens one hatch on one robot, and is only spent if that hatch was shut.
   claim every other: Spot {
-    other == spot or @notebook.is_open(other) == old @notebook.is_open(other)
+    other == spot or @findings.is_open(other) == old @findings.is_open(other)
   }
 
-  claim @spent - old @spent == Int(@notebook.is_open(spot)) - Int(old @notebook.is_open(spot))
-  claim if old @can_inspect(spot) { @notebook.is_open(spot) }
+  claim @spent - old @spent == Int(@findings.is_open(spot)) - Int(old @findings.is_open(spot))
+  claim if old @can_inspect(spot) { @findings.is_open(spot) }
 
   if not @can_inspect(spot) { return }
-  @notebook.open(@family, spot)
-  @disproved = @notes.settle(@notebook)
-  @trail.retain(step => not step.is_settled(@notebook))
+  @findings.open(@family, spot)
+  @disproved = @notes.settle(@findings)
+  @trail.retain(step => not step.is_settled(@findings))
   @spent += 1
 }
 
 // This isn't a method, so that it has no way to reach the family. Nor is it told how many
 // inspections are left, since that follows from par, which comes from the family.
-fn advice(notebook: Notebook, tree: Tree, has_inspections: Bool, tries_left: Int) -> Remark {
-  require tree.size() == notebook.size()
+fn advice(findings: Findings, tree: Tree, has_inspections: Bool, tries_left: Int) -> Remark {
+  require tree.size() == findings.size()
   claim result is not :rejection(_, _)
-  claim if result is :slip(_) | :stumped | :last_try { hint.conclude(notebook, tree) is none }
+  claim if result is :slip(_) | :stumped | :last_try { hint.conclude(findings, tree) is none }
   claim every possible: Family {
-    if notebook.is_true_of(possible) and tree.generations == possible.generations() {
-      result.is_true_of(notebook, tree, has_inspections, tries_left, possible)
+    if findings.is_true_of(possible) and tree.generations == possible.generations() {
+      result.is_true_of(findings, tree, has_inspections, tries_left, possible)
     }
   }
 
-  next = hint.pick(notebook)
+  next = hint.pick(findings)
   if has_inspections and next is some(suggestion) { return :suggestion(suggestion) }
-  if hint.conclude(notebook, tree) is some(conclusion) { return :conclusion(conclusion) }
+  if hint.conclude(findings, tree) is some(conclusion) { return :conclusion(conclusion) }
   if next is none { return :ready }
-  if tree.first_plain_objection(notebook) is some(slip) { return :slip(slip) }
+  if tree.first_plain_objection(findings) is some(slip) { return :slip(slip) }
   if tries_left > 1 { :stumped } else { :last_try }
 }
 
@@ -369,15 +369,15 @@ fn Game.present(edit self) {
   claim if is_whole and not @tree.is_right(@family) {
     @remark is some(:rejection(objection, _))
       and objection.refutes(@tree, @family)
-      and @notebook.saw_with(objection.builder, objection.flaw)
-      and @notebook.saw_without(objection.robot, objection.flaw)
+      and @findings.saw_with(objection.builder, objection.flaw)
+      and @findings.saw_without(objection.robot, objection.flaw)
   }
 
   if @tree.loose_count() > 0 { return }
   prove every robot in 1..@family.size() { @tree.builders[robot] is not none }
 
   // A slip that's in plain sight gives nothing away, so it's pointed out for free.
-  if @tree.first_plain_objection(@notebook) is some(slip) {
+  if @tree.first_plain_objection(@findings) is some(slip) {
     @remark = :rejection(slip, false)
     return
   }
@@ -387,10 +387,10 @@ fn Game.present(edit self) {
     return
   }
 
-  @notebook.open(@family, Spot { robot: objection.builder, hatch: objection.flaw.hatch })
-  @notebook.open(@family, Spot { robot: objection.robot, hatch: objection.flaw.hatch })
-  @disproved = @notes.settle(@notebook)
-  @trail.retain(step => not step.is_settled(@notebook))
+  @findings.open(@family, Spot { robot: objection.builder, hatch: objection.flaw.hatch })
+  @findings.open(@family, Spot { robot: objection.robot, hatch: objection.flaw.hatch })
+  @disproved = @notes.settle(@findings)
+  @trail.retain(step => not step.is_settled(@findings))
   @remark = :rejection(objection, true)
   @tries_left -= 1
   if @tries_left == 0 { @outcome = :lost }

@@ -32,7 +32,7 @@ test "two workshops that look alike so far get the same hint" (opened: List<(u8,
   for (number, hatch) in opened {
     one.play(:ask_for_hint)
     other.play(:ask_for_hint)
-    if one.notebook == other.notebook { expect one.remark == other.remark }
+    if one.findings == other.findings { expect one.remark == other.remark }
     one.play(:inspect(Spot { robot: number % 5, hatch }))
     other.play(:inspect(Spot { robot: number % 5, hatch }))
   }

@@ -33,9 +33,9 @@ pub proof fn notes_give_nothing_away(
 ) {
   require one.outcome == :open and other.outcome == :open and move != :undo
   require obeys_rules(one, move, one_now) and obeys_rules(other, move, other_now)
-  require identical(one.notebook, other.notebook) and identical(one.tree, other.tree)
+  require identical(one.findings, other.findings) and identical(one.tree, other.tree)
   require identical(one.notes, other.notes) and one.disproved == other.disproved
-  require identical(one_now.notebook, other_now.notebook)
+  require identical(one_now.findings, other_now.findings)
   claim every note: Note {
     one_now.notes.has(note) == other_now.notes.has(note)
       and one_now.disproved.has(note) == other_now.disproved.has(note)

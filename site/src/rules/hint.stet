@@ -1,9 +1,9 @@
-// Picks the next hatch to open. It's given the notebook and never the family, so it can use only
+// Picks the next hatch to open. It's given the findings and never the family, so it can use only
 // what the player has already seen.
 import ./deduction { Alibi, Knowledge, Spared, deduce }
 import ./family { Family, Robot }
+import ./findings { Findings, Spot }
 import ./flaws { Flaw, Hatch }
-import ./notebook { Notebook, Spot }
 import ./soundness
 import ./tree { Tree }
 
@@ -22,17 +22,17 @@ pub type Reason =
 pub data Conclusion { robot: Robot, builder: Robot, alibis: List<(Robot, Alibi)> }
 
 // Every fact that the reason states is so, and any flaw that it names is behind the hatch.
-pub spec fn Reason.is_true_of(self, spot: Spot, notebook: Notebook, family: Family) -> Bool {
+pub spec fn Reason.is_true_of(self, spot: Spot, findings: Findings, family: Family) -> Bool {
   match self {
     :tell_apart(flaw, holder, other) => flaw.hatch == spot.hatch
-      and notebook.may_have_built(holder, spot.robot)
-      and notebook.may_have_built(other, spot.robot)
+      and findings.may_have_built(holder, spot.robot)
+      and findings.may_have_built(other, spot.robot)
       and family.has(holder, flaw)
       and not family.has(other, flaw)
     :trace(flaw, heir) => flaw.hatch == spot.hatch
-      and notebook.may_have_built(spot.robot, heir)
+      and findings.may_have_built(spot.robot, heir)
       and family.has(heir, flaw)
-    :study(heir) => notebook.may_have_built(spot.robot, heir)
+    :study(heir) => findings.may_have_built(spot.robot, heir)
     :look_around => true
   }
 }
@@ -55,78 +55,78 @@ pub spec fn Conclusion.is_true_of(self, family: Family) -> Bool {
 }
 
 // Returns none once every builder can be worked out.
-pub fn pick(notebook: Notebook) -> Hint? {
+pub fn pick(findings: Findings) -> Hint? {
   claim never panics
   claim if result is some(hint) {
-    hint.spot.robot < notebook.size() and not notebook.is_open(hint.spot)
+    hint.spot.robot < findings.size() and not findings.is_open(hint.spot)
   }
 
   claim every family: Family {
-    if notebook.is_true_of(family) and result is some(hint) {
-      hint.reason.is_true_of(hint.spot, notebook, family)
+    if findings.is_true_of(family) and result is some(hint) {
+      hint.reason.is_true_of(hint.spot, findings, family)
     }
   }
 
   claim every family: Family {
-    if notebook.is_true_of(family) {
-      (result is none) == every dossier in deduce(notebook).dossiers { dossier.suspects.size <= 1 }
+    if findings.is_true_of(family) {
+      (result is none) == every dossier in deduce(findings).dossiers { dossier.suspects.size <= 1 }
     }
   }
 
-  known = deduce(notebook)
+  known = deduce(findings)
 
   // The hatches can't run out while a builder is still in doubt.
   prove every family: Family {
     every robot, dossier in known.dossiers {
-      if notebook.is_true_of(family) and notebook.is_full() { dossier.suspects.size <= 1 }
+      if findings.is_true_of(family) and findings.is_full() { dossier.suspects.size <= 1 }
     }
   } by {
-    soundness.open_hatches_leave_one_suspect(notebook, family, dossier, robot)
+    soundness.open_hatches_leave_one_suspect(findings, family, dossier, robot)
   }
 
   if known.dossiers.all(dossier => dossier.suspects.size <= 1) { return none }
-  spot = try shut_spots(notebook).max_by(shut => reasons(known, shut).sum(worth))
+  spot = try shut_spots(findings).max_by(shut => reasons(known, shut).sum(worth))
   Hint { spot, reason: reasons(known, spot).max_by(worth) else :look_around }
 }
 
-// Finds a link that follows from the notebook, and that the player's tree doesn't have yet.
-pub fn conclude(notebook: Notebook, tree: Tree) -> Conclusion? {
-  require tree.size() == notebook.size()
+// Finds a link that follows from the findings, and that the player's tree doesn't have yet.
+pub fn conclude(findings: Findings, tree: Tree) -> Conclusion? {
+  require tree.size() == findings.size()
   claim never panics
   claim every family: Family {
-    if notebook.is_true_of(family) and result is some(conclusion) { conclusion.is_true_of(family) }
+    if findings.is_true_of(family) and result is some(conclusion) { conclusion.is_true_of(family) }
   }
 
   claim if result is some(conclusion) { tree.builders[conclusion.robot] != conclusion.builder }
   claim if result is none {
-    every robot, dossier in deduce(notebook).dossiers {
+    every robot, dossier in deduce(findings).dossiers {
       if dossier.suspects is [only] { tree.builders[robot] == only }
     }
   }
 
-  known = deduce(notebook)
+  known = deduce(findings)
   for robot in 0..known.size() {
     builder = known.builder(robot) else continue
     if tree.builders[robot] != builder {
-      return Conclusion { robot, builder, alibis: alibis(notebook, known, robot) }
+      return Conclusion { robot, builder, alibis: alibis(findings, known, robot) }
     }
   }
 
   none
 }
 
-fn alibis(notebook: Notebook, known: Knowledge, robot: Robot) -> List<(Robot, Alibi)> {
+fn alibis(findings: Findings, known: Knowledge, robot: Robot) -> List<(Robot, Alibi)> {
   require robot < known.size()
-  proved require known == deduce(notebook)
+  proved require known == deduce(findings)
   claim every elder in 0..known.size() {
-    if notebook.generations[elder] + 1 == notebook.generations[robot]
+    if findings.generations[elder] + 1 == findings.generations[robot]
         and not known.suspects(robot).has(elder) {
       any (suspect, _) in result { suspect == elder }
     }
   }
 
   claim every family: Family {
-    if notebook.is_true_of(family) {
+    if findings.is_true_of(family) {
       every (suspect, alibi) in result {
         suspect < family.size()
           and family.generation(suspect) + 1 == family.generation(robot)
@@ -135,25 +135,25 @@ fn alibis(notebook: Notebook, known: Knowledge, robot: Robot) -> List<(Robot, Al
     }
   }
 
-  seen = deduction.first_impressions(notebook)
+  seen = deduction.first_impressions(findings)
   cleared = seen.suspects(robot).filter(suspect => not known.suspects(robot).has(suspect))
   cleared.map(suspect => {
     // An alibi that can be read straight off the tags is easier to follow, so it comes first.
     if seen.alibi(suspect, robot) is some(plain) { return (suspect, plain) }
-    unbiased = deduce(notebook, spared: Spared { suspect, robot })
+    unbiased = deduce(findings, spared: Spared { suspect, robot })
     (suspect, unbiased.alibi(suspect, robot) else panic("whatever cleared it still does"))
   })
 }
 
-fn shut_spots(notebook: Notebook) -> List<Spot> {
-  claim every spot in result { spot.robot < notebook.size() and not notebook.is_open(spot) }
-  claim if result.is_empty() { notebook.is_full() }
+fn shut_spots(findings: Findings) -> List<Spot> {
+  claim every spot in result { spot.robot < findings.size() and not findings.is_open(spot) }
+  claim if result.is_empty() { findings.is_full() }
 
   var shut = List<Spot>()
-  for robot in 0..notebook.size() {
+  for robot in 0..findings.size() {
     for hatch in Hatch.all {
       spot = Spot { robot, hatch }
-      if not notebook.is_open(spot) { shut.push(spot) }
+      if not findings.is_open(spot) { shut.push(spot) }
     }
   }
 

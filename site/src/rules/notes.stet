@@ -1,8 +1,8 @@
 // What the player has written in pencil. Nothing here can reach the family.
 import json { Json }
 import ./family { Robot, robots }
+import ./findings { Findings, Spot }
 import ./flaws { Flaw }
-import ./notebook { Notebook, Spot }
 import ./tree { Objection, Tree }
 
 pub type Note =
@@ -20,17 +20,17 @@ pub fn Note.robot(self) -> Robot {
 }
 
 // Whether the player has seen the part that it's about.
-pub fn Note.is_settled(self, notebook: Notebook) -> Bool {
+pub fn Note.is_settled(self, findings: Findings) -> Bool {
   match self {
-    :has(robot, flaw) | :lacks(robot, flaw) => notebook.is_open(Spot { robot, hatch: flaw.hatch })
+    :has(robot, flaw) | :lacks(robot, flaw) => findings.is_open(Spot { robot, hatch: flaw.hatch })
     :cross(_, _) => false
   }
 }
 
-fn Note.is_disproved(self, notebook: Notebook) -> Bool {
+fn Note.is_disproved(self, findings: Findings) -> Bool {
   match self {
-    :has(robot, flaw) => notebook.saw_without(robot, flaw)
-    :lacks(robot, flaw) => notebook.saw_with(robot, flaw)
+    :has(robot, flaw) => findings.saw_without(robot, flaw)
+    :lacks(robot, flaw) => findings.saw_with(robot, flaw)
     :cross(_, _) => false
   }
 }
@@ -57,9 +57,9 @@ pub fn Notes.suspects(self, tree: Tree, robot: Robot, elder: Robot) -> Bool {
   tree.can_link(robot, elder) and not @has(:cross(robot, elder))
 }
 
-pub fn Notes.can_write(self, note: Note, notebook: Notebook, tree: Tree) -> Bool {
+pub fn Notes.can_write(self, note: Note, findings: Findings, tree: Tree) -> Bool {
   match note {
-    :has(robot, _) | :lacks(robot, _) => robot < notebook.size() and not note.is_settled(notebook)
+    :has(robot, _) | :lacks(robot, _) => robot < findings.size() and not note.is_settled(findings)
     :cross(robot, suspect) => tree.can_link(robot, suspect)
       and robots(tree.size()).any(other => other != suspect and @suspects(tree, robot, other))
   }
@@ -79,41 +79,41 @@ pub fn Notes.write(edit self, note: Note) {
 pub fn Notes.rub_out(edit self, note: Note) { @written.swap_remove(note) }
 
 // Rubs out the notes on every open hatch, and returns those that were wrong.
-pub fn Notes.settle(edit self, notebook: Notebook) -> List<Note> {
+pub fn Notes.settle(edit self, findings: Findings) -> List<Note> {
   claim never panics
   claim every note: Note {
-    @has(note) == (old @has(note) and not note.is_settled(notebook))
-      and result.has(note) == (old @has(note) and note.is_disproved(notebook))
+    @has(note) == (old @has(note) and not note.is_settled(findings))
+      and result.has(note) == (old @has(note) and note.is_disproved(findings))
   }
 
-  wrong = @written.keys().filter(note => note.is_disproved(notebook))
-  @written.retain(note => not note.is_settled(notebook))
+  wrong = @written.keys().filter(note => note.is_disproved(findings))
+  @written.retain(note => not note.is_settled(findings))
   wrong
 }
 
 // An objection to a robot's link that rests on the notes, if the findings alone make none.
-pub fn Notes.doubt(self, notebook: Notebook, tree: Tree, robot: Robot) -> Objection? {
+pub fn Notes.doubt(self, findings: Findings, tree: Tree, robot: Robot) -> Objection? {
   claim (result is not none)
-    == (not tree.is_contradicted(notebook, robot)
+    == (not tree.is_contradicted(findings, robot)
       and tree.builders[robot] is some(builder)
-      and any flaw: Flaw { @tells_against(notebook, Objection { robot, builder, flaw }) })
+      and any flaw: Flaw { @tells_against(findings, Objection { robot, builder, flaw }) })
   claim if result is some(objection) {
     objection.robot == robot
       and tree.builders[robot] == objection.builder
-      and @tells_against(notebook, objection)
+      and @tells_against(findings, objection)
   }
 
   builder = try tree.builders[robot]
-  if tree.plain_objection(notebook, robot) is not none { return none }
+  if tree.plain_objection(findings, robot) is not none { return none }
   flaw = try Flaw.all.first_where(
-    flaw => (notebook.saw_with(builder, flaw) or @has(:has(builder, flaw)))
-      and (notebook.saw_without(robot, flaw) or @has(:lacks(robot, flaw)))
+    flaw => (findings.saw_with(builder, flaw) or @has(:has(builder, flaw)))
+      and (findings.saw_without(robot, flaw) or @has(:lacks(robot, flaw)))
   )
   Objection { robot, builder, flaw }
 }
 
 // The builder has been seen or noted with the flaw, and its copy without it.
-spec fn Notes.tells_against(self, notebook: Notebook, link: Objection) -> Bool {
-  (@written.has(:has(link.builder, link.flaw)) or notebook.saw_with(link.builder, link.flaw))
-    and (@written.has(:lacks(link.robot, link.flaw)) or notebook.saw_without(link.robot, link.flaw))
+spec fn Notes.tells_against(self, findings: Findings, link: Objection) -> Bool {
+  (@written.has(:has(link.builder, link.flaw)) or findings.saw_with(link.builder, link.flaw))
+    and (@written.has(:lacks(link.robot, link.flaw)) or findings.saw_without(link.robot, link.flaw))
 }

@@ -1,11 +1,11 @@
 import ./flaws { Hatch }
-import ./samples { small_family }
+import ./samples { findings_behind, small_family }
 
 // Robot 4, which has no spoon, is linked to robot 1, which has.
 fn doubt_about_4(opened: [(Robot, Hatch)], written: [Note]) -> Flaw? {
   var tree = Tree(small_family().generations())
   _ = tree.link(4, 1)
-  Notes { written: Set.of(written) }.doubt(samples.notes(opened), tree, 4)?.flaw
+  Notes { written: Set.of(written) }.doubt(findings_behind(opened), tree, 4)?.flaw
 }
 
 test "a cable is doubted if either half of the objection is a note, or both are" {

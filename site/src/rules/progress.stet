@@ -1,13 +1,13 @@
 // The proof that the game's two open-ended loops do end. Each round of deduction that changes
 // anything leaves fewer questions open, and each hint that's followed leaves fewer hatches shut.
 import ./deduction { Dossier }
+import ./findings { Findings, Spot }
 import ./flaws { Flaw }
-import ./notebook { Notebook, Spot }
 import ./soundness { refines }
 
 spec fn unlisted(flaws: [Flaw]) -> Int { Flaw.all.count(flaw => not flaws.has(flaw)) }
 
-pub spec fn doubt(dossier: Dossier) -> Int {
+pub spec fn open_questions(dossier: Dossier) -> Int {
   claim result >= 0
 
   unlisted(dossier.present) + unlisted(dossier.absent) + dossier.suspects.size
@@ -21,7 +21,7 @@ pub spec fn is_tidy(dossier: Dossier) -> Bool {
 }
 
 pub spec fn is_no_setback(later: Dossier, earlier: Dossier) -> Bool {
-  later == earlier or doubt(later) < doubt(earlier)
+  later == earlier or open_questions(later) < open_questions(earlier)
 }
 
 pub proof fn refining_is_no_setback(later: Dossier, earlier: Dossier) {
@@ -59,8 +59,8 @@ proof fn fewer_are_left_out(among: [Flaw], later: [Flaw], earlier: [Flaw], extra
 pub proof fn a_change_is_progress(later: [Dossier], earlier: [Dossier]) {
   require later.size == earlier.size
   require every robot, dossier in later { is_no_setback(dossier, earlier[robot]) }
-  claim later.sum(doubt) <= earlier.sum(doubt)
-  claim later == earlier or later.sum(doubt) < earlier.sum(doubt)
+  claim later.sum(open_questions) <= earlier.sum(open_questions)
+  claim later == earlier or later.sum(open_questions) < earlier.sum(open_questions)
 
   if not later.is_empty() {
     a_change_is_progress(later[..later.size - 1], earlier[..later.size - 1])
@@ -68,8 +68,8 @@ pub proof fn a_change_is_progress(later: [Dossier], earlier: [Dossier]) {
 }
 
 pub proof fn opening_leaves_fewer_shut(
-  later: Notebook,
-  earlier: Notebook,
+  later: Findings,
+  earlier: Findings,
   spot: Spot,
   count: Size,
 ) {

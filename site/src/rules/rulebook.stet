@@ -19,7 +19,7 @@ pub spec fn takes_nothing_back(start: Game, end: Game) -> Bool {
     and (if start.has_used_hint { end.has_used_hint })
     and (if start.outcome != :open { identical(end, start) })
     and every spot: Spot {
-      if start.notebook.is_open(spot) { end.notebook.is_open(spot) }
+      if start.findings.is_open(spot) { end.findings.is_open(spot) }
     }
 }
 
@@ -56,9 +56,9 @@ spec fn is_refused(was: Game, now: Game) -> Bool { identical(now, unanswered(was
 spec fn opens_only(was: Game, spots: [Spot], now: Game) -> Bool {
   every spot: Spot {
     if spots.has(spot) {
-      now.notebook.is_open(spot)
+      now.findings.is_open(spot)
     } else {
-      now.notebook.findings(spot) == was.notebook.findings(spot)
+      now.findings.behind(spot) == was.findings.behind(spot)
     }
   }
 }
@@ -68,12 +68,12 @@ spec fn settles_notes(was: Game, now: Game) -> Bool {
   every note: Note {
     (is_seen, is_wrong) = match note {
       :has(robot, flaw) => (
-        now.notebook.is_open(Spot { robot, hatch: flaw.hatch }),
-        now.notebook.saw_without(robot, flaw),
+        now.findings.is_open(Spot { robot, hatch: flaw.hatch }),
+        now.findings.saw_without(robot, flaw),
       )
       :lacks(robot, flaw) => (
-        now.notebook.is_open(Spot { robot, hatch: flaw.hatch }),
-        now.notebook.saw_with(robot, flaw),
+        now.findings.is_open(Spot { robot, hatch: flaw.hatch }),
+        now.findings.saw_with(robot, flaw),
       )
       :cross(_, _) => (false, false)
     }
@@ -85,7 +85,7 @@ spec fn settles_notes(was: Game, now: Game) -> Bool {
 
 // An inspection opens one hatch that was shut, and there are six to spend beyond par.
 spec fn is_inspection(was: Game, spot: Spot, now: Game) -> Bool {
-  if spot.robot >= was.family.size() or was.notebook.is_open(spot) or was.spent == was.par + 6 {
+  if spot.robot >= was.family.size() or was.findings.is_open(spot) or was.spent == was.par + 6 {
     return is_refused(was, now)
   }
 
@@ -95,7 +95,7 @@ spec fn is_inspection(was: Game, spot: Spot, now: Game) -> Bool {
     and now.spent == was.spent + 1
     and identical(now, Game {
       ..was,
-      notebook: now.notebook,
+      findings: now.findings,
       spent: now.spent,
       remark: none,
       notes: now.notes,
@@ -105,7 +105,7 @@ spec fn is_inspection(was: Game, spot: Spot, now: Game) -> Bool {
 }
 
 spec fn is_one_shelf_up(game: Game, robot: Robot, elder: Robot) -> Bool {
-  shelves = game.notebook.generations
+  shelves = game.findings.generations
   robot < shelves.size and elder < shelves.size and shelves[robot] - shelves[elder] == 1
 }
 
@@ -129,7 +129,7 @@ spec fn sets_builder(was: Game, robot: Robot, builder: Robot?, now: Game) -> Boo
 
 // A hint depends on nothing but what was on the screen when it was asked for.
 spec fn is_hint(was: Game, now: Game) -> Bool {
-  now.remark == advice(was.notebook, was.tree, was.inspections_left() > 0, was.tries_left)
+  now.remark == advice(was.findings, was.tree, was.inspections_left() > 0, was.tries_left)
     and identical(now, Game { ..unanswered(was), has_used_hint: true, remark: now.remark })
 }
 
@@ -142,8 +142,8 @@ spec fn is_verdict(was: Game, now: Game) -> Bool {
   } else {
     now.remark is some(:rejection(objection, cost_a_try))
       and objection.refutes(was.tree, was.family)
-      and objection.is_shown(was.tree, now.notebook)
-      and cost_a_try == not was.tree.has_contradiction(was.notebook)
+      and objection.is_shown(was.tree, now.findings)
+      and cost_a_try == not was.tree.has_contradiction(was.findings)
       and if cost_a_try {
         costs_a_try(was, objection, now)
       } else {
@@ -162,7 +162,7 @@ spec fn costs_a_try(was: Game, objection: Objection, now: Game) -> Bool {
     and now.tries_left == was.tries_left - 1
     and identical(now, Game {
       ..was,
-      notebook: now.notebook,
+      findings: now.findings,
       tries_left: now.tries_left,
       outcome: if was.tries_left == 1 { :lost } else { :open },
       remark: now.remark,
@@ -181,7 +181,7 @@ spec fn is_note(was: Game, note: Note, now: Game) -> Bool {
 
 // Any flaw can be noted behind a shut hatch, whether that's true or not. Only the notes change.
 spec fn notes_flaw(was: Game, robot: Robot, flaw: Flaw, note: Note, now: Game) -> Bool {
-  if robot >= was.notebook.size() or was.notebook.is_open(Spot { robot, hatch: flaw.hatch }) {
+  if robot >= was.findings.size() or was.findings.is_open(Spot { robot, hatch: flaw.hatch }) {
     return identical(now, was)
   }
 
@@ -231,7 +231,7 @@ spec fn is_remembered(was: Game, now: Game) -> Bool {
 
 // The steps about open hatches are gone, and no others.
 spec fn forgets_settled_steps(was: Game, now: Game) -> Bool {
-  now.trail == was.trail.filter(step => not step.is_settled(now.notebook))
+  now.trail == was.trail.filter(step => not step.is_settled(now.findings))
 }
 
 spec fn has_same_cables_and_notes(one: Game, other: Game) -> Bool {
@@ -285,7 +285,7 @@ spec fn restores_notes(was: Game, step: Step, now: Game) -> Bool {
     if step.rubbed_out == note {
       now.notes.has(note) == match note {
         :has(robot, flaw) | :lacks(robot, flaw) =>
-          not now.notebook.is_open(Spot { robot, hatch: flaw.hatch })
+          not now.findings.is_open(Spot { robot, hatch: flaw.hatch })
         :cross(robot, suspect) =>
           is_one_shelf_up(now, robot, suspect) and has_rival(now, robot, suspect)
       }
@@ -298,7 +298,7 @@ spec fn restores_notes(was: Game, step: Step, now: Game) -> Bool {
 // What the player is entitled to believe on hearing each remark.
 spec fn Remark.is_true_of(
   self,
-  notebook: Notebook,
+  findings: Findings,
   tree: Tree,
   has_inspections: Bool,
   tries_left: Int,
@@ -306,15 +306,15 @@ spec fn Remark.is_true_of(
 ) -> Bool {
   match self {
     :suggestion(next) => has_inspections
-      and hint.pick(notebook) == next
-      and next.spot.robot < notebook.size()
-      and not notebook.is_open(next.spot)
-      and next.reason.is_true_of(next.spot, notebook, family)
+      and hint.pick(findings) == next
+      and next.spot.robot < findings.size()
+      and not findings.is_open(next.spot)
+      and next.reason.is_true_of(next.spot, findings, family)
     :conclusion(found) => found.is_true_of(family) and tree.builders[found.robot] != found.builder
     :ready => tree.is_right(family)
-    :slip(objection) => not has_inspections and objection.is_shown(tree, notebook)
-    :stumped => not has_inspections and not tree.has_contradiction(notebook) and tries_left >= 2
-    :last_try => not has_inspections and not tree.has_contradiction(notebook) and tries_left < 2
+    :slip(objection) => not has_inspections and objection.is_shown(tree, findings)
+    :stumped => not has_inspections and not tree.has_contradiction(findings) and tries_left >= 2
+    :last_try => not has_inspections and not tree.has_contradiction(findings) and tries_left < 2
     :rejection(objection, _) => objection.refutes(tree, family)
   }
 }
@@ -324,6 +324,6 @@ spec fn Remark.is_true_of(
 pub proof fn a_promised_clue_is_given(was: Game, now: Game) {
   require was.outcome == :open and was.remark == :stumped and obeys_rules(was, :present, now)
   claim if now.remark is some(:rejection(objection, _)) {
-    now.outcome == :open and not objection.is_shown(was.tree, was.notebook)
+    now.outcome == :open and not objection.is_shown(was.tree, was.findings)
   }
 }

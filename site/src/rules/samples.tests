@@ -1,7 +1,7 @@
 import ./family { Family, Robot }
+import ./findings { Findings, Spot }
 import ./flaws { Hatch }
 import ./game { Game, Move }
-import ./notebook { Notebook, Spot }
 
 // A family that's small enough to reason about by hand.
 //
@@ -18,10 +18,10 @@ pub fn small_family() -> Family {
 }
 
 // What's been seen of the small family once these hatches are open.
-pub fn notes(opened: [(Robot, Hatch)]) -> Notebook {
-  var notebook = Notebook(small_family())
-  for (robot, hatch) in opened { notebook.open(small_family(), Spot { robot, hatch }) }
-  notebook
+pub fn findings_behind(opened: [(Robot, Hatch)]) -> Findings {
+  var findings = Findings(small_family())
+  for (robot, hatch) in opened { findings.open(small_family(), Spot { robot, hatch }) }
+  findings
 }
 
 pub fn played(moves: [Move]) -> Game { Game(small_family()).after(moves) }

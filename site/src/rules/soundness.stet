@@ -2,8 +2,8 @@
 // with every hatch open, they leave no builder in doubt.
 import ./deduction { Dossier, Knowledge }
 import ./family { Family, Robot }
+import ./findings { Findings }
 import ./flaws { Flaw }
-import ./notebook { Notebook }
 
 pub spec fn holds(known: Knowledge, family: Family) -> Bool {
   known.size() == family.size()
@@ -23,17 +23,17 @@ pub spec fn describes(dossier: Dossier, family: Family, robot: Robot) -> Bool {
 }
 
 // Nothing that was seen has been left out, and each suspect is from the shelf above.
-pub spec fn covers(dossier: Dossier, notebook: Notebook, robot: Robot) -> Bool {
-  dossier.generation == notebook.generations[robot]
+pub spec fn covers(dossier: Dossier, findings: Findings, robot: Robot) -> Bool {
+  dossier.generation == findings.generations[robot]
     and lists_each_once(dossier)
     and (every flaw: Flaw {
-      if notebook.saw_with(robot, flaw) { dossier.present.has(flaw) }
+      if findings.saw_with(robot, flaw) { dossier.present.has(flaw) }
     })
     and (every flaw: Flaw {
-      if notebook.saw_without(robot, flaw) { dossier.absent.has(flaw) }
+      if findings.saw_without(robot, flaw) { dossier.absent.has(flaw) }
     })
     and every suspect in dossier.suspects {
-      suspect < notebook.size() and notebook.generations[suspect] + 1 == dossier.generation
+      suspect < findings.size() and findings.generations[suspect] + 1 == dossier.generation
     }
 }
 
@@ -169,33 +169,33 @@ pub proof fn an_alibi_lasts(later: Knowledge, earlier: Knowledge, suspect: Robot
 }
 
 pub proof fn open_hatches_leave_one_suspect(
-  notebook: Notebook,
+  findings: Findings,
   family: Family,
   dossier: Dossier,
   robot: Robot,
 ) {
-  require notebook.is_true_of(family) and notebook.is_full() and lists_each_once(dossier)
-  require every suspect in dossier.suspects { notebook.may_have_built(suspect, robot) }
+  require findings.is_true_of(family) and findings.is_full() and lists_each_once(dossier)
+  require every suspect in dossier.suspects { findings.may_have_built(suspect, robot) }
   claim dossier.suspects.size <= 1
 
   [one, other, ..] = dossier.suspects else return
-  open_hatches_leave_only_the_builder(notebook, family, one, robot)
-  open_hatches_leave_only_the_builder(notebook, family, other, robot)
+  open_hatches_leave_only_the_builder(findings, family, one, robot)
+  open_hatches_leave_only_the_builder(findings, family, other, robot)
 }
 
 // Anyone else on the builder's shelf added a flaw that the robot lacks, so the puzzle is fair.
 proof fn open_hatches_leave_only_the_builder(
-  notebook: Notebook,
+  findings: Findings,
   family: Family,
   elder: Robot,
   robot: Robot,
 ) {
-  require notebook.is_true_of(family) and notebook.is_full()
-  claim if notebook.may_have_built(elder, robot) { family.members[robot].builder == elder }
+  require findings.is_true_of(family) and findings.is_full()
+  claim if findings.may_have_built(elder, robot) { family.members[robot].builder == elder }
 
-  if not notebook.may_have_built(elder, robot) { return }
+  if not findings.may_have_built(elder, robot) { return }
   flaw = family.members[elder].new_flaw
-  prove notebook.saw_with(elder, flaw) and notebook.saw_with(robot, flaw)
+  prove findings.saw_with(elder, flaw) and findings.saw_with(robot, flaw)
 }
 
 // If a robot has a flaw that isn't known yet, then fewer are known than its generation has.

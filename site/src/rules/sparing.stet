@@ -4,10 +4,14 @@ part of deduction
 
 // What's known once no step is left to take, with nobody spared.
 spec fn Knowledge.settled(self) -> Knowledge {
-  decreases @dossiers.sum(doubt)
+  decreases @dossiers.sum(open_questions)
 
   revised = @revised(none)
-  if revised.dossiers.sum(doubt) < @dossiers.sum(doubt) { revised.settled() } else { self }
+  if revised.dossiers.sum(open_questions) < @dossiers.sum(open_questions) {
+    revised.settled()
+  } else {
+    self
+  }
 }
 
 spec fn is_kept(spared: Spared?, earlier: Knowledge, later: Knowledge) -> Bool {

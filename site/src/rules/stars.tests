@@ -1,6 +1,6 @@
 import ./family { generate }
+import ./findings { Spot }
 import ./flaws { Hatch }
-import ./notebook { Spot }
 
 test "par itself earns the star, and one more inspection doesn't" {
   over_par = each(0, 1)

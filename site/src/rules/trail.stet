@@ -1,6 +1,6 @@
 // What Undo can take back. Nothing here can reach the family.
 import ./family { Robot }
-import ./notebook { Notebook }
+import ./findings { Findings }
 import ./notes { Note }
 import ./tree { Tree }
 
@@ -8,8 +8,8 @@ import ./tree { Tree }
 pub data Step { robot: Robot, old_builder: Robot?, written: Note? = none, rubbed_out: Note? = none }
 
 // Whether it's about a part that the player has seen, where there can be no note to put back.
-pub fn Step.is_settled(self, notebook: Notebook) -> Bool {
-  (@written else @rubbed_out) is some(note) and note.is_settled(notebook)
+pub fn Step.is_settled(self, findings: Findings) -> Bool {
+  (@written else @rubbed_out) is some(note) and note.is_settled(findings)
 }
 
 // It's all about one of the robots, whose old cable was a fair one, and wasn't crossed out.

@@ -1,7 +1,7 @@
 import ./family { Family }
+import ./findings { Spot }
 import ./flaws { Flaw }
 import ./game { Game, Move }
-import ./notebook { Spot }
 import ./samples { played }
 
 const look_in_3 = Move.inspect(Spot { robot: 3, hatch: :chest })
@@ -14,7 +14,7 @@ test "with nothing to take back, Undo does nothing, not even to a hint" {
 test "Undo passes over an inspection, a hint and a verdict, and gives none of them back" {
   judged = played([:link(3, 1), :link(4, 1), look_in_3, :ask_for_hint, :present])
   undone = judged.after([:undo])
-  expect undone.tree.builders[3..] == [some(1), none] and undone.notebook == judged.notebook
+  expect undone.tree.builders[3..] == [some(1), none] and undone.findings == judged.findings
   expect undone.spent == 1 and undone.tries_left == 2 and undone.has_used_hint
 }
 
@@ -74,7 +74,7 @@ fn move_for(press: Press, now: Game) -> Move {
 
 // An earlier game's cables, and those of its notes that are on hatches that are still shut.
 fn picture(earlier: Game, now: Game) -> (List<Robot?>, Set<Note>) {
-  notes = earlier.notes.written.keys().filter(note => not note.is_settled(now.notebook))
+  notes = earlier.notes.written.keys().filter(note => not note.is_settled(now.findings))
   (earlier.tree.builders, Set.of(notes))
 }
 
@@ -96,8 +96,8 @@ test "Undo matches a plain model, all the way back to the start" (presses: List<
       expect was.trail.is_empty() == history.is_empty()
       earlier = history.pop() else was
       expect (now.tree.builders, now.notes.written) == picture(earlier, was)
-      expect (now.notebook, now.spent, now.tries_left, now.has_used_hint)
-        == (was.notebook, was.spent, was.tries_left, was.has_used_hint)
+      expect (now.findings, now.spent, now.tries_left, now.has_used_hint)
+        == (was.findings, was.spent, was.tries_left, was.has_used_hint)
       for robot in 0..6 {
         is_changed = now.tree.builders[robot] != was.tree.builders[robot]
           or notes_on(now, robot) != notes_on(was, robot)

@@ -1,7 +1,7 @@
 // The family tree as the player has drawn it, and the flaws that can be held against it.
 import ./family { Family, Robot, robots }
+import ./findings { Findings }
 import ./flaws { Flaw }
-import ./notebook { Notebook }
 
 pub type Tree { pub readonly generations: List<Size>, pub readonly builders: List<Robot?> }
   claim @builders.size == @generations.size
@@ -64,51 +64,51 @@ pub spec fn Objection.refutes(self, tree: Tree, family: Family) -> Bool {
 }
 
 // The player has seen a flaw in this robot's supposed builder, and a sound part in its place here.
-pub spec fn Tree.is_contradicted(self, notebook: Notebook, robot: Robot) -> Bool {
+pub spec fn Tree.is_contradicted(self, findings: Findings, robot: Robot) -> Bool {
   @builders[robot] is some(builder) and any flaw: Flaw {
-    notebook.saw_with(builder, flaw) and notebook.saw_without(robot, flaw)
+    findings.saw_with(builder, flaw) and findings.saw_without(robot, flaw)
   }
 }
 
-pub spec fn Tree.has_contradiction(self, notebook: Notebook) -> Bool {
-  any robot in 0..@size() { @is_contradicted(notebook, robot) }
+pub spec fn Tree.has_contradiction(self, findings: Findings) -> Bool {
+  any robot in 0..@size() { @is_contradicted(findings, robot) }
 }
 
 // The objection is to one of the tree's links, and the player has seen both halves of it.
-pub spec fn Objection.is_shown(self, tree: Tree, notebook: Notebook) -> Bool {
+pub spec fn Objection.is_shown(self, tree: Tree, findings: Findings) -> Bool {
   @robot < tree.size()
     and tree.builders[@robot] == @builder
-    and notebook.saw_with(@builder, @flaw)
-    and notebook.saw_without(@robot, @flaw)
+    and findings.saw_with(@builder, @flaw)
+    and findings.saw_without(@robot, @flaw)
 }
 
 // An objection to a robot's link that the player could see without opening anything more.
-pub fn Tree.plain_objection(self, notebook: Notebook, robot: Robot) -> Objection? {
-  claim (result is not none) == @is_contradicted(notebook, robot)
+pub fn Tree.plain_objection(self, findings: Findings, robot: Robot) -> Objection? {
+  claim (result is not none) == @is_contradicted(findings, robot)
   claim if result is some(objection) {
-    objection.robot == robot and objection.is_shown(self, notebook)
+    objection.robot == robot and objection.is_shown(self, findings)
   }
 
   // A true link is never marked as wrong.
   claim every family: Family {
-    if notebook.is_true_of(family) and @generations == family.generations() and result is not none {
+    if findings.is_true_of(family) and @generations == family.generations() and result is not none {
       @builders[robot] != family.members[robot].builder
     }
   }
 
   builder = try @builders[robot]
   flaw = try Flaw.all.first_where(
-    flaw => notebook.saw_with(builder, flaw) and notebook.saw_without(robot, flaw)
+    flaw => findings.saw_with(builder, flaw) and findings.saw_without(robot, flaw)
   )
   Objection { robot, builder, flaw }
 }
 
-pub fn Tree.first_plain_objection(self, notebook: Notebook) -> Objection? {
-  claim (result is not none) == @has_contradiction(notebook)
-  claim if result is some(objection) { objection.is_shown(self, notebook) }
+pub fn Tree.first_plain_objection(self, findings: Findings) -> Objection? {
+  claim (result is not none) == @has_contradiction(findings)
+  claim if result is some(objection) { objection.is_shown(self, findings) }
 
   for robot in 0..@size() {
-    if @plain_objection(notebook, robot) is some(objection) { return objection }
+    if @plain_objection(findings, robot) is some(objection) { return objection }
   }
 
   none

@@ -1,4 +1,4 @@
-import ./samples { notes, small_family }
+import ./samples { findings_behind, small_family }
 
 fn tree_with(links: [(Robot, Robot)]) -> Tree {
   var tree = Tree(small_family().generations())
@@ -23,8 +23,8 @@ test "the true tree is accepted, and a wrong one is answered with a flaw" {
 
 test "an objection is plain only once both of its hatches are open" {
   tree = tree_with([(4, 1)])
-  expect tree.plain_objection(notes([(1, :chest)]), 4) is none
-  expect tree.plain_objection(notes([(4, :chest)]), 4) is none
-  expect tree.plain_objection(notes([(1, :chest), (4, :chest)]), 4)
+  expect tree.plain_objection(findings_behind([(1, :chest)]), 4) is none
+  expect tree.plain_objection(findings_behind([(4, :chest)]), 4) is none
+  expect tree.plain_objection(findings_behind([(1, :chest), (4, :chest)]), 4)
     == Objection { robot: 4, builder: 1, flaw: :spoon }
 }

@@ -4,7 +4,7 @@ part of game
 // The cables and notes are the earlier game's, apart from the notes on hatches that are open now.
 spec fn is_back_at(earlier: Game, now: Game) -> Bool {
   now.tree.builders == earlier.tree.builders and every note: Note {
-    now.notes.has(note) == (earlier.notes.has(note) and not note.is_settled(now.notebook))
+    now.notes.has(note) == (earlier.notes.has(note) and not note.is_settled(now.findings))
   }
 }
 
@@ -41,12 +41,12 @@ proof fn a_step_leads_back(was: Game, step: Step, made: Game, later: Game) {
   prove is_undo(later, now)
   prove every note: Note {
     if step.rubbed_out != note {
-      now.notes.has(note) == (was.notes.has(note) and not note.is_settled(later.notebook))
+      now.notes.has(note) == (was.notes.has(note) and not note.is_settled(later.findings))
     }
   }
 
   prove if step.rubbed_out is some(note) {
-    now.notes.has(note) == not note.is_settled(later.notebook)
+    now.notes.has(note) == not note.is_settled(later.findings)
   }
 }
 
@@ -78,7 +78,7 @@ pub proof fn the_trail_gives_nothing_away(one: Game, other: Game, move: Move) {
   spec one_now = after_one(one, move)
   spec other_now = after_one(other, move)
 
-  require identical(one_now.notebook, other_now.notebook)
+  require identical(one_now.findings, other_now.findings)
 
   claim one_now.trail == other_now.trail
 
@@ -88,7 +88,7 @@ pub proof fn the_trail_gives_nothing_away(one: Game, other: Game, move: Move) {
 // Undo is no way to get a free look, a try or a star, or to reopen a case.
 pub proof fn undo_gives_nothing_back(was: Game) {
   spec now = after_one(was, :undo)
-  claim identical(now.notebook, was.notebook) and now.spent == was.spent
+  claim identical(now.findings, was.findings) and now.spent == was.spent
   claim now.tries_left == was.tries_left and now.has_used_hint == was.has_used_hint
   claim now.outcome == was.outcome and (now.remark is none or now.remark == was.remark)
 }
@@ -107,7 +107,7 @@ spec fn look_alike(one: Game, other: Game) -> Bool {
   one.outcome == :open
     and other.outcome == :open
     and one.trail == other.trail
-    and identical(one.notebook, other.notebook)
+    and identical(one.findings, other.findings)
     and identical(one.tree, other.tree)
     and identical(one.notes, other.notes)
     and one.disproved == other.disproved

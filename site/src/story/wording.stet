@@ -1,26 +1,26 @@
 // The game's answers, put into sentences.
 import ../rules/deduction { Alibi }
 import ../rules/family { Robot }
+import ../rules/findings { Findings }
 import ../rules/flaws { Flaw }
 import ../rules/hint { Hint }
 import ../rules/marking { WrongCable }
-import ../rules/notebook { Notebook }
 import ../rules/notes { Note }
 import ../rules/tree { Objection }
 import ./cast { Character }
 
-// The narrator has the notebook so as to tell what was seen from what was only worked out.
-pub data Narrator { cast: List<Character>, notebook: Notebook }
+// The narrator has the findings so as to tell what was seen from what was only worked out.
+pub data Narrator { cast: List<Character>, findings: Findings }
 
 fn Narrator.name(self, robot: Robot) -> Text { @cast[robot].title }
 
 fn Narrator.has(self, robot: Robot, flaw: Flaw) -> Text {
-  verb = if @notebook.saw_with(robot, flaw) { "has" } else { "must have" }
+  verb = if @findings.saw_with(robot, flaw) { "has" } else { "must have" }
   "{@name(robot)} {verb} {flaw.phrase}"
 }
 
 fn Narrator.does_not(self, robot: Robot, flaw: Flaw) -> Text {
-  verb = if @notebook.saw_without(robot, flaw) { "doesn’t" } else { "can’t" }
+  verb = if @findings.saw_without(robot, flaw) { "doesn’t" } else { "can’t" }
   "{@name(robot)} {verb}"
 }
 

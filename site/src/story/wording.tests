@@ -1,8 +1,11 @@
-import ../rules/notebook { Spot }
-import ../rules/samples { notes }
+import ../rules/findings { Spot }
+import ../rules/samples { findings_behind }
 
 fn narrator() -> Narrator {
-  Narrator { cast: Character.all, notebook: notes([(1, :chest), (4, :chest), (4, :belly)]) }
+  Narrator {
+    cast: Character.all,
+    findings: findings_behind([(1, :chest), (4, :chest), (4, :belly)]),
+  }
 }
 
 test "what was seen is worded differently from what was worked out" {

@@ -3,8 +3,8 @@ import icons { Icon }
 import ../art/parts { PartIcon }
 import ../art/robot { Portrait }
 import ../rules/family { Robot }
+import ../rules/findings { Spot }
 import ../rules/flaws { Flaw, Hatch }
-import ../rules/notebook { Spot }
 import ../session
 import ../story/script
 import ./builders { Builders }
@@ -14,7 +14,7 @@ import ./pencil { Jotter, PencilSwitch }
 pub view Bench(robot: Robot) {
   live who = session.characters[robot]
   live generation = session.generation(robot)
-  live found = Flaw.all.count(flaw => session.game.notebook.saw_with(robot, flaw))
+  live found = Flaw.all.count(flaw => session.game.findings.saw_with(robot, flaw))
 
   <section class="bench" aria-label="The workbench" style.--paint={@who.paint}>
     <div class="patient">
@@ -34,7 +34,7 @@ pub view Bench(robot: Robot) {
 // The door stays in the page once it's open, so that it can swing aside and keep the focus. When
 // the pencil takes its place, the focus falls to the compartment.
 view Compartment(spot: Spot) {
-  live is_open = session.game.notebook.is_open(spot)
+  live is_open = session.game.findings.is_open(spot)
   live is_hinted = session.game.remark is some(:suggestion(hint)) and hint.spot == spot
   live is_noted = not jottings.noted_flaws(spot).is_empty()
   live title = "{session.name(spot.robot)}’s {spot.hatch.name}"
@@ -61,7 +61,7 @@ view Compartment(spot: Spot) {
     }
     if @is_open { <b class="hatch-name">{spot.hatch.name}</b> }
     <ul aria-label="Inside {@title}" aria-live="polite">
-      if session.game.notebook.findings(spot) is some(found) {
+      if session.game.findings.behind(spot) is some(found) {
         for flaw in Flaw.all if flaw.hatch == spot.hatch {
           <Socket flaw={flaw} is_flawed={found.has(flaw)}/>
         }

@@ -32,7 +32,7 @@ pub view Builders(robot: Robot) {
   </section>
 
   // These are outside the section, so that a phone can put them above the hatches (app.css).
-  if @tree.plain_objection(session.game.notebook, robot) is some(slip) {
+  if @tree.plain_objection(session.game.findings, robot) is some(slip) {
     <p class="builder-message slip">{session.narrator.objection(slip)}</p>
   }
   if session.doubt(robot) is some(doubt) {
@@ -53,7 +53,7 @@ view Choice(robot: Robot, elder: Robot, on.refuse) {
       session.play(if @is_chosen { :unlink(robot) } else { :link(robot, elder) })
     } else if @is_crossed {
       session.play(:rub_out(cross))
-    } else if session.game.notes.can_write(cross, session.game.notebook, session.game.tree) {
+    } else if session.game.notes.can_write(cross, session.game.findings, session.game.tree) {
       session.play(:note(cross))
     } else {
       on.refuse()

@@ -3,8 +3,8 @@ import browser
 import page
 import extra/sortable/dragging
 import widgets/toasts
-import ../art/robot { Portrait }
 import ../address
+import ../art/robot { Portrait }
 import ../rules/family { Robot, robot_count, robots }
 import ../session
 

@@ -1,6 +1,6 @@
 // The flaws that have been found so far. Picking one traces it through the whole workshop.
-import ../art/parts { PartIcon }
 import ../address
+import ../art/parts { PartIcon }
 import ../rules/family { Robot, robot_count, robots }
 import ../rules/flaws { Flaw }
 import ../rules/notes { Note }
@@ -9,7 +9,7 @@ import ../session
 var traced: Flaw? = none
 
 live found = Flaw.all.filter(
-  flaw => robots(robot_count).any(robot => session.game.notebook.saw_with(robot, flaw))
+  flaw => robots(robot_count).any(robot => session.game.findings.saw_with(robot, flaw))
 )
 
 task forget_when_the_case_changes {
@@ -19,11 +19,11 @@ task forget_when_the_case_changes {
 }
 
 pub fn is_seen_with_traced(robot: Robot) -> Bool {
-  @traced is some(flaw) and session.game.notebook.saw_with(robot, flaw)
+  @traced is some(flaw) and session.game.findings.saw_with(robot, flaw)
 }
 
 pub fn is_seen_without_traced(robot: Robot) -> Bool {
-  @traced is some(flaw) and session.game.notebook.saw_without(robot, flaw)
+  @traced is some(flaw) and session.game.findings.saw_without(robot, flaw)
 }
 
 pub fn note_on_traced(robot: Robot) -> Note? { session.game.notes.about(robot, try @traced) }

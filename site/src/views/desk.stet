@@ -79,7 +79,7 @@ view Advice() {
 }
 
 fn next_step() -> Text {
-  if session.game.tree.first_plain_objection(session.game.notebook) is some(slip) {
+  if session.game.tree.first_plain_objection(session.game.findings) is some(slip) {
     return "{session.name(slip.robot)}’s cable is striped because the evidence is against it. Try another builder."
   }
 

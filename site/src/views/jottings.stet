@@ -1,7 +1,7 @@
 // Notes, which are drawn in blue pencil and read out as notes, unlike anything seen.
 import ../art/parts { PartIcon }
+import ../rules/findings { Spot }
 import ../rules/flaws { Flaw }
-import ../rules/notebook { Spot }
 import ../session
 
 // The flaws that have a note behind one hatch.

@@ -2,14 +2,14 @@
 import ../art/parts { PartIcon }
 import ../art/robot { Portrait }
 import ../rules/family { Family }
-import ../rules/layout
+import ../rules/placement
 import ../rules/tree
 import ../session
 import ../story/playback { SceneNumber }
 import ./cable { Cable }
 
 pub view Pedigree(history: Family, scene: SceneNumber, on.choose: SceneNumber) {
-  live places = layout.places(tree.true_tree(history))
+  live places = placement.places(tree.true_tree(history))
 
   <section class="pedigree pegboard" aria-label="The true family tree">
     <div class="branches">

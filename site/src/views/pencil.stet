@@ -1,8 +1,8 @@
 // The pencil's switch, and the flaws that a shut hatch offers while it's on.
 import icons { Icon }
 import ../rules/family { Robot }
+import ../rules/findings { Spot }
 import ../rules/flaws { Flaw }
-import ../rules/notebook { Spot }
 import ../session
 import ./jottings { Sketch }
 

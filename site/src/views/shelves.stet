@@ -31,7 +31,7 @@ pub view Shelves() {
 view Cables() {
   for robot, link in session.game.tree.builders key robot {
     builder = link else continue
-    slip = session.game.tree.plain_objection(session.game.notebook, robot)
+    slip = session.game.tree.plain_objection(session.game.findings, robot)
     <Cable
       robot={robot}
       builder={builder}

@@ -2,8 +2,8 @@
 import icons { Icon }
 import ../art/parts { PartIcon }
 import ../rules/family { Robot }
+import ../rules/findings { Spot }
 import ../rules/flaws { Hatch }
-import ../rules/notebook { Spot }
 import ../session
 import ./jottings { Jottings }
 
@@ -11,7 +11,7 @@ pub view Tag(robot: Robot) {
   <span class="tag" id="tag-{robot}">
     for hatch in Hatch.all {
       spot = Spot { robot, hatch }
-      match session.game.notebook.findings(spot) {
+      match session.game.findings.behind(spot) {
         none if not jottings.noted_flaws(spot).is_empty() => <span class="entry noted">
           <Jottings spot={spot}/>
         </span>

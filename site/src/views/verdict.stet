@@ -74,7 +74,7 @@ view Rejection(objection: Objection, cost_a_try: Bool) {
 view Exhibit(robot: Robot, flaw: Flaw) {
   <figure>
     <Portrait who={session.characters[robot]} generation={session.generation(robot)}/>
-    <PartIcon flaw={flaw} is_flawed={session.game.notebook.saw_with(robot, flaw)}/>
+    <PartIcon flaw={flaw} is_flawed={session.game.findings.saw_with(robot, flaw)}/>
     <figcaption>"{session.name(robot)}’s {flaw.hatch.name}"</figcaption>
   </figure>
 }
