@@ -11,25 +11,25 @@ main {
 }
 
 /* Toasts go over the wall, clear of the workbench. They're white, so they can't inherit pale text. */
-.notices { --toasts-inset: auto auto 16px 16px; width: min(320px, 100vw - 32px); color: var(--ink); }
+.toast-stack { --toasts-inset: auto auto 16px 16px; width: min(320px, 100vw - 32px); color: var(--ink); }
 
 /* The storage warning has a Dismiss button of its own. */
-.notices :global(button + .toast-dismiss) { display: none; }
+.toast-stack :global(button + .toast-dismiss) { display: none; }
 
-/* On a laptop, they cover the pinned note before any robot. The page is centered, and they start
+/* On a laptop, they cover the pinned rules before any robot. The page is centered, and they start
    24px in from its left edge. */
 @variant laptop {
-  .notices { --toasts-inset: calc(var(--masthead-height) - 2px) auto auto calc(max(0px, (100vw - var(--page-width)) / 2) + 24px); }
+  .toast-stack { --toasts-inset: calc(var(--masthead-height) - 2px) auto auto calc(max(0px, (100vw - var(--page-width)) / 2) + 24px); }
 }
 
 /* On a phone, they sit on top of the workbench, however tall it is. */
 @variant upright-phone {
-  .notices { --toasts-inset: auto 0 calc(anchor(--workbench top, 0px) + 6px); position-anchor: --workbench; margin-inline: auto; }
+  .toast-stack { --toasts-inset: auto 0 calc(anchor(--workbench top, 0px) + 6px); position-anchor: --workbench; margin-inline: auto; }
 }
 
 /* They're drawn over dialogs too, so they make way for one. */
 @variant narrow {
-  :global(dialog) .notices { --toasts-inset: 0 auto auto 16px; position-anchor: --none; }
+  :global(dialog) .toast-stack { --toasts-inset: 0 auto auto 16px; position-anchor: --none; }
 }
 
 aside {

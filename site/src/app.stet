@@ -26,7 +26,7 @@ view Page() {
       <Workshop key={address.case_number}/>
     }
     <dialog.ConfirmDialog/>
-    <toasts.ToastList class="notices"/>
+    <toasts.ToastList class="toast-stack"/>
     <tooltips.Tooltips/>
   </main>
 }

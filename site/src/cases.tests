@@ -126,6 +126,6 @@ test "a save from the first version is replayed to the same game" with test_tabs
 
   tab.visit("/?case=1")
   expect tab.texts(css(".meter p")) == ["24 inspections left", "1 spent, par 19"]
-  expect tab.name_of(css(".is-refuted")) == "Fizz built Ivy"
+  expect tab.name_of(css(".is-contradicted")) == "Fizz built Ivy"
   expect tab.texts(css(".robot:has(.loose) .name")) == ["Hob"]
 }

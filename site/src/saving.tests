@@ -7,15 +7,15 @@ import ./saves { open_after, open_with_save }
 with test_tabs
 
 const bad_move_in_case_2 = `{"latest":1,"moves":[[1,[{"inspect":{"robot":6,"hatch":"chest"}},{"link":[6,2]}]],[12,["give_up"]],[2,["dance"]]]}`
-const case_notice = "This case’s moves couldn’t be read, so it has started afresh."
-const save_notice = "Your save couldn’t be read, so every case has started afresh."
+const unread_case_notice = "This case’s moves couldn’t be read, so it has started afresh."
+const unread_save_notice = "Your save couldn’t be read, so every case has started afresh."
 
-const unsaved_notice =
+const no_room_notice =
   "There’s no room to keep a copy of your damaged save, so your moves aren’t being saved."
 
 const warning = "Your changes couldn't be saved on this device."
 
-fn notices(tab: BrowserTab) -> List<Text> { tab.texts(css(".unread")) }
+fn save_notices(tab: BrowserTab) -> List<Text> { tab.texts(css(".save-notice")) }
 
 fn has_warning(tab: BrowserTab) -> Bool { tab.has_text(css("body"), "saved") }
 
@@ -24,37 +24,37 @@ test "a move that can't be read costs only its own case, which says so until it'
   expect tab.is_visible("1 spent, par 19") and has_cable(tab, "Mabel", "Gus")
   inspect(tab, "Ivy", "head")
   tab.reload()
-  expect tab.is_visible("2 spent, par 19") and notices(tab) == []
+  expect tab.is_visible("2 spent, par 19") and save_notices(tab) == []
   tab.visit("/?case=12")
   expect tab.is_visible("The inventor builds Clank")
 
   tab.visit("/?case=2")
-  expect tab.is_visible("0 spent, par 18") and notices(tab) == [case_notice]
+  expect tab.is_visible("0 spent, par 18") and save_notices(tab) == [unread_case_notice]
   tab.reload()
-  expect notices(tab) == [case_notice] and not is_practice(tab)
+  expect save_notices(tab) == [unread_case_notice] and not is_practice(tab)
   inspect(tab, "Gus", "head")
-  expect notices(tab) == []
+  expect save_notices(tab) == []
   tab.reload()
-  expect tab.is_visible("1 spent, par 18") and notices(tab) == []
+  expect tab.is_visible("1 spent, par 18") and save_notices(tab) == []
   expect tab.stored(:local, "casebook.unread") == bad_move_in_case_2
 }
 
 test "a note that can't be read is treated as such a move" {
   save = bad_move_in_case_2.replace(`"dance"`, `{"note":{"has":[6,"egg"]}},{"note":{"has":[6]}}`)
   tab = open_with_save(save)
-  expect tab.is_visible("1 spent, par 19") and notices(tab) == []
+  expect tab.is_visible("1 spent, par 19") and save_notices(tab) == []
   tab.visit("/?case=2")
-  expect notices(tab) == [case_notice] and tab.count(css(".sketch")) == 0
+  expect save_notices(tab) == [unread_case_notice] and tab.count(css(".sketch")) == 0
   note(tab, ["Gus has egg"])
-  expect notices(tab) == [] and tab.stored(:local, "casebook.unread") == save
+  expect save_notices(tab) == [] and tab.stored(:local, "casebook.unread") == save
 }
 
 test "the page says when the whole save can't be read, and not when there isn't one" {
   tab = open_with_save("\{oops")
-  expect tab.is_visible("25 inspections left") and notices(tab) == [save_notice]
+  expect tab.is_visible("25 inspections left") and save_notices(tab) == [unread_save_notice]
   inspect(tab, "Gus", "head")
-  expect notices(tab) == [] and tab.stored(:local, "casebook.unread") == "\{oops"
-  expect notices(open_tab("/", browser: "unused")) == []
+  expect save_notices(tab) == [] and tab.stored(:local, "casebook.unread") == "\{oops"
+  expect save_notices(open_tab("/", browser: "unused")) == []
 }
 
 test "wherever a bad move is, its case starts afresh and no other changes" {
@@ -75,7 +75,8 @@ test "wherever a bad move is, its case starts afresh and no other changes" {
   for number in [1, 2, 12] {
     for it in [tab, unharmed] { it.visit("/?case={number}") }
     if number == harmed {
-      expect notices(tab) == [case_notice] and tab.texts(css(".par"))[0].starts_with("0 spent")
+      expect save_notices(tab) == [unread_case_notice]
+        and tab.texts(css(".par"))[0].starts_with("0 spent")
       expect is_practice(tab) == (place == "@d")
     } else {
       expect tab.screen() == unharmed.screen()
@@ -86,10 +87,10 @@ test "wherever a bad move is, its case starts afresh and no other changes" {
 test "a save that's damaged while the page is open is salvaged too" {
   tab = open_with_save(each("\{oops", `{"moves":[[1,["dance"]]]}`, `{"moves":[]}`))
   tab.store(:local, "casebook", bad_move_in_case_2)
-  expect tab.is_visible("1 spent, par 19") and notices(tab) == []
+  expect tab.is_visible("1 spent, par 19") and save_notices(tab) == []
   inspect(tab, "Ivy", "head")
   other = open_tab("/?case=2")
-  expect notices(other) == [case_notice]
+  expect save_notices(other) == [unread_case_notice]
   inspect(other, "Ivy", "head")
   expect tab.is_visible("2 spent, par 19")
 }
@@ -98,7 +99,7 @@ test "a tab that's open when the whole save is ruined carries on, and puts it ba
   tab = open_tab("/")
   inspect(tab, "Gus", "head")
   tab.store(:local, "casebook", "\{oops")
-  expect tab.is_visible("1 spent, par 19") and notices(tab) == []
+  expect tab.is_visible("1 spent, par 19") and save_notices(tab) == []
   inspect(tab, "Ivy", "head")
   tab.reload()
   expect tab.is_visible("2 spent, par 19") and tab.stored(:local, "casebook.unread") == "\{oops"
@@ -128,7 +129,7 @@ test "a damaged save that's too big to copy is left alone, though what's left of
   inspect(tab, "Ivy", "head")
   expect tab.is_visible("2 spent, par 19")
   expect tab.stored(:local, "casebook")?.size == save.size
-  expect tab.stored_keys(:local) == ["casebook"] and notices(tab) == [unsaved_notice]
+  expect tab.stored_keys(:local) == ["casebook"] and save_notices(tab) == [no_room_notice]
 }
 
 test "so is a text that's too big to copy and can't be read at all" {
@@ -153,7 +154,7 @@ test "with no room for a copy, play goes on unsaved, and is all saved once there
 
   tab.set_storage_full(false)
   inspect(tab, "Gus", "chest")
-  expect tab.stored(:local, "casebook.unread") == save and notices(tab) == []
+  expect tab.stored(:local, "casebook.unread") == save and save_notices(tab) == []
   tab.reload()
   expect is_practice(tab) and tab.is_visible("2 spent, par 18")
 }
@@ -289,12 +290,12 @@ test "a warning that's been dismissed stays away until its moves are saved and o
 test "a damaged case's notice gives way to the one about room, which goes with the warning" {
   save = `{"latest":2,"moves":[[2,["dance"]]]}`
   tab = open_with_save(save)
-  expect notices(tab) == [case_notice]
+  expect save_notices(tab) == [unread_case_notice]
   tab.set_storage_full(true)
   tab.press("1")
-  expect notices(tab) == [unsaved_notice] and tab.is_visible(warning)
+  expect save_notices(tab) == [no_room_notice] and tab.is_visible(warning)
   tab.set_storage_full(false)
   tab.press("2")
-  expect notices(tab) == [] and not has_warning(tab) and tab.is_visible("2 spent, par 18")
+  expect save_notices(tab) == [] and not has_warning(tab) and tab.is_visible("2 spent, par 18")
   expect tab.stored(:local, "casebook.unread") == save
 }

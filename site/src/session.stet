@@ -89,7 +89,7 @@ fn choose_subject_of_remark() {
   @chosen = match @game.remark {
     some(:suggestion(hint)) => hint.spot.robot
     some(:conclusion(conclusion)) => conclusion.robot
-    some(:slip(objection)) | some(:rejection(objection, _)) => objection.robot
+    some(:contradiction(objection)) | some(:rejection(objection, _)) => objection.robot
     else => @chosen
   }
 }
@@ -101,6 +101,9 @@ pub fn generation(robot: Robot) -> Size { @game.tree.generations[robot] }
 pub fn is_crossed_out(robot: Robot, suspect: Robot) -> Bool {
   @game.notes.has(:cross(robot, suspect))
 }
+
+// Why a robot's cable is striped, if it is.
+pub fn contradiction(robot: Robot) -> Objection? { @game.tree.contradiction(@game.findings, robot) }
 
 // Why a robot's cable is dotted, if it is.
 pub fn doubt(robot: Robot) -> Objection? { @game.notes.doubt(@game.findings, @game.tree, robot) }

@@ -13,7 +13,7 @@ with test_tabs
 
 fn expect_whole_game_in_sight(tab: BrowserTab, width: Int, height: Int) {
   pieces = tab.bounding_boxes(css(".robot :is(.portrait, .name, .tag), .meter, .desk button"))
-  covers = tab.bounding_boxes(css(".note, .clues, .unread, .bench, .advice"))
+  covers = tab.bounding_boxes(css(".pinned-rules, .clues, .save-notice, .bench, .advice"))
   expect pieces.size == 14 * 3 + 1 + 4
   expect tab.bounding_box(css("main")).y == 0.0  // The page hasn't scrolled.
   for box in pieces + covers { expect encloses(window(width, height), box) }

@@ -78,7 +78,7 @@ test "in any roomy window, every message is in sight, and covers nothing of the 
     tab.resize(width, height)
     for distance in scrolls {
       tab.scroll_by(css(".meter"), 0.0, distance)
-      messages = tab.bounding_boxes(css(".toast, [role=alert]:not(.unread, .toast *)"))
+      messages = tab.bounding_boxes(css(".toast, [role=alert]:not(.save-notice, .toast *)"))
       covered = tab.bounding_boxes(css("aside"))
       expect messages.size == 4
       for at, message in messages {

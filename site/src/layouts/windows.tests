@@ -39,6 +39,6 @@ pub fn open_with_hob_striped(width: Int, height: Int) -> BrowserTab {
   inspect(tab, "Ivy", "chest")
   for hatch in ["head", "chest", "belly"] { inspect(tab, "Hob", hatch) }
   link(tab, "Hob", "Ivy")
-  expect tab.name_of(css(".is-refuted")) == "Ivy built Hob"
+  expect tab.name_of(css(".is-contradicted")) == "Ivy built Hob"
   tab
 }

@@ -39,11 +39,11 @@ pub type Outcome = open | solved | lost | abandoned
 pub type Remark =
   | suggestion(Hint)
   | conclusion(Conclusion)
-  | ready            // The evidence bears out the whole tree.
+  | ready                     // The evidence bears out the whole tree.
   // These three are for when there's no inspection left to suggest, and no link to name.
-  | slip(Objection)  // What's been seen already contradicts a link.
-  | stumped          // It's time to guess, and a wrong tree will bring a fresh clue.
-  | last_try         // It's time to guess, and a wrong tree will lose the case.
+  | contradiction(Objection)  // What's been seen is already against a link.
+  | stumped                   // It's time to guess, and a wrong tree will bring a fresh clue.
+  | last_try                  // It's time to guess, and a wrong tree will lose the case.
   | rejection(objection: Objection, cost_a_try: Bool)
 
 pub type Game {
@@ -344,7 +344,10 @@ fn Game.inspect(edit self, spot: Spot) {
 fn advice(findings: Findings, tree: Tree, has_inspections: Bool, tries_left: Int) -> Remark {
   require tree.size() == findings.size()
   claim result is not :rejection(_, _)
-  claim if result is :slip(_) | :stumped | :last_try { hint.conclude(findings, tree) is none }
+  claim if result is :contradiction(_) | :stumped | :last_try {
+    hint.conclude(findings, tree) is none
+  }
+
   claim every possible: Family {
     if findings.is_true_of(possible) and tree.generations == possible.generations() {
       result.is_true_of(findings, tree, has_inspections, tries_left, possible)
@@ -355,7 +358,7 @@ fn advice(findings: Findings, tree: Tree, has_inspections: Bool, tries_left: Int
   if has_inspections and next is some(suggestion) { return :suggestion(suggestion) }
   if hint.conclude(findings, tree) is some(conclusion) { return :conclusion(conclusion) }
   if next is none { return :ready }
-  if tree.first_plain_objection(findings) is some(slip) { return :slip(slip) }
+  if tree.first_contradiction(findings) is some(objection) { return :contradiction(objection) }
   if tries_left > 1 { :stumped } else { :last_try }
 }
 
@@ -376,9 +379,9 @@ fn Game.present(edit self) {
   if @tree.loose_count() > 0 { return }
   prove every robot in 1..@family.size() { @tree.builders[robot] is not none }
 
-  // A slip that's in plain sight gives nothing away, so it's pointed out for free.
-  if @tree.first_plain_objection(@findings) is some(slip) {
-    @remark = :rejection(slip, false)
+  // A contradiction has already been seen and gives nothing away, so it's pointed out for free.
+  if @tree.first_contradiction(@findings) is some(objection) {
+    @remark = :rejection(objection, false)
     return
   }
 

@@ -91,7 +91,8 @@ pub fn Notes.settle(edit self, findings: Findings) -> List<Note> {
   wrong
 }
 
-// An objection to a robot's link that rests on the notes, if the findings alone make none.
+// An objection to a robot's link that rests on the notes, if the findings alone make none. The page
+// dots such a cable.
 pub fn Notes.doubt(self, findings: Findings, tree: Tree, robot: Robot) -> Objection? {
   claim (result is not none)
     == (not tree.is_contradicted(findings, robot)
@@ -104,7 +105,7 @@ pub fn Notes.doubt(self, findings: Findings, tree: Tree, robot: Robot) -> Object
   }
 
   builder = try tree.builders[robot]
-  if tree.plain_objection(findings, robot) is not none { return none }
+  if tree.contradiction(findings, robot) is not none { return none }
   flaw = try Flaw.all.first_where(
     flaw => (findings.saw_with(builder, flaw) or @has(:has(builder, flaw)))
       and (findings.saw_without(robot, flaw) or @has(:lacks(robot, flaw)))

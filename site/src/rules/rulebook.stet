@@ -312,7 +312,7 @@ spec fn Remark.is_true_of(
       and next.reason.is_true_of(next.spot, findings, family)
     :conclusion(found) => found.is_true_of(family) and tree.builders[found.robot] != found.builder
     :ready => tree.is_right(family)
-    :slip(objection) => not has_inspections and objection.is_shown(tree, findings)
+    :contradiction(objection) => not has_inspections and objection.is_shown(tree, findings)
     :stumped => not has_inspections and not tree.has_contradiction(findings) and tries_left >= 2
     :last_try => not has_inspections and not tree.has_contradiction(findings) and tries_left < 2
     :rejection(objection, _) => objection.refutes(tree, family)

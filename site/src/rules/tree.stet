@@ -82,8 +82,8 @@ pub spec fn Objection.is_shown(self, tree: Tree, findings: Findings) -> Bool {
     and findings.saw_without(@robot, @flaw)
 }
 
-// An objection to a robot's link that the player could see without opening anything more.
-pub fn Tree.plain_objection(self, findings: Findings, robot: Robot) -> Objection? {
+// An objection to a robot's link that the findings alone make. The page stripes such a cable.
+pub fn Tree.contradiction(self, findings: Findings, robot: Robot) -> Objection? {
   claim (result is not none) == @is_contradicted(findings, robot)
   claim if result is some(objection) {
     objection.robot == robot and objection.is_shown(self, findings)
@@ -103,12 +103,12 @@ pub fn Tree.plain_objection(self, findings: Findings, robot: Robot) -> Objection
   Objection { robot, builder, flaw }
 }
 
-pub fn Tree.first_plain_objection(self, findings: Findings) -> Objection? {
+pub fn Tree.first_contradiction(self, findings: Findings) -> Objection? {
   claim (result is not none) == @has_contradiction(findings)
   claim if result is some(objection) { objection.is_shown(self, findings) }
 
   for robot in 0..@size() {
-    if @plain_objection(findings, robot) is some(objection) { return objection }
+    if @contradiction(findings, robot) is some(objection) { return objection }
   }
 
   none

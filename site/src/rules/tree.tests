@@ -21,10 +21,10 @@ test "the true tree is accepted, and a wrong one is answered with a flaw" {
     == Objection { robot: 4, builder: 1, flaw: :spoon }
 }
 
-test "an objection is plain only once both of its hatches are open" {
+test "a link is contradicted only once both of its hatches are open" {
   tree = tree_with([(4, 1)])
-  expect tree.plain_objection(findings_behind([(1, :chest)]), 4) is none
-  expect tree.plain_objection(findings_behind([(4, :chest)]), 4) is none
-  expect tree.plain_objection(findings_behind([(1, :chest), (4, :chest)]), 4)
+  expect tree.contradiction(findings_behind([(1, :chest)]), 4) is none
+  expect tree.contradiction(findings_behind([(4, :chest)]), 4) is none
+  expect tree.contradiction(findings_behind([(1, :chest), (4, :chest)]), 4)
     == Objection { robot: 4, builder: 1, flaw: :spoon }
 }

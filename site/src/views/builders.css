@@ -1,6 +1,6 @@
 p { margin: 0; font-size: 14px; line-height: 1.35; }
 .builder-message { margin-top: -4px; font-weight: 600; }
-.slip { color: var(--wrong); }
+.contradiction { color: var(--wrong); }
 .doubt, .refusal { color: var(--pencil); font-style: italic; }
 
 .choices { display: flex; align-items: center; gap: 6px; }

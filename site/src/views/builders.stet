@@ -7,7 +7,6 @@ import ./jottings { Cross }
 
 pub view Builders(robot: Robot) {
   var is_refused = false
-  live tree = session.game.tree
   live name = session.name(robot)
 
   task forget_refusal {
@@ -32,8 +31,8 @@ pub view Builders(robot: Robot) {
   </section>
 
   // These are outside the section, so that a phone can put them above the hatches (app.css).
-  if @tree.plain_objection(session.game.findings, robot) is some(slip) {
-    <p class="builder-message slip">{session.narrator.objection(slip)}</p>
+  if session.contradiction(robot) is some(objection) {
+    <p class="builder-message contradiction">{session.narrator.objection(objection)}</p>
   }
   if session.doubt(robot) is some(doubt) {
     <p class="builder-message doubt">{session.narrator.doubt(doubt)}</p>

@@ -33,10 +33,10 @@ test "a wrong cable is only marked once the player has seen why it's wrong" {
   tab = open_tab("/")
   link(tab, "Jinx", "Mabel")
   inspect(tab, "Mabel", "chest")
-  expect tab.count(css(".is-refuted")) == 0
+  expect tab.count(css(".is-contradicted")) == 0
   inspect(tab, "Jinx", "chest")
-  expect tab.name_of(css(".is-refuted")) == "Mabel built Jinx"
-  expect tab.texts(css(".slip"))
+  expect tab.name_of(css(".is-contradicted")) == "Mabel built Jinx"
+  expect tab.texts(css(".contradiction"))
     == ["Mabel can’t have built Jinx: Mabel has an egg for a gauge, and Jinx doesn’t."]
 }
 
@@ -48,14 +48,14 @@ test "every cable that's been contradicted is striped, until it's moved" {
 
   for name in ["Fizz", "Ivy", "Nub"] { inspect(tab, name, "head") }
   for name in ["Ivy", "Hob"] { inspect(tab, name, "belly") }
-  expect tab.count(css(".is-refuted")) == 3
+  expect tab.count(css(".is-contradicted")) == 3
   for cable in ["Fizz built Ivy", "Fizz built Nub", "Ivy built Hob"] {
-    expect tab.count(css(".is-refuted[aria-label='{cable}']")) == 1
+    expect tab.count(css(".is-contradicted[aria-label='{cable}']")) == 1
   }
 
   link(tab, "Ivy", "Gus")
   link(tab, "Nub", "Jinx")
-  expect tab.name_of(css(".is-refuted")) == "Ivy built Hob"
+  expect tab.name_of(css(".is-contradicted")) == "Ivy built Hob"
   expect tab.texts(css(".advice"))
     == ["Hob’s cable is striped because the evidence is against it. Try another builder."]
 }
@@ -135,12 +135,13 @@ test "a cable that a note is against is dotted, until a finding stripes it" {
   inspect(tab, "Gus", "chest")
   note(tab, ["Edna lacks spoon", "Edna has duck"])
   link(tab, "Edna", "Gus")
-  expect tab.name_of(css(".is-doubted")) == "Gus built Edna" and tab.count(css(".is-refuted")) == 0
-  expect tab.texts(css(".doubt, .slip"))
+  expect tab.name_of(css(".is-doubted")) == "Gus built Edna"
+    and tab.count(css(".is-contradicted")) == 0
+  expect tab.texts(css(".doubt, .contradiction"))
     == ["Dotted, going by your notes: Gus would have a spoon for a gear, and Edna wouldn’t."]
 
   inspect(tab, "Edna", "chest")
-  expect tab.name_of(css(".is-refuted")) == "Gus built Edna"
+  expect tab.name_of(css(".is-contradicted")) == "Gus built Edna"
   expect tab.count(css(".is-doubted, .doubt, .sketch")) == 0
   expect tab.texts(css(".corrections"))
     == ["A note was wrong. Edna doesn’t have a duck for a pump."]
@@ -160,5 +161,5 @@ test "a dotted cable is judged like any other, and the verdict rubs out the note
   ]
   tab.click("Back to the shelves")
   expect tab.is_visible("25 inspections left") and tab.count(css(".sketch, .is-doubted")) == 0
-  expect tab.name_of(css(".is-refuted")) == "Fizz built Ivy"
+  expect tab.name_of(css(".is-contradicted")) == "Fizz built Ivy"
 }

@@ -10,8 +10,8 @@
 path { fill: none; stroke-linecap: round; vector-effect: non-scaling-stroke; transition: d 0.45s; }
 .edge { stroke: var(--ink); stroke-width: 7; }
 .core { stroke: currentColor; stroke-width: 4; }
-.is-refuted .edge { stroke: white; }
-.is-refuted .core { stroke: #e5281b; stroke-width: 7; stroke-dasharray: 9 7; stroke-linecap: butt; }
+.is-contradicted .edge { stroke: white; }
+.is-contradicted .core { stroke: #e5281b; stroke-width: 7; stroke-dasharray: 9 7; stroke-linecap: butt; }
 .is-doubted path { stroke-dasharray: 0 12; }
 .is-doubted .edge { stroke: var(--pencil); stroke-width: 9; }
 .is-doubted .core { stroke: var(--jotter); stroke-width: 6; }

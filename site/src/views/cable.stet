@@ -7,14 +7,14 @@ pub view Cable(
   robot: Robot,
   builder: Robot,
   places: [F64],
-  is_refuted: Bool = false,
+  is_contradicted: Bool = false,
   is_doubted: Bool = false,
 ) {
   live path = "M{places[builder]} 0 C{places[builder]} 85 {places[robot]} 15 {places[robot]} 100"
 
   <svg
     class="cable"
-    class.is-refuted={is_refuted}
+    class.is-contradicted={is_contradicted}
     class.is-doubted={is_doubted}
     viewBox="0 0 100 100"
     preserveAspectRatio="none"

@@ -62,8 +62,8 @@ view Advice() {
       <b>"Present your tree."</b>
       <p>"What you’ve seen bears out every cable."</p>
     }
-    some(:slip(slip)) => {
-      <b>"Try another builder for {session.name(slip.robot)}."</b>
+    some(:contradiction(objection)) => {
+      <b>"Try another builder for {session.name(objection.robot)}."</b>
       <p>"Its cable is striped because the evidence is against it."</p>
     }
     some(:stumped) => {
@@ -79,8 +79,8 @@ view Advice() {
 }
 
 fn next_step() -> Text {
-  if session.game.tree.first_plain_objection(session.game.findings) is some(slip) {
-    return "{session.name(slip.robot)}’s cable is striped because the evidence is against it. Try another builder."
+  if session.game.tree.first_contradiction(session.game.findings) is some(objection) {
+    return "{session.name(objection.robot)}’s cable is striped because the evidence is against it. Try another builder."
   }
 
   loose = session.game.tree.loose_count()

@@ -75,7 +75,7 @@ test "the hint points out a striped cable before it asks for a guess" {
   tab.click("Hint")
   expect advice(tab)
     == ["Try another builder for Ivy.", "Its cable is striped because the evidence is against it."]
-  expect tab.texts(css(".slip"))
+  expect tab.texts(css(".contradiction"))
     == ["Jinx can’t have built Ivy: Jinx has a sock for a filter, and Ivy doesn’t."]
 }
 

@@ -1,4 +1,4 @@
-.note {
+.pinned-rules {
   width: calc(50% - 104px);
   margin: 0;
   padding: 7px 10px;
@@ -10,8 +10,8 @@
   rotate: -1.2deg;
 }
 
-.note b { font: 700 1.15em var(--font-heading); }
-.note button { font: inherit; text-decoration: underline; }
+.pinned-rules b { font: 700 1.15em var(--font-heading); }
+.pinned-rules button { font: inherit; text-decoration: underline; }
 
 .help { width: min(36rem, 100vw - 24px); }
 h2 { font-size: 26px; outline: none; }
@@ -25,5 +25,5 @@ ul { display: grid; gap: 6px; margin: 0 0 14px; padding: 0; list-style: none; }
 .example :global(.part-icon) { width: 28px; }
 
 @variant narrow {
-  .note { width: 100%; font-size: 14px; rotate: -0.5deg; }
+  .pinned-rules { width: 100%; font-size: 14px; rotate: -0.5deg; }
 }

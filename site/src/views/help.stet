@@ -1,4 +1,4 @@
-// The rules: in brief on a note that's pinned to the wall, and in full in a dialog.
+// The rules: in brief on a paper that's pinned to the wall, and in full in a dialog.
 import widgets/dialog
 import widgets/shortcuts
 import ../art/parts { PartIcon }
@@ -11,10 +11,10 @@ import ../story/cast { Character }
 const example_robots: List<Character> = [:hob, :gus, :edna]
 const example_flaws: List<Flaw> = [:spoon, :wires, :sock]
 
-pub view Note() {
+pub view PinnedRules() {
   var is_help_shown = false
 
-  <p class="note">
+  <p class="pinned-rules">
     <b>"Who built whom?"</b>
     " Each robot copied "
     <em>"all"</em>

@@ -16,7 +16,9 @@ live notice: Text? = if saving.is_unread {
 
 // The key makes each notice a new alert, which a screen reader reads out.
 pub view SaveNotice() {
-  if @notice is some(notice) { <p class="unread" role="alert" key={notice}>{notice}</p> }
+  if @notice is some(notice) {
+    <p class="save-notice" role="alert" key={notice}>{notice}</p>
+  }
 }
 
 // The masthead can be scrolled out of sight, so this shows whatever the holdup is. Unlike a plain

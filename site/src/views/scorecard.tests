@@ -115,7 +115,7 @@ test "a bad move in practice leaves the stars alone" {
   save = tab.stored(:local, "casebook") else panic("nothing was saved")
   tab.store(:local, "casebook", save.replace("give_up", "dance"))
   tab.reload()
-  expect is_practice(tab) and tab.count(css(".unread")) == 1
+  expect is_practice(tab) and tab.count(css(".save-notice")) == 1
   solve(tab)
   expect stars_shown(tab) == stars_for(:hinted)
 }

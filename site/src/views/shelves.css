@@ -92,7 +92,7 @@
 
 /* The first robot has its shelf to itself, which leaves room on either side. */
 .pinned { position: absolute; inset: 11px 12px auto 70px; display: flex; justify-content: space-between; align-items: start; }
-.pinned > :global(:is(.note, .clues)) { z-index: 1; }
+.pinned > :global(:is(.pinned-rules, .clues)) { z-index: 1; }
 
 /* On a narrow wall, each tag hangs below its robot. */
 @variant narrow {

@@ -5,7 +5,7 @@ import ../session
 import ./cable { Cable }
 import ./carrying
 import ./clues { Clues }
-import ./help { Note }
+import ./help { PinnedRules }
 import ./jottings { Cross }
 import ./tag { Tag }
 
@@ -13,7 +13,7 @@ const shelf_names = ["The original", "Copies", "Copies of copies", "And so on", 
 
 pub view Shelves() {
   <section class="wall pegboard" aria-label="The family tree">
-    <div class="pinned"><Note/><Clues/></div>
+    <div class="pinned"><PinnedRules/><Clues/></div>
     <div class="rows">
       for row, title in shelf_names key row {
         <div class="shelf" style.--row={row}>
@@ -31,12 +31,11 @@ pub view Shelves() {
 view Cables() {
   for robot, link in session.game.tree.builders key robot {
     builder = link else continue
-    slip = session.game.tree.plain_objection(session.game.findings, robot)
     <Cable
       robot={robot}
       builder={builder}
       places={session.places}
-      is_refuted={slip is not none}
+      is_contradicted={session.contradiction(robot) is not none}
       is_doubted={session.doubt(robot) is not none}
     />
   }

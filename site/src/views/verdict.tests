@@ -29,7 +29,7 @@ test "a wrong tree is answered with a flaw, which is shown and stays on the tags
   expect tab.texts(css("figure:has([data-shows=wires])")) == ["Ivy’s head"]
 
   tab.click("Back to the shelves")
-  expect tab.name_of(css(".is-refuted")) == "Fizz built Ivy"
+  expect tab.name_of(css(".is-contradicted")) == "Fizz built Ivy"
   expect tab.texts(css(".bench h2")) == ["Ivy"] and tab.is_visible("25 inspections left")
 
   present(tab)
