@@ -11,9 +11,12 @@ import ./trail { Step }
 import ./tree { Objection, Tree }
 
 part harmless
+part replaying
 part rulebook
 part undoing
 
+// The claims here and in stars.stet say 3, 6 and 18 on purpose, and so does rulebook.stet. If they
+// used these names, a wrong value would change the claims along with the code, and still be proved.
 pub const tries = 3
 const spare_inspections = 6
 
@@ -65,7 +68,7 @@ pub type Game {
   // The evidence never lies.
   claim @findings.is_true_of(@family)
   claim @tree.generations == @family.generations()
-  claim 0 <= @spent <= @par + spare_inspections
+  claim 0 <= @spent <= @par + 6
   // Every open hatch was paid for, with an inspection or with half of a try.
   claim @findings.open_count() <= @spent + 2 * (3 - @tries_left)
   claim 0 <= @tries_left <= 3 and (@outcome == :lost) == (@tries_left == 0)
@@ -178,30 +181,6 @@ pub fn Game.after(self, moves: [Move]) -> Game {
   game
 }
 
-// The rulebook leaves a verdict free to choose its objection, so comparing two replays takes this.
-spec fn replayed(start: Game, moves: [Move]) -> Game {
-  last = moves.last() else return start
-  after_one(replayed(start, moves[..moves.size - 1]), last)
-}
-
-fn after_one(start: Game, move: Move) -> Game {
-  claim never panics
-
-  var game = start
-  game.play(move)
-  game
-}
-
-pub proof fn later_moves_leave_a_closed_case(start: Game, moves: [Move], longer: [Move]) {
-  require moves.size <= longer.size and longer[..moves.size] == moves
-  require replayed(start, moves).outcome != :open
-  claim identical(replayed(start, longer), replayed(start, moves))
-
-  if longer.size > moves.size {
-    later_moves_leave_a_closed_case(start, moves, longer[..longer.size - 1])
-  }
-}
-
 // A move that isn't allowed does nothing.
 pub fn Game.play(edit self, move: Move) {
   claim obeys_rules(old self, move, self)
@@ -217,104 +196,100 @@ pub fn Game.play(edit self, move: Move) {
   }
 
   if @outcome != :open { return }
-  step = @step_of(move)
-  @carry_out(move)
-  proof the_step_is_true(old self, move, self)
-  if step is some(taken) { @trail.push(taken) }
+  if @carry_out(move) is some(step) { @trail.push(step) }
 }
 
-fn Game.carry_out(edit self, move: Move) {
+// This and the four moves below return the step that Undo would take back. It's none unless they
+// changed a cable or a note.
+fn Game.carry_out(edit self, move: Move) -> Step? {
   proved require @outcome == :open
   claim has_effect(old self, move, self)
+  claim if move is :link(_, _) | :unlink(_) | :note(_) | :rub_out(_) {
+    tells_the_change(old self, result, self)
+  } else {
+    result is none
+  }
 
   if move is not :note(_) | :rub_out(_) | :undo { @clear_answer() }
   match move {
+    :link(robot, builder) => return @link(robot, builder)
+    :unlink(robot) => return @unlink(robot)
+    :note(note) => return @write(note)
+    :rub_out(note) => return @rub_out(note)
+    :undo => @undo()
     :inspect(spot) => @inspect(spot)
-    :link(robot, builder) => @link(robot, builder)
-    :unlink(robot) => @tree.unlink(robot)
     :ask_for_hint => {
       @remark = advice(@findings, @tree, @inspections_left() > 0, @tries_left)
       @has_used_hint = true
     }
     :present => @present()
     :give_up => @outcome = :abandoned
-    :note(note) => @write(note)
-    :rub_out(note) => @notes.rub_out(note)
-    :undo => @undo()
   }
+
+  none
 }
 
-// What a move is about to do to a cable or a note. It's none if there will be nothing to take back.
-fn Game.step_of(self, move: Move) -> Step? {
-  match move {
-    :link(robot, builder)
-        if @tree.can_link(robot, builder) and @tree.builders[robot] != builder => {
-      cross = Note.cross(robot, builder)
-      Step { ..@empty_step(robot), rubbed_out: if @notes.has(cross) { cross } else { none } }
-    }
-    :unlink(robot) if robot < @tree.size() and @tree.builders[robot] is not none =>
-      @empty_step(robot)
-    :note(note) if @notes.can_write(note, @findings, @tree) and not @notes.has(note) => {
-      opposite = if note is :has(robot, flaw) | :lacks(robot, flaw) {
-        @notes.about(robot, flaw)
-      } else {
-        none
-      }
+fn Game.link(edit self, robot: Robot, builder: Robot) -> Step? {
+  proved require @outcome == :open and @remark is none
 
-      Step { ..@empty_step(note.robot()), written: note, rubbed_out: opposite }
-    }
-    :rub_out(note) if @notes.has(note) => Step { ..@empty_step(note.robot()), rubbed_out: note }
-    else => none
+  old_builder = try @tree.builders.get(robot)
+  if old_builder == builder or not @tree.link(robot, builder) { return none }
+  Step { robot, old_builder, rubbed_out: @notes.rub_out(:cross(robot, builder)) }
+}
+
+fn Game.unlink(edit self, robot: Robot) -> Step? {
+  proved require @outcome == :open and @remark is none
+
+  some(some(old_builder)) = @tree.builders.get(robot) else return none
+  @tree.unlink(robot)
+  Step { robot, old_builder }
+}
+
+fn Game.write(edit self, note: Note) -> Step? {
+  proved require @outcome == :open
+  claim is_note(old self, note, self)
+  claim tells_the_change(old self, result, self)
+
+  if @notes.has(note) or not @notes.can_write(note, @findings, @tree) { return none }
+  robot = note.robot()
+  old_builder = @tree.builders[robot]
+  if note is :cross(_, suspect) and old_builder == suspect {
+    @clear_answer()
+    @tree.unlink(robot)
   }
+
+  Step { robot, old_builder, written: note, rubbed_out: @notes.write(note) }
 }
 
-fn Game.empty_step(self, robot: Robot) -> Step {
-  Step { robot, old_builder: @tree.builders[robot] }
+fn Game.rub_out(edit self, note: Note) -> Step? {
+  rubbed_out = try @notes.rub_out(note)
+  Step { robot: note.robot(), old_builder: @tree.builders[note.robot()], rubbed_out }
 }
 
-// A cable or a note is put back just as the player would do it, so the same rules apply.
+// A cable or a note is put back just as the player would do it, so the same rules apply. Those
+// steps aren't kept, since there's no redo.
 fn Game.undo(edit self) {
   proved require @outcome == :open
   claim is_undo(old self, self)
 
   step = @trail.pop() else return
-  if step.written is some(note) { @notes.rub_out(note) }
+  if step.written is some(note) { _ = @rub_out(note) }
   if @tree.builders[step.robot] != step.old_builder {
     @clear_answer()
-    if step.old_builder is some(builder) {
-      @link(step.robot, builder)
-    } else {
-      @tree.unlink(step.robot)
+    _ = match step.old_builder {
+      some(builder) => @link(step.robot, builder)
+      none => @unlink(step.robot)
     }
   }
 
   prove step.fits(@tree) and @tree.builders[step.robot] == step.old_builder
   proof every_cross_has_a_rival(self)
-  if step.rubbed_out is some(note) { @write(note) }
-}
-
-fn Game.link(edit self, robot: Robot, builder: Robot) {
-  proved require @outcome == :open and @remark is none
-
-  if @tree.link(robot, builder) { @notes.rub_out(:cross(robot, builder)) }
+  if step.rubbed_out is some(note) { _ = @write(note) }
 }
 
 fn Game.clear_answer(edit self) {
   @remark = none
   @disproved = []
-}
-
-fn Game.write(edit self, note: Note) {
-  proved require @outcome == :open
-  claim is_note(old self, note, self)
-
-  if not @notes.can_write(note, @findings, @tree) { return }
-  if note is :cross(robot, suspect) and @tree.builders[robot] == suspect {
-    @clear_answer()
-    @tree.unlink(robot)
-  }
-
-  @notes.write(note)
 }
 
 pub fn Game.can_inspect(self, spot: Spot) -> Bool {
@@ -334,9 +309,14 @@ fn Game.inspect(edit self, spot: Spot) {
 
   if not @can_inspect(spot) { return }
   @findings.open(@family, spot)
-  @disproved = @notes.settle(@findings)
-  @trail.retain(step => not step.is_settled(@findings))
   @spent += 1
+  @disproved = settle(edit @notes, edit @trail, @findings)
+}
+
+// An open hatch has no notes, and Undo mustn't bring any back. Returns those that were wrong.
+fn settle(edit written: Notes, edit steps: List<Step>, seen: Findings) -> List<Note> {
+  steps.retain(step => not step.is_settled(seen))
+  written.settle(seen)
 }
 
 // This isn't a method, so that it has no way to reach the family. Nor is it told how many
@@ -392,8 +372,7 @@ fn Game.present(edit self) {
 
   @findings.open(@family, Spot { robot: objection.builder, hatch: objection.flaw.hatch })
   @findings.open(@family, Spot { robot: objection.robot, hatch: objection.flaw.hatch })
-  @disproved = @notes.settle(@findings)
-  @trail.retain(step => not step.is_settled(@findings))
+  @disproved = settle(edit @notes, edit @trail, @findings)
   @remark = :rejection(objection, true)
   @tries_left -= 1
   if @tries_left == 0 { @outcome = :lost }

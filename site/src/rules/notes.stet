@@ -65,18 +65,22 @@ pub fn Notes.can_write(self, note: Note, findings: Findings, tree: Tree) -> Bool
   }
 }
 
-// A note takes the place of its opposite.
-pub fn Notes.write(edit self, note: Note) {
-  match note {
+// A note takes the place of its opposite, which is returned if it was there.
+pub fn Notes.write(edit self, note: Note) -> Note? {
+  opposite = match note {
     :has(robot, flaw) => @rub_out(:lacks(robot, flaw))
     :lacks(robot, flaw) => @rub_out(:has(robot, flaw))
-    :cross(_, _) => {}
+    :cross(_, _) => none
   }
 
   @written.add(note)
+  opposite
 }
 
-pub fn Notes.rub_out(edit self, note: Note) { @written.swap_remove(note) }
+// Returns the note if it was there.
+pub fn Notes.rub_out(edit self, note: Note) -> Note? {
+  if @written.swap_remove(note) { note } else { none }
+}
 
 // Rubs out the notes on every open hatch, and returns those that were wrong.
 pub fn Notes.settle(edit self, findings: Findings) -> List<Note> {

@@ -7,6 +7,7 @@ pub table Star | title: Str {
   unaided      | "No hints"
 }
 
+// As in game.stet, the claims have their own numbers, so that a wrong constant can't pass.
 pub fn earned(played: Game) -> List<Star> {
   spec is_solved = played.outcome == :solved
   claim result.has(:first_try) == (is_solved and played.tries_left == 3)

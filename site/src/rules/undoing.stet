@@ -45,9 +45,25 @@ proof fn a_step_leads_back(was: Game, step: Step, made: Game, later: Game) {
     }
   }
 
+  if step.rubbed_out is some(:cross(robot, suspect)) {
+    a_cross_can_come_back(was, now, robot, suspect)
+  }
+
   prove if step.rubbed_out is some(note) {
     now.notes.has(note) == not note.is_settled(later.findings)
   }
+}
+
+// The rival that it had then is still there.
+proof fn a_cross_can_come_back(was: Game, now: Game, robot: Robot, suspect: Robot) {
+  require was.notes.has(:cross(robot, suspect)) and now.tree.generations == was.tree.generations
+  require every rival: Robot {
+    if now.notes.has(:cross(robot, rival)) { was.notes.has(:cross(robot, rival)) }
+  }
+
+  claim is_one_shelf_up(now, robot, suspect) and has_rival(now, robot, suspect)
+
+  every_cross_has_a_rival(was)
 }
 
 proof fn every_cross_has_a_rival(game: Game) {
@@ -60,15 +76,10 @@ proof fn every_cross_has_a_rival(game: Game) {
   }
 }
 
-proof fn the_step_is_true(was: Game, move: Move, now: Game) {
-  require was.outcome == :open and has_effect(was, move, now)
-  claim if move is :link(_, _) | :unlink(_) | :note(_) | :rub_out(_) {
-    (was.step_of(move) is none) == has_same_cables_and_notes(was, now)
-  } else {
-    was.step_of(move) is none
-  }
-
-  claim if was.step_of(move) is some(step) { is_step(was, step, now) and step.fits(now.tree) }
+// There's a step exactly if a cable or a note has changed, and it tells all of that change.
+spec fn tells_the_change(was: Game, told: Step?, now: Game) -> Bool {
+  (told is none) == has_same_cables_and_notes(was, now)
+    and if told is some(step) { is_step(was, step, now) and step.fits(now.tree) }
 }
 
 // Whether Undo is dimmed, and whom it puts on the workbench, tell nothing of the family either.
@@ -82,7 +93,20 @@ pub proof fn the_trail_gives_nothing_away(one: Game, other: Game, move: Move) {
 
   claim one_now.trail == other_now.trail
 
-  prove one.step_of(move) == other.step_of(move)
+  if move is :link(_, _) | :unlink(_) | :note(_) | :rub_out(_) {
+    notes_give_nothing_away(one, other, move, one_now, other_now)
+    prove has_same_cables_and_notes(one_now, other_now)
+    if has_same_cables_and_notes(one, one_now) { return }
+    spec step = one_now.trail[one_now.trail.size - 1]
+    prove is_step(other, step, other_now)
+    a_change_has_one_step(other, step, other_now.trail[other_now.trail.size - 1], other_now)
+  }
+}
+
+proof fn a_change_has_one_step(was: Game, one: Step, other: Step, now: Game) {
+  require is_step(was, one, now) and is_step(was, other, now)
+  require not has_same_cables_and_notes(was, now)
+  claim one == other
 }
 
 // Undo is no way to get a free look, a try or a star, or to reopen a case.
