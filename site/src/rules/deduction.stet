@@ -4,9 +4,7 @@ import ./family { Family, Robot, robots }
 import ./findings { Findings }
 import ./flaws { Flaw }
 import ./progress { is_no_setback, is_tidy, open_questions }
-import ./soundness {
-  accounts_for_all, covers, describes, holds, is_cleared, lists_each_once, refines,
-}
+import ./soundness { builds_on, covers, describes, holds, is_cleared, lists_each_once, refines }
 
 part sparing
 
@@ -41,54 +39,73 @@ pub spec fn Alibi.is_true_of(self, suspect: Robot, robot: Robot, family: Family)
 }
 
 // A suspect that isn't to be ruled out for a robot, whatever turns up against it.
-pub data Spared { suspect: Robot, robot: Robot }
+data Spared { suspect: Robot, robot: Robot }
 
-pub fn deduce(findings: Findings, spared: Spared? = none) -> Knowledge {
+pub fn deduce(findings: Findings) -> Knowledge {
   claim never panics
   claim terminates
   claim result.size() == findings.size()
-  claim every robot, dossier in result.dossiers {
-    every suspect in dossier.suspects {
-      spared == Spared { suspect, robot } or findings.may_have_built(suspect, robot)
-    }
-  }
 
-  // Sparing a suspect keeps it listed, and changes nothing else until it has an alibi.
-  claim is_kept(spared, first_impressions(findings), result)
-  claim has_alibi(spared, result) or result == first_impressions(findings).settled()
-
-  claim every dossier in result.dossiers { lists_each_once(dossier) }
-  claim accounts_for_all(result)
-
+  // Whichever family the findings came from, all that's concluded is true of it.
   claim every family: Family {
     if findings.is_true_of(family) { holds(result, family) }
   }
 
-  var known = first_impressions(findings)
-  loop {
-    // Whichever family the findings came from, all that's been concluded is true of it.
-    invariant every family: Family {
-      if findings.is_true_of(family) { holds(known, family) }
-    }
+  // No step is left to take. Each suspect is listed once, and no contradiction has been seen in it.
+  claim result == first_impressions(findings).settled()
+  claim every dossier in result.dossiers { lists_each_once(dossier) }
+  claim every robot, dossier in result.dossiers {
+    every suspect in dossier.suspects { findings.may_have_built(suspect, robot) }
+  } by {
+    soundness.nothing_seen_is_lost(findings, result, robot)
+    soundness.nothing_seen_is_lost(findings, result, suspect)
+  }
 
-    invariant every robot, dossier in known.dossiers { covers(dossier, findings, robot) }
-    invariant every dossier in known.dossiers { is_tidy(dossier) }
-    invariant accounts_for_all(known)
-    invariant is_kept(spared, first_impressions(findings), known)
-    invariant has_alibi(spared, known) or known.settled() == first_impressions(findings).settled()
+  first_impressions(findings).followed_through(none)
+}
+
+// What `deduce` knows may have come from ruling this suspect out, so an alibi that was drawn from
+// that could go in a circle. This deduces again, with the suspect spared.
+pub fn deduce_alibi(findings: Findings, suspect: Robot, robot: Robot) -> Alibi? {
+  proved require robot < findings.size()
+  proved require first_impressions(findings).suspects(robot).has(suspect)
+  claim never panics
+  claim terminates
+  claim result is not none or deduce(findings).suspects(robot).has(suspect)
+  claim every family: Family {
+    if findings.is_true_of(family) and result is some(found) {
+      found.is_true_of(suspect, robot, family)
+    }
+  }
+
+  first_impressions(findings).followed_through(Spared { suspect, robot }).alibi(suspect, robot)
+}
+
+// Takes steps until they change nothing.
+fn Knowledge.followed_through(self, spared: Spared?) -> Knowledge {
+  proved require every dossier in @dossiers { is_tidy(dossier) and lists_each_once(dossier) }
+  claim never panics
+  claim terminates
+  claim builds_on(result, self)
+  claim every robot, dossier in result.dossiers {
+    every suspect in dossier.suspects {
+      spared == Spared { suspect, robot }
+        or every flaw in result.dossiers[suspect].present { not dossier.absent.has(flaw) }
+    }
+  }
+
+  // Sparing a suspect keeps it listed, and changes nothing else until it has an alibi.
+  claim is_kept(spared, self, result) and (has_alibi(spared, result) or result == @settled())
+
+  var known = self
+  loop {
+    invariant builds_on(known, self) and is_kept(spared, self, known)
+    invariant has_alibi(spared, known) or known.settled() == @settled()
     decreases known.dossiers.sum(open_questions)
 
     revised = known.revised(spared)
     proof sparing_waits_for_an_alibi(known, spared)
     proof progress.a_change_is_progress(revised.dossiers, known.dossiers)
-    prove every robot in 0..known.size() {
-      every elder in 0..known.size() {
-        if is_cleared(known, elder, robot) { is_cleared(revised, elder, robot) }
-      }
-    } by {
-      soundness.an_alibi_lasts(revised, known, elder, robot)
-    }
-
     if revised == known { return known }
     known = revised
   }
@@ -139,12 +156,6 @@ fn Knowledge.revised(self, spared: Spared?) -> Knowledge {
   claim result.size() == @size()
   claim is_kept(spared, self, result)
   claim every robot, dossier in result.dossiers { refines(dossier, @dossiers[robot]) }
-  claim every robot, dossier in result.dossiers {
-    every elder in @suspects(robot) {
-      dossier.suspects.has(elder) or is_cleared(self, elder, robot)
-    }
-  }
-
   claim every robot, dossier in result.dossiers {
     is_tidy(dossier) and if is_tidy(@dossiers[robot]) { is_no_setback(dossier, @dossiers[robot]) }
   }

@@ -4,7 +4,7 @@ import ./flaws { Hatch }
 import ./samples { findings_behind }
 
 fn alibi(opened: [(Robot, Hatch)], suspect: Robot, robot: Robot) -> Alibi? {
-  deduce(findings_behind(opened), spared: Spared { suspect, robot }).alibi(suspect, robot)
+  deduce_alibi(findings_behind(opened), suspect, robot)
 }
 
 test "at first, everyone in the generation before is a suspect" {
@@ -34,7 +34,7 @@ test "a suspect is cleared by lacking a flaw that's older than the robot" {
 test "nothing is concluded from ruling out a suspect that's spared" {
   findings = findings_behind([(1, :chest), (4, :chest), (2, :belly), (0, :head)])
   expect deduce(findings).has(4, :sock)
-  known = deduce(findings, spared: Spared { suspect: 1, robot: 4 })
+  known = first_impressions(findings).followed_through(Spared { suspect: 1, robot: 4 })
   expect known.suspects(4) == [1, 2] and not known.has(4, :sock)
 }
 

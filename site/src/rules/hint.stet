@@ -1,6 +1,6 @@
 // Picks the next hatch to open. It's given the findings and never the family, so it can use only
 // what the player has already seen.
-import ./deduction { Alibi, Knowledge, Spared, deduce }
+import ./deduction { Alibi, Knowledge, deduce, deduce_alibi, first_impressions }
 import ./family { Family, Robot }
 import ./findings { Findings, Spot }
 import ./flaws { Flaw, Hatch }
@@ -108,19 +108,19 @@ pub fn conclude(findings: Findings, tree: Tree) -> Conclusion? {
   for robot in 0..known.size() {
     builder = known.builder(robot) else continue
     if tree.builders[robot] != builder {
-      return Conclusion { robot, builder, alibis: alibis(findings, known, robot) }
+      return Conclusion { robot, builder, alibis: alibis(findings, robot, builder) }
     }
   }
 
   none
 }
 
-fn alibis(findings: Findings, known: Knowledge, robot: Robot) -> List<(Robot, Alibi)> {
-  require robot < known.size()
-  proved require known == deduce(findings)
-  claim every elder in 0..known.size() {
-    if findings.generations[elder] + 1 == findings.generations[robot]
-        and not known.suspects(robot).has(elder) {
+// Why nobody else on the builder's shelf can have built the robot.
+fn alibis(findings: Findings, robot: Robot, builder: Robot) -> List<(Robot, Alibi)> {
+  require robot < findings.size()
+  proved require deduce(findings).builder(robot) == builder
+  claim every elder in 0..findings.size() {
+    if findings.generations[elder] + 1 == findings.generations[robot] and elder != builder {
       any (suspect, _) in result { suspect == elder }
     }
   }
@@ -135,13 +135,16 @@ fn alibis(findings: Findings, known: Knowledge, robot: Robot) -> List<(Robot, Al
     }
   }
 
-  seen = deduction.first_impressions(findings)
-  cleared = seen.suspects(robot).filter(suspect => not known.suspects(robot).has(suspect))
-  cleared.map(suspect => {
+  seen = first_impressions(findings)
+  rivals = seen.suspects(robot).filter(suspect => suspect != builder)
+  prove every elder, generation in findings.generations {
+    if generation + 1 == findings.generations[robot] and elder != builder { rivals.has(elder) }
+  }
+
+  rivals.map(suspect => {
     // An alibi that can be read straight off the tags is easier to follow, so it comes first.
-    if seen.alibi(suspect, robot) is some(plain) { return (suspect, plain) }
-    unbiased = deduce(findings, spared: Spared { suspect, robot })
-    (suspect, unbiased.alibi(suspect, robot) else panic("whatever cleared it still does"))
+    alibi = seen.alibi(suspect, robot) else deduce_alibi(findings, suspect, robot)
+    (suspect, alibi else panic("whatever cleared it still does"))
   })
 }
 

@@ -57,7 +57,6 @@ test "from any start, the hints lead to the whole tree and never ask for what's 
 
 test "an alibi that was seen is given before one that was only worked out" {
   findings = findings_behind([(0, :head), (2, :chest), (2, :belly), (3, :chest)])
-  expect deduce(findings, spared: Spared { suspect: 2, robot: 3 }).alibi(2, 3)
-    == :not_passed_on(:sock)
-  expect alibis(findings, deduce(findings), 3) == [(2, :two_new(:spoon, :duck))]
+  expect deduce_alibi(findings, 2, 3) == :not_passed_on(:sock)
+  expect alibis(findings, 3, 1) == [(2, :two_new(:spoon, :duck))]
 }

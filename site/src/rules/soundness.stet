@@ -1,9 +1,10 @@
 // The proof that each step in deduction.stet leads from true beliefs to true beliefs, and that
 // with every hatch open, they leave no builder in doubt.
-import ./deduction { Dossier, Knowledge }
+import ./deduction { Dossier, Knowledge, first_impressions }
 import ./family { Family, Robot }
 import ./findings { Findings }
 import ./flaws { Flaw }
+import ./progress { is_tidy }
 
 pub spec fn holds(known: Knowledge, family: Family) -> Bool {
   known.size() == family.size()
@@ -43,6 +44,17 @@ pub spec fn refines(later: Dossier, earlier: Dossier) -> Bool {
     and (every flaw in earlier.present { later.present.has(flaw) })
     and (every flaw in earlier.absent { later.absent.has(flaw) })
     and every suspect in later.suspects { earlier.suspects.has(suspect) }
+}
+
+// The later knowledge adds to the earlier, is in good order, and is true wherever that was.
+pub spec fn builds_on(later: Knowledge, earlier: Knowledge) -> Bool {
+  later.size() == earlier.size()
+    and (every robot, dossier in later.dossiers {
+      refines(dossier, earlier.dossiers[robot]) and is_tidy(dossier) and lists_each_once(dossier)
+    })
+    and every family: Family {
+      if holds(earlier, family) { holds(later, family) }
+    }
 }
 
 pub spec fn lists_each_once(dossier: Dossier) -> Bool {
@@ -143,15 +155,9 @@ spec fn is_extra(known: Knowledge, suspect: Robot, robot: Robot, flaw: Flaw) -> 
   known.has(robot, flaw) and known.lacks(suspect, flaw)
 }
 
-// Everyone on the shelf above a robot is either still a suspect or has an alibi.
-pub spec fn accounts_for_all(known: Knowledge) -> Bool {
-  every robot in 0..known.size() {
-    every elder in 0..known.size() {
-      if known.generation(elder) + 1 == known.generation(robot) {
-        known.suspects(robot).has(elder) or is_cleared(known, elder, robot)
-      }
-    }
-  }
+pub proof fn nothing_seen_is_lost(findings: Findings, known: Knowledge, robot: Robot) {
+  require robot < known.size() and builds_on(known, first_impressions(findings))
+  claim covers(known.dossiers[robot], findings, robot)
 }
 
 pub proof fn an_alibi_lasts(later: Knowledge, earlier: Knowledge, suspect: Robot, robot: Robot) {

@@ -37,8 +37,13 @@ spec fn stays(known: Knowledge, spared: Spared?, suspect: Robot, robot: Robot) -
 
 proof fn sparing_waits_for_an_alibi(known: Knowledge, spared: Spared?) {
   claim has_alibi(spared, known) or known.revised(spared) == known.revised(none)
+  claim if has_alibi(spared, known) { has_alibi(spared, known.revised(spared)) }
 
-  if has_alibi(spared, known) { return }
+  if spared is some(it) and has_alibi(spared, known) {
+    soundness.an_alibi_lasts(known.revised(spared), known, it.suspect, it.robot)
+    return
+  }
+
   prove every robot in 0..known.size() {
     known.revised_dossier(robot, spared) == known.revised_dossier(robot, none)
   } by {
