@@ -1,7 +1,6 @@
 // The workbench, where the chosen robot's hatches are opened.
 import icons { Icon }
 import ../art/parts { PartIcon }
-import ../art/robot { Portrait }
 import ../rules/family { Robot }
 import ../rules/findings { Spot }
 import ../rules/flaws { Flaw, Hatch }
@@ -9,6 +8,7 @@ import ../session
 import ../story/script
 import ./builders { Builders }
 import ./jottings { Jottings }
+import ./likeness { Likeness }
 import ./pencil { Jotter, PencilSwitch }
 
 pub view Bench(robot: Robot) {
@@ -18,7 +18,7 @@ pub view Bench(robot: Robot) {
 
   <section class="bench" aria-label="The workbench" style.--paint={@who.paint}>
     <div class="patient">
-      <Portrait who={@who} generation={@generation}/>
+      <Likeness robot={robot}/>
       <h2>{@who.title}</h2>
       <p class="found">"{@found} of {@generation.with_noun("flaw", "flaws")} found"</p>
       <PencilSwitch/>

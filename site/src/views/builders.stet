@@ -1,9 +1,9 @@
 // The buttons that say who built the robot on the workbench, for anyone who'd rather not drag.
-import ../art/robot { Portrait }
 import ../rules/family { Robot }
 import ../rules/notes { Note }
 import ../session
 import ./jottings { Cross }
+import ./likeness { Likeness }
 
 pub view Builders(robot: Robot) {
   var is_refused = false
@@ -70,7 +70,7 @@ view Choice(robot: Robot, elder: Robot, on.refuse) {
     on.click={press()}
   >
     <span class="mugshot">
-      <Portrait who={session.characters[elder]} generation={session.generation(elder)}/>
+      <Likeness robot={elder}/>
       if @is_crossed { <Cross/> }
     </span>
     {session.name(elder)}

@@ -4,9 +4,9 @@ import page
 import extra/sortable/dragging
 import widgets/toasts
 import ../address
-import ../art/robot { Portrait }
 import ../rules/family { Robot, robot_count, robots }
 import ../session
+import ./likeness { Likeness }
 
 // A drop this many pixels outside a robot still counts.
 const reach = 12.0
@@ -105,6 +105,6 @@ pub view Carried() {
   robot = @held else return
 
   <div class="carried" style.left="{@drag.pointer.x}px" style.top="{@drag.pointer.y}px">
-    <Portrait who={session.characters[robot]} generation={session.generation(robot)}/>
+    <Likeness robot={robot}/>
   </div>
 }

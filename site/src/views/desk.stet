@@ -1,11 +1,10 @@
 // Under the workbench: advice on what to do next, and the buttons that act on the whole case.
 import icons { Icon }
-import widgets/dialog
-import ../address
 import ../casebook
 import ../rules/hint { Conclusion }
 import ../session
 import ./corrections { Corrections }
+import ./question
 
 pub view Desk() {
   live loose = session.game.tree.loose_count()
@@ -38,17 +37,15 @@ fn show_hint() {
   Window.scroll_into_view("robot-{session.chosen}")
 }
 
-// Back can change the case while the question is open.
 fn give_up() {
-  asked_about = address.case_number
   cost = if casebook.is_practice { "your stars won’t change" } else { "earn no stars" }
-  is_sure = await dialog.confirm(
+  is_sure = await question.confirm(
     "Give up on this case?",
     detail: "You’ll see what really happened, and {cost}.",
     accept: "Show me",
     decline: "Keep going",
   )
-  if is_sure and address.case_number == asked_about { session.play(:give_up) }
+  if is_sure { session.play(:give_up) }
 }
 
 view Advice() {

@@ -1,9 +1,9 @@
 // The title, and the way from one case to another.
 import icons { Icon }
-import widgets/dialog
 import ../address
 import ../casebook
 import ../rules/save { last_number }
+import ./question
 import ./save_notice { SaveNotice }
 
 pub view Masthead(is_case_closed: Bool) {
@@ -35,13 +35,11 @@ pub view Masthead(is_case_closed: Bool) {
   </header>
 }
 
-// Back can change the case while the question is open.
 fn start_over() {
-  asked_about = address.case_number
-  is_sure = await dialog.confirm(
+  is_sure = await question.confirm(
     "Start this case over?",
     detail: "This begins practice. The hatches are shut again, and the stars stay as your first attempt left them.",
     accept: "Shut the hatches",
   )
-  if is_sure and address.case_number == asked_about { casebook.start_over() }
+  if is_sure { casebook.start_over() }
 }

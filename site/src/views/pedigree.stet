@@ -1,12 +1,12 @@
 // The true family tree, which lights up as the history reaches each robot.
 import ../art/parts { PartIcon }
-import ../art/robot { Portrait }
 import ../rules/family { Family }
 import ../rules/placement
 import ../rules/tree
 import ../session
 import ../story/playback { SceneNumber }
 import ./cable { Cable }
+import ./likeness { Likeness }
 
 pub view Pedigree(history: Family, scene: SceneNumber, on.choose: SceneNumber) {
   live places = placement.places(tree.true_tree(history))
@@ -26,7 +26,7 @@ pub view Pedigree(history: Family, scene: SceneNumber, on.choose: SceneNumber) {
           style.--row={history.generation(robot) - 1}
           on.click={on.choose(robot)}
         >
-          <Portrait who={session.characters[robot]} generation={history.generation(robot)}/>
+          <Likeness robot={robot}/>
           <span class="name">{session.name(robot)}</span>
           <PartIcon flaw={member.new_flaw}/>
         </button>

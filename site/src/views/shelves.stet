@@ -1,5 +1,4 @@
 // The workshop's wall, which has a shelf for each generation.
-import ../art/robot { Portrait }
 import ../rules/family { Robot, robot_count }
 import ../session
 import ./cable { Cable }
@@ -7,6 +6,7 @@ import ./carrying
 import ./clues { Clues }
 import ./help { PinnedRules }
 import ./jottings { Cross }
+import ./likeness { Likeness }
 import ./tag { Tag }
 
 const shelf_names = ["The original", "Copies", "Copies of copies", "And so on", "Oh dear"]
@@ -65,7 +65,7 @@ view Standing(robot: Robot) {
     on.pointerdown={carrying.press(robot, event)}
   >
     if session.game.tree.is_loose(robot) { <span class="loose">"?"</span> }
-    <Portrait who={session.characters[robot]} generation={session.generation(robot)}/>
+    <Likeness robot={robot}/>
     if @is_crossed {
       <Cross/>
       <span class="sr-only" id="cross-{robot}">

@@ -1,13 +1,13 @@
 // The answer to a tree that's been presented.
 import widgets/dialog
 import ../art/parts { PartIcon }
-import ../art/robot { Portrait }
 import ../casebook
 import ../rules/family { Robot, robot_count }
 import ../rules/flaws { Flaw }
 import ../rules/tree { Objection }
 import ../session
 import ./corrections { Corrections }
+import ./likeness { Likeness }
 import ./scorecard { Scorecard }
 
 pub view Verdict() {
@@ -36,7 +36,7 @@ view Triumph() {
   <div class="lineup">
     for robot in 0..robot_count {
       <span style.--turn={robot}>
-        <Portrait who={session.characters[robot]} generation={session.generation(robot)}/>
+        <Likeness robot={robot}/>
       </span>
     }
   </div>
@@ -73,7 +73,7 @@ view Rejection(objection: Objection, cost_a_try: Bool) {
 
 view Exhibit(robot: Robot, flaw: Flaw) {
   <figure>
-    <Portrait who={session.characters[robot]} generation={session.generation(robot)}/>
+    <Likeness robot={robot}/>
     <PartIcon flaw={flaw} is_flawed={session.game.findings.saw_with(robot, flaw)}/>
     <figcaption>"{session.name(robot)}’s {flaw.hatch.name}"</figcaption>
   </figure>
