@@ -1,5 +1,5 @@
 import test_tabs { css, open_tab }
-import ./player { give_up }
+import ./player { give_up, inspect }
 
 with test_tabs
 
@@ -7,6 +7,21 @@ test "fourteen different robots stand on five shelves" {
   tab = open_tab("/")
   expect Set.of(tab.texts(css(".robot .name"))).size == 14
   expect tab.texts(css(".shelf b")) == ["1 flaw", "2 flaws", "3 flaws", "4 flaws", "5 flaws"]
+}
+
+test "the example in README.md runs as shown" {
+  tab = open_tab("/?case=1")
+  expect tab.is_visible("25 inspections left")
+  tab.click("Open Lug’s chest")
+  expect tab.texts(css(".compartment .is-flawed")) == ["pickle!"]
+  inspect(tab, "Gus", "chest")
+  expect tab.texts(css(".compartment li")) == ["spoon!", "battery", "pump", "fuse", "egg!"]
+  expect tab.is_visible("2 spent, par 19")
+  tab.click("Built by Lug")
+  expect tab.name_of(css(".is-contradicted")) == "Lug built Gus"
+  expect tab.is_visible("Lug can’t have built Gus: Lug has a pickle for a fuse, and Gus doesn’t.")
+  tab.click("Built by Mabel")
+  expect tab.count(css(".is-contradicted")) == 0 and tab.is_visible("9 still to link")
 }
 
 test "the rules can be read and put away" {
