@@ -14,7 +14,8 @@ limits site
   only site/src/casebook may use site/src/rules/save.Save.is_practice, site/src/rules/save.Save.is_unread, site/src/rules/save.Save.moves, site/src/rules/save.Save.stars
   only site/src/saving may use site/src/rules/save.stet except site/src/rules/save.Save.is_practice, site/src/rules/save.Save.is_unread, site/src/rules/save.Save.moves, site/src/rules/save.Save.stars
 
-  // Nor can it play in a case that isn't open.
+  // Nor can it play in a case that isn't open, or get hold of the save.
   only site/src/casebook may use site/src/saving.make
+  only site/src/address, site/src/casebook may use site/src/saving.current
 
 ui site/
